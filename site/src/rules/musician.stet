@@ -1,0 +1,24 @@
+// The people who play. A cottage's number decides its tenant's name.
+
+pub const max_cottages = 12
+
+pub type CottageNumber = Int where 0 <= it < max_cottages
+
+pub table Instrument | player: Str {
+  bass               | "bassist"
+  drums              | "drummer"
+  fiddle             | "fiddler"
+  horn               | "horn player"
+}
+
+pub data Musician { key number: Int, instrument: Instrument } where 0 <= number <= max_cottages
+
+// The bassist is the stationmaster, and so needs neither a cottage nor a train.
+pub const bassist = Musician { number: max_cottages, instrument: :bass }
+
+const names: List<Text> = [
+  "Nell", "Otis", "Ida", "Joss", "Mabel", "Kofi", "Rosa", "Abe", "Suki", "Dara", "Lev", "Pearl",
+  "Walter",
+]
+
+pub fn Musician.name(self) -> Text { names[@number] }

@@ -1,0 +1,60 @@
+// The landscape, which never changes, and who it attracts.
+import ./grid { Cell, Side }
+import ./musician { Instrument }
+
+pub type Ground = meadow | woods | water | hills | junction
+
+const map: List<Text> = [
+  "TTTT...TT....^^.^^^",
+  "TTT.....T.....^..^^",
+  "T.................^",
+  "T....^^............",
+  "......^.###..T.....",
+  "TT......###..TT....",
+  "T.......###......~~",
+  "...~~..........~~~~",
+  "~~~~~~.......~~~...",
+  "~~...~~.....~~....T",
+  "...^..~..^^.~...TTT",
+]
+
+pub fn ground_at(cell: Cell) -> Ground {
+  if not cell.is_on_board() { return :meadow }
+  match map[cell.row][cell.column] {
+    'T' => :woods
+    '~' => :water
+    '^' => :hills
+    '#' => :junction
+    else => :meadow
+  }
+}
+
+pub const bandstand = Cell(9, 5)
+
+// The junction has a dead-end platform on each side of the bandstand.
+pub fn platform(side: Side) -> Cell { bandstand.beside(side) }
+
+// The square from which track runs into a platform.
+pub fn approach(side: Side) -> Cell { platform(side).beside(side) }
+
+// How many of the eight squares round `cell` have this ground.
+fn count_around(cell: Cell, ground: Ground) -> Int {
+  around = [(-1, -1), (0, -1), (1, -1), (-1, 0), (1, 0), (-1, 1), (0, 1), (1, 1)]
+  around.count(((across, down)) => ground_at(Cell(cell.column + across, cell.row + down)) == ground)
+}
+
+// What the tenant of a cottage here would play. Nobody settles in open meadow.
+pub fn instrument_at(cell: Cell) -> Instrument? {
+  inspired_by(count_around(cell, :woods), count_around(cell, :water), count_around(cell, :hills))
+}
+
+fn inspired_by(woods: Int, water: Int, hills: Int) -> Instrument? {
+  // The commonest landscape wins. In a tie, woods come before water, and water before hills.
+  claim (result == some(:fiddle)) == (woods > 0 and woods >= water and woods >= hills)
+  claim (result == some(:horn)) == (water > 0 and water > woods and water >= hills)
+  claim (result == some(:drums)) == (hills > 0 and hills > woods and hills > water)
+
+  most = max(woods, max(water, hills))
+  if most <= 0 { return none }
+  if woods == most { :fiddle } else if water == most { :horn } else { :drums }
+}
