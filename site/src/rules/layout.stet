@@ -1,0 +1,129 @@
+// What the player has built, and where each piece may go.
+import ./grid { Cell, Side }
+import ./musician { CottageNumber, max_cottages }
+import ./valley
+
+pub const max_halts = 8
+
+pub type HaltNumber = Int where 0 <= it < max_halts
+pub type Piece = track | halt(HaltNumber) | cottage(CottageNumber)
+pub type Tool = track | halt | cottage | lift
+
+pub table Refusal | reason: Str {
+  off_board       | "That's off the edge of the board."
+  junction        | "The junction stays as it is. Run track up to one of its four platforms."
+  taken           | "Something is already there. Lift it first."
+  on_the_line     | "That would block the line. Build beside the track, or just past its end."
+  approach        | "The way into a platform is kept for track."
+  rough_ground    | "Buildings need open meadow. Only track crosses woods, water and hills."
+  no_landscape    | "Musicians only settle beside woods, water or hills."
+  out_of_halts    | "All eight halts are in use. Lift one to move it."
+  out_of_cottages | "All twelve cottages are in use. Lift one to move it."
+}
+
+const halt_names: List<Text> = [
+  "Fiddlers Green", "Upper Tempo", "Reedham", "Much Humming", "Little Riffing", "Coda End",
+  "Nether Quaver", "Long Rest",
+]
+
+pub fn halt_name(halt: HaltNumber) -> Text { halt_names[halt] }
+
+pub type Layout { pub readonly pieces: Map<Cell, Piece> }
+
+pub fn Layout.new() -> Layout { Layout { pieces: Map() } }
+
+pub fn Layout.has_track(self, cell: Cell) -> Bool { @pieces.get(cell) is some(:track) }
+
+fn Layout.has(self, piece: Piece) -> Bool { @pieces.any((_, other) => other == piece) }
+
+// Why the tool can't be used on this square, or none if it can.
+pub fn Layout.refusal(self, tool: Tool, cell: Cell) -> Refusal? {
+  ground = valley.ground_at(cell)
+  if not cell.is_on_board() { return :off_board }
+  if ground == :junction { return :junction }
+  if tool == :lift { return none }
+  if @pieces.has(cell) and not @has_track(cell) { return :taken }
+  if tool == :track { return none }
+
+  if @has_track(cell) { return :on_the_line }
+  if ground != :meadow { return :rough_ground }
+  if Side.all.any(side => valley.approach(side) == cell) { return :approach }
+  if tool == :cottage and valley.instrument_at(cell) is none { return :no_landscape }
+  if @spare(tool) is not none { return none }
+  if tool == :halt { :out_of_halts } else { :out_of_cottages }
+}
+
+// The piece that the tool would take from the box. Buildings come out lowest number first.
+pub fn Layout.spare(self, tool: Tool) -> Piece? {
+  match tool {
+    :track => return :track
+    :halt => {
+      for number in 0..max_halts {
+        if not @has(:halt(number)) { return :halt(number) }
+      }
+    }
+    :cottage => {
+      for number in 0..max_cottages {
+        if not @has(:cottage(number)) { return :cottage(number) }
+      }
+    }
+    :lift => {}
+  }
+
+  none
+}
+
+pub fn Layout.apply(edit self, tool: Tool, cell: Cell) {
+  claim if fails { identical(self, old self) }
+
+  // Only lifting loses anything, and then only what's on the chosen square.
+  claim every at, piece in old @pieces {
+    (tool == :lift and at == cell) or @pieces.get(at) == piece
+  }
+
+  if @refusal(tool, cell) is some(refusal) { fail refusal }
+  if tool == :lift {
+    _ = @pieces.swap_remove(cell)
+  } else if @spare(tool) is some(piece) {
+    @pieces[cell] = piece
+  }
+}
+
+// A plan is a layout as text, with a string for each row. Track is '=', the halts are lettered from
+// 'A', and the cottages from 'a'.
+pub fn Layout.plan(self) -> List<Text> {
+  var plan: List<Text> = List.filled(grid.rows, "")
+  for cell in grid.cells {
+    plan[cell.row].push(match @pieces.get(cell) {
+      none => '.'
+      some(:track) => '='
+      some(:halt(number)) => 'A' + u8(number)
+      some(:cottage(number)) => 'a' + u8(number)
+    })
+  }
+
+  plan
+}
+
+// A saved plan may have been changed by hand, so this leaves out whatever couldn't have been built.
+pub fn Layout.from_plan(plan: [Text]) -> Layout {
+  var layout = Layout()
+  for cell in grid.cells {
+    row = plan.get(cell.row) else continue
+    letter = row.bytes.get(cell.column) else continue
+    (tool, piece) = read_letter(letter) else continue
+    is_repeat = piece != :track and layout.has(piece)
+    if layout.refusal(tool, cell) is none and not is_repeat { layout.pieces[cell] = piece }
+  }
+
+  layout
+}
+
+fn read_letter(letter: u8) -> (Tool, Piece)? {
+  match letter {
+    '=' => (:track, :track)
+    'A'..='Z' => (:halt, :halt(try HaltNumber.of(letter - 'A')))
+    'a'..='z' => (:cottage, :cottage(try CottageNumber.of(letter - 'a')))
+    else => none
+  }
+}
