@@ -1,0 +1,118 @@
+// How the pieces of a layout join up. All of it is worked out from the layout, so the player never
+// has to choose a curve or set any points.
+import ./grid { Cell, Side }
+import ./layout { HaltNumber, Layout }
+import ./musician { Musician }
+import ./valley
+
+// How many squares a musician will walk to a halt.
+pub const longest_walk = 2
+
+// The sections from a halt to a platform, including both.
+pub type Route = List<Cell> where it.size >= 2
+
+// A halt is a dead end with one way out, so a train that stands there blocks no other.
+pub data Halt { key number: HaltNumber, cell: Cell, exit: Side?, route: Route? }
+
+pub data Cottage { tenant: Musician, cell: Cell, halt: HaltNumber? }
+
+pub type Network {
+  pub readonly layout: Layout,
+  pub readonly halts: List<Halt>,
+  pub readonly cottages: List<Cottage>,
+}
+
+pub fn Network.new(layout: Layout) -> Network {
+  distances = distances_to_junction(layout)
+  var halts = List<Halt>(), cottages = List<Cottage>()
+  for cell, piece in layout.pieces {
+    :halt(number) = piece else continue
+    exit = best_exit(layout, distances, cell)
+    halts.push(Halt { number, cell, exit, route: route_from(distances, cell, exit) })
+  }
+
+  halts.sort_by(halt => halt.number)
+
+  for cell, piece in layout.pieces {
+    :cottage(number) = piece else continue
+    instrument = valley.instrument_at(cell) else panic("a cottage was built in open meadow")
+    tenant = Musician { number, instrument }
+    cottages.push(Cottage { tenant, cell, halt: nearest_halt(halts, cell) })
+  }
+
+  cottages.sort_by(cottage => cottage.tenant.number)
+
+  Network { layout, halts, cottages }
+}
+
+// How far each platform, and each square of track that leads to one, is from the nearest platform.
+fn distances_to_junction(layout: Layout) -> Map<Cell, Int> {
+  var distances = Map<Cell, Int>(), frontier = Deque<(Cell, Int)>()
+  for side in Side.all { frontier.push_back((valley.platform(side), 0)) }
+  while frontier.pop_front() is some((cell, distance)) {
+    if distances.has(cell) { continue }
+    distances[cell] = distance
+    for side in Side.all {
+      next = cell.beside(side)
+      if layout.has_track(next) { frontier.push_back((next, distance + 1)) }
+    }
+  }
+
+  distances
+}
+
+// A halt turns to face whichever neighboring track is closest to the junction.
+fn best_exit(layout: Layout, distances: Map<Cell, Int>, halt: Cell) -> Side? {
+  exits = Side.all.filter(side => layout.has_track(halt.beside(side)))
+  exits.min_by(side => distances.get(halt.beside(side)) else Int.max_value())
+}
+
+// Each step depends only on the square that it's taken from, so routes that meet stay together.
+fn route_from(distances: Map<Cell, Int>, halt: Cell, exit: Side?) -> Route? {
+  var here = halt.beside(try exit)
+  var route: List<Cell> = [halt, here]
+  for left in reverse 0..(try distances.get(here)) {
+    onward = Side.all.first_where(side => distances.get(here.beside(side)) == left)
+    here = here.beside(onward else panic("every square has a neighbor that's one step closer"))
+    route.push(here)
+  }
+
+  Route.of(route)
+}
+
+// A musician would rather walk further than wait at a halt that has no trains.
+fn nearest_halt(halts: [Halt], cottage: Cell) -> HaltNumber? {
+  in_reach = halts.filter(halt => halt.cell.steps_to(cottage) <= longest_walk)
+  in_reach.min_by(halt => (halt.route is none, halt.cell.steps_to(cottage)))?.number
+}
+
+pub fn Network.halt(self, number: HaltNumber) -> Halt? {
+  @halts.first_where(halt => halt.number == number)
+}
+
+// The way that a cottage's tenant travels to the junction, if there is one.
+pub fn Network.route_for(self, cottage: Cottage) -> Route? { (try @halt(try cottage.halt)).route }
+
+// Whether the rails on this square could run out over that side.
+fn Network.opens(self, cell: Cell, side: Side) -> Bool {
+  match @layout.pieces.get(cell) {
+    some(:track) => true
+    some(:halt(_)) => @halts.any(halt => halt.cell == cell and halt.exit == side)
+    else => valley.platform(side) == cell
+  }
+}
+
+// The sides over which this square's rails join its neighbors'.
+pub fn Network.joins(self, cell: Cell) -> List<Side> {
+  Side.all.filter(side => @opens(cell, side) and @opens(cell.beside(side), side.opposite()))
+}
+
+// Whether a train could still run from its halt to the end of a route that it was given earlier.
+pub fn Network.is_intact(self, halt: HaltNumber, route: Route) -> Bool {
+  for i in 1..route.size {
+    here = route[i - 1]
+    if not @joins(here).any(side => here.beside(side) == route[i]) { return false }
+  }
+
+  @halt(halt)?.cell == route[0]
+}

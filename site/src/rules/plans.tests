@@ -1,0 +1,21 @@
+// Layouts that several files of tests share.
+import ./layout { Layout }
+import ./network { Network }
+
+pub fn network_of(plan: [Text]) -> Network { Network(Layout.from_plan(plan)) }
+
+// Nell, a fiddler, lives five sections from the west platform.
+pub const one_village: List<Text> = ["", "", "", "", "..a", "...A===="]
+
+// Otis, a horn player, lives six sections away, on a branch of Nell's line.
+pub const shared_line: List<Text> = [
+  "",
+  "",
+  "",
+  "",
+  "..a.....",
+  "...A====",
+  "......=.",
+  ".....b=.",
+  "......=B",
+]
