@@ -8,7 +8,7 @@ test "track joins its neighbors, a halt and a platform by itself" {
   expect network.joins(Cell(6, 5)) == [:east, :south, :west]
   expect network.joins(Cell(7, 5)) == [:east, :west]
   expect network.joins(Cell(6, 8)) == [:north, :east]
-  expect network.joins(Cell(5, 7)) == []
+  expect network.joins(Cell(7, 9)) == []
 }
 
 test "a route runs from the halt to the platform, unless there's a gap" {

@@ -16,6 +16,7 @@ pub const shared_line: List<Text> = [
   "..a.....",
   "...A====",
   "......=.",
-  ".....b=.",
+  "......=.",
   "......=B",
+  ".......b",
 ]

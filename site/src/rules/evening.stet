@@ -1,0 +1,92 @@
+// One evening, a beat at a time. A beat of the music is a minute on the station clock.
+import ./band { Band, Guest, beats_per_bar, beats_per_phrase }
+import ./musician { Musician, bassist }
+import ./network { Network }
+import ./railway { beats_per_section }
+import ./service { Service }
+
+// What happened in one bar.
+pub data Bar { players: List<Musician>, soloist: Musician?, held_trains: Int = 0 }
+
+pub type Evening {
+  pub readonly now: Int,
+  pub readonly service: Service,
+  pub readonly band: Band,
+  // The bars so far, including the one that's being played.
+  pub readonly bars: List<Bar>,
+  pub readonly is_last_bar: Bool,
+}
+  // Nobody is in the band who hasn't arrived, or who has left.
+  claim every player in @band.players { is_present(@service, player.musician) }
+
+pub spec fn is_present(service: Service, musician: Musician) -> Bool {
+  musician == bassist or any villager in service.villagers {
+    villager.musician == musician and villager.place == :at_session
+  }
+}
+
+pub fn Evening.new(network: Network) -> Evening {
+  var evening = Evening {
+    now: 0,
+    service: Service(network),
+    band: Band(),
+    bars: [],
+    is_last_bar: false,
+  }
+
+  evening.begin_beat()
+  evening
+}
+
+pub fn Evening.rebuild(edit self, network: Network) { @service.rebuild(network, @now) }
+
+pub fn Evening.advance(edit self) {
+  // The band stays as it is in the middle of a bar.
+  claim @now % beats_per_bar == 0 or identical(@band, old @band)
+
+  @now += 1
+  @begin_beat()
+}
+
+fn Evening.begin_beat(edit self) {
+  if @is_last_bar { return }
+  if @now % beats_per_section == 0 { @service.run_trains(@now) }
+  if @now % beats_per_bar != 0 { return }
+
+  @service.see_people_off(@band, @now)
+  @band.begin_bar(@now, guests(@service, @now))
+  @is_last_bar = @now % beats_per_phrase == 0 and @service.has_finished(@now)
+  @bars.push(Bar {
+    players: @band.players.map(player => player.musician),
+    soloist: @band.solo?.musician,
+    held_trains: @service.railway.trains.count(train => train.is_held_at_signal()),
+  })
+}
+
+// Someone who steps off the train right on a bar line still has to unpack, and waits for the next.
+fn guests(service: Service, now: Int) -> List<Guest> {
+  claim every guest in result { is_present(service, guest.musician) }
+
+  var ready: List<Guest> = [Guest { musician: bassist, arrived: 0 }]
+  for villager in service.villagers {
+    if villager.place == :at_session and villager.since < now {
+      ready.push(Guest { musician: villager.musician, arrived: villager.since })
+    }
+  }
+
+  ready
+}
+
+pub fn Evening.is_last_beat(self) -> Bool {
+  @is_last_bar and @now % beats_per_bar == beats_per_bar - 1
+}
+
+// Every bar of the evening, if the layout stays as it is from now on.
+pub fn Evening.forecast(self) -> List<Bar> {
+  var future = copy self
+  while not future.is_last_bar { future.advance() }
+  future.bars
+}
+
+// The evening begins at seven o'clock.
+pub fn clock_time(beat: Int) -> Text { "{(6 + beat / 60) % 12 + 1}:{(beat % 60).zero_pad(2)}" }

@@ -1,0 +1,135 @@
+import random
+import ./grid { Side }
+import ./layout { Layout, Tool }
+import ./plans { network_of, one_village, shared_line }
+import ./valley
+
+expect [0, 65, 300, 361].map(clock_time) == ["7:00", "8:05", "12:00", "1:01"]
+
+// The times between which a musician plays.
+fn visits(bars: [Bar], name: Str) -> List<Text> {
+  var found = List<Text>(), joined: Int? = none
+  for index, bar in bars {
+    is_playing = bar.players.any(player => player.name() == name)
+    if is_playing and joined is none { joined = index }
+    if not is_playing and joined.take() is some(first) {
+      found.push("{clock_time(first * 4)}-{clock_time(index * 4)}")
+    }
+  }
+
+  found
+}
+
+fn evening_at(plan: [Text], beat: Int) -> Evening {
+  var evening = Evening(network_of(plan))
+  for _ in 0..beat { evening.advance() }
+  evening
+}
+
+test "with no railway, the bassist plays alone until eleven" {
+  bars = evening_at([], 0).forecast()
+  expect bars.size == 61 and bars.all(bar => bar.players == [bassist] and bar.soloist == bassist)
+}
+
+// Five sections take ten minutes. The train leaves the junction at 7:14, is home at 7:24, rests
+// until 7:40 and is back at 7:50. By then Nell has begun a solo, which ends at 8:04.
+test "a musician joins on the bar after arriving, and the train home waits for her solo" {
+  expect evening_at(one_village, 9).service.villagers[0].place == :riding_out(0)
+  expect evening_at(one_village, 10).service.villagers[0].place == :at_session
+  expect visits(evening_at(one_village, 0).forecast(), "Nell")
+    == ["7:12-8:04", "8:44-9:24", "10:04-10:44"]
+}
+
+test "a longer line means a later and longer visit" {
+  plan: List<Text> = ["", "", "..A==", ".a..=", "....=", "....====", ""]
+  expect visits(evening_at(plan, 0).forecast(), "Nell")[0] == "7:20-8:20"
+}
+
+test "a train that shares a line comes once the other has cleared it" {
+  bars = evening_at(shared_line, 0).forecast()
+  expect visits(bars, "Otis")[0].starts_with("7:28-")
+  expect bars[..6].map(bar => bar.held_trains) == [0, 0, 1, 1, 1, 0]
+}
+
+test "a fourth villager waits for the next train, and takes over from the other three" {
+  bars = evening_at(["", "", "", ".b", ".ca", "..dA===="], 0).forecast()
+  expect bars[3].players.map(it => it.name()) == ["Walter", "Nell", "Otis", "Ida"]
+  expect visits(bars, "Nell")[0] == "7:12-8:04" and visits(bars, "Joss")[0].starts_with("7:52-")
+}
+
+const broken_line: List<Text> = ["", "", "", "", "..a", "...A==.="]
+
+test "lifting the track under a train sends its passengers home" {
+  var evening = evening_at(one_village, 5)
+  evening.rebuild(network_of(broken_line))
+  expect evening.service.railway.trains.is_empty() and visits(evening.forecast(), "Nell") == []
+}
+
+test "a stranded musician plays until closing time, unless the line is mended" {
+  var evening = evening_at(one_village, 20)
+  evening.rebuild(network_of(broken_line))
+  expect visits(evening.forecast(), "Nell") == ["7:12-11:00"]
+  evening.rebuild(network_of(one_village))
+  expect visits(evening.forecast(), "Nell")[0] == "7:12-7:36"
+}
+
+test "a musician whose cottage is lifted finishes the bar" {
+  var evening = evening_at(one_village, 21)
+  evening.rebuild(network_of([]))
+  expect visits(evening.forecast(), "Nell") == ["7:12-7:24"]
+}
+
+test "a village that's joined after the last train still gets one visit" {
+  var evening = evening_at([], 231)
+  evening.rebuild(network_of(one_village))
+  expect visits(evening.forecast(), "Nell") == ["11:04-11:44"]
+}
+
+// Drags a tool about at random. Track starts from a platform, so that most halts get a line.
+fn scribble(edit layout: Layout, edit rng: random.Rng, tool: Tool, length: Int) {
+  var cell = grid.cells[rng.below(grid.cells.size)]
+  if tool == :track { cell = valley.approach(Side.all[rng.below(4)]) }
+  for _ in 0..length {
+    if layout.refusal(tool, cell) is none { layout.apply(tool, cell) }
+    cell = cell.beside(Side.all[rng.below(4)])
+  }
+}
+
+// Checks the brief's rules from the log alone, without the band's own record of who has waited.
+fn expect_fair_solos(bars: [Bar]) {
+  var waited = Map<Musician, Int>()
+  for index, bar in bars {
+    soloist = bar.soloist else panic("the bassist is always there")
+    waited = Map.of(bar.players, player => (player, waited.get(player) else 0))
+    if index % 4 == 0 or bar.soloist != bars[index - 1].soloist {
+      expect waited.get(soloist) == waited.values().max()
+    }
+
+    for player in bar.players { waited.get_or_insert(player, 0) += 1 }
+    waited[soloist] = 0
+  }
+}
+
+test "however the layout is changed under the trains, everyone plays and gets home" {
+  var rng = random.new(each(0..60)), layout = Layout()
+  for _ in 0..4 { scribble(edit layout, edit rng, :track, 60) }
+  for _ in 0..30 {
+    scribble(edit layout, edit rng, if rng.chance(0.4) { :halt } else { :cottage }, 3)
+  }
+
+  var evening = Evening(Network(layout))
+  while not evening.is_last_bar {
+    evening.advance()
+    expect evening.now < 2000
+    if evening.now < 150 and rng.chance(0.3) {
+      scribble(edit layout, edit rng, Tool.all[rng.below(4)], 8)
+      evening.rebuild(Network(layout))
+    }
+  }
+
+  expect_fair_solos(evening.bars)
+  for cottage in evening.service.network.cottages {
+    has_played = evening.bars.any(bar => bar.players.has(cottage.tenant))
+    expect has_played or evening.service.network.route_for(cottage) is none
+  }
+}

@@ -1,0 +1,177 @@
+// The passenger service, which decides when each train leaves and who is on it. Times are in beats
+// since the evening began.
+//
+// A musician stays at the session while their train goes home, rests and comes back. So a longer
+// line means a later arrival and a longer visit.
+import ./band { Band }
+import ./layout { HaltNumber }
+import ./musician { Musician }
+import ./network { Network }
+import ./railway { Railway, Train }
+
+pub const seats = 3
+pub const rest_at_halt = 16
+
+// After this, only those who haven't been yet may set out for the session.
+pub const last_train = 180
+
+// At this time, those whose line has been cut give up and walk home.
+pub const closing_time = 240
+
+pub type Place = home | riding_out(HaltNumber) | at_session | riding_home(HaltNumber)
+
+pub data Villager { musician: Musician, place: Place = :home, since: Int, has_been: Bool = false }
+
+fn Villager.go(edit self, place: Place, now: Int) {
+  @place = place
+  @since = now
+  if place == :at_session { @has_been = true }
+}
+
+pub fn Villager.is_aboard(self, train: Train) -> Bool {
+  @place == :riding_out(train.halt) or @place == :riding_home(train.halt)
+}
+
+pub type Service {
+  pub readonly network: Network,
+  pub readonly railway: Railway,
+  pub readonly villagers: List<Villager>,
+}
+
+pub fn Service.new(network: Network) -> Service {
+  var service = Service { network, railway: Railway(), villagers: [] }
+  service.rebuild(network, 0)
+  service
+}
+
+pub fn Service.villager(self, musician: Musician) -> Villager? {
+  @villagers.first_where(villager => villager.musician == musician)
+}
+
+pub spec fn nobody_left(before: [Villager], after: [Villager]) -> Bool {
+  after.size >= before.size
+    and every i, villager in before { villager.place != :at_session or after[i] == villager }
+}
+
+// Carries on over a changed layout. A train whose line is broken is lifted back to its halt, as on
+// any model railway, and its passengers go home.
+pub fn Service.rebuild(edit self, network: Network, now: Int) {
+  claim nobody_left(old @villagers, @villagers)
+
+  @network = network
+  @railway.retain(train => network.is_intact(train.halt, train.route))
+  for edit villager in @villagers {
+    is_riding = villager.place is :riding_out(_) | :riding_home(_)
+    has_train = @railway.trains.any(train => villager.is_aboard(train))
+    if is_riding and not has_train { villager.go(:home, now) }
+  }
+
+  newcomers = network.cottages.filter(cottage => @villager(cottage.tenant) is none)
+  @villagers.append(newcomers.map(cottage => Villager { musician: cottage.tenant, since: now }))
+  supply_trains(edit @railway, network, now)
+}
+
+// Gives each joined halt a train. One that's out keeps its old route until it's home again.
+fn supply_trains(edit railway: Railway, network: Network, now: Int) {
+  for halt in network.halts {
+    route = halt.route else continue
+    match railway.train(halt.number) {
+      none => railway.add(halt.number, route, now - rest_at_halt)
+      some(train) if train.leg == :at_halt and train.route != route => {
+        railway.retain(other => other.halt != halt.number)
+        railway.add(halt.number, route, train.leg_began)
+      }
+      else => {}
+    }
+  }
+}
+
+// Moves every train on by a section, and sets down the passengers of those that arrive.
+pub fn Service.run_trains(edit self, now: Int) {
+  claim nobody_left(old @villagers, @villagers)
+
+  for index in 0..@railway.trains.size { @start_from_halt(index, now) }
+
+  // Homebound trains free their sections first, and then the one that set out earliest is served.
+  var order = List.filled_by(@railway.trains.size, i => i)
+  order.sort_by(i => (@railway.trains[i].leg != :homebound, @railway.trains[i].leg_began))
+  for index in order { @railway.move(index, now) }
+
+  for edit villager in @villagers {
+    train = @railway.trains.first_where(train => villager.is_aboard(train)) else continue
+    if train.leg == :at_junction { villager.go(:at_session, now) }
+    if train.leg == :at_halt { villager.go(:home, now) }
+  }
+
+  supply_trains(edit @railway, @network, now)
+}
+
+// A rested train sets out if it has anyone to bring or to fetch.
+fn Service.start_from_halt(edit self, index: Size, now: Int) {
+  claim nobody_left(old @villagers, @villagers)
+
+  train = @railway.trains[index]
+  if train.leg != :at_halt or now < train.leg_began + rest_at_halt { return }
+
+  passengers = @queue(train.halt, it => it.place == :home and it.may_set_out(now))
+  to_fetch = @queue(train.halt, it => it.place == :at_session)
+  if passengers.is_empty() and to_fetch.is_empty() { return }
+
+  for edit villager in @villagers {
+    if villager.place == :home and passengers.has(villager.musician) {
+      villager.go(:riding_out(train.halt), now)
+    }
+  }
+
+  @railway.send_out(index, now)
+}
+
+pub fn Villager.may_set_out(self, now: Int) -> Bool { now <= last_train or not @has_been }
+
+// Those of a halt's villagers who get a seat. Whoever has been where they are longest goes first.
+fn Service.queue(self, halt: HaltNumber, is_waiting: fn(Villager) -> Bool) -> List<Musician> {
+  var waiting = @villagers.filter(it => is_waiting(it) and @halt_of(it.musician) == halt)
+  waiting.sort_by(villager => villager.since)
+  waiting.truncate(seats)
+  waiting.map(villager => villager.musician)
+}
+
+// The musician's halt, if it has trains.
+pub fn Service.halt_of(self, musician: Musician) -> HaltNumber? {
+  cottage = try @network.cottages.first_where(cottage => cottage.tenant == musician)
+  if @network.route_for(cottage) is none { none } else { cottage.halt }
+}
+
+// This is the only way that anyone leaves the session, and it's called on each bar line.
+pub fn Service.see_people_off(edit self, band: Band, now: Int) {
+  for index in 0..@railway.trains.size { @start_from_junction(index, band, now) }
+
+  @villagers.retain(it => @network.cottages.any(cottage => cottage.tenant == it.musician))
+  if now < closing_time { return }
+  for i in 0..@villagers.size {
+    is_stranded = @villagers[i].place == :at_session and @halt_of(@villagers[i].musician) is none
+    if is_stranded { @villagers[i].go(:home, now) }
+  }
+}
+
+// A train takes home those who were there before it came, and waits if one of them is soloing.
+fn Service.start_from_junction(edit self, index: Size, band: Band, now: Int) {
+  train = @railway.trains[index]
+  if train.leg != :at_junction or train.leg_began == now { return }
+
+  passengers = @queue(train.halt, it => it.place == :at_session and it.since < train.leg_began)
+  if passengers.any(musician => band.is_in_mid_solo(musician, now)) { return }
+
+  for edit villager in @villagers {
+    if passengers.has(villager.musician) { villager.go(:riding_home(train.halt), now) }
+  }
+
+  @railway.send_home(index, now)
+}
+
+// Whether every train is back, and nobody is left to bring or to fetch.
+pub fn Service.has_finished(self, now: Int) -> Bool {
+  now >= closing_time
+    and @railway.trains.all(train => train.leg == :at_halt)
+    and @villagers.all(it => it.place == :home and (it.has_been or @halt_of(it.musician) is none))
+}
