@@ -1,0 +1,10 @@
+.baseboard {
+  border: 6px solid #6d4830;
+  border-radius: 12px;
+  box-shadow: 0 4px 0 #432b1c, 0 12px 28px #0007;
+  overflow: auto hidden;
+}
+
+/* On a phone the board scrolls sideways, so that its squares stay large enough for a finger. */
+.layers { display: grid; min-width: 640px; user-select: none; }
+svg { grid-area: 1 / 1; display: block; width: 100%; }
