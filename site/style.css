@@ -27,7 +27,7 @@
 .livery-6 { --livery: #4c5b6e; }
 .livery-7 { --livery: #7c2d3a; }
 
-body { background: var(--night); color: var(--cream); }
+html, body, main { background: var(--night); color: var(--cream); }
 
 /* The model is as wide as it can be while the stage and the whole board fit in the window. */
 main {

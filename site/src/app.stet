@@ -1,13 +1,14 @@
+import widgets/toasts
 import ./board/board { Board }
-import ./rules/layout { Layout }
-import ./rules/network { Network }
-import ./rules/samples
+import ./panels/toolbar { Toolbar }
 
 view Page() {
   <main class="dark">
     <header class="masthead"><h1>"Last Train " <em>"to the"</em> " Jam"</h1></header>
     <div class="model">
-      <Board network={Network(Layout.from_plan(samples.first_village))}/>
+      <Toolbar/>
+      <Board/>
     </div>
+    <toasts.ToastList/>
   </main>
 }

@@ -6,5 +6,5 @@
 }
 
 /* On a phone the board scrolls sideways, so that its squares stay large enough for a finger. */
-.layers { display: grid; min-width: 640px; user-select: none; }
-svg { grid-area: 1 / 1; display: block; width: 100%; }
+#board { display: grid; min-width: 640px; user-select: none; touch-action: none; cursor: crosshair; }
+svg { grid-area: 1 / 1; display: block; width: 100%; pointer-events: none; will-change: transform; }

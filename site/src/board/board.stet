@@ -1,27 +1,41 @@
-// The model railway, seen from above.
-import ../rules/network { Network }
+// The model railway, seen from above. What moves is on its own layer, so the scenery isn't redrawn.
+import ../rules/grid { Cell }
+import ../state/workshop
 import ./buildings { Buildings, Footpaths, Forecourt, Names }
-import ./geometry
+import ./cursor { Cursor }
+import ./geometry { height, width }
 import ./landscape { Features, Terrain }
 import ./track { Track }
 
-pub view Board(network: Network) {
+pub view Board() {
   <div class="baseboard">
-    <div class="layers">
-      <svg
-        class="scenery"
-        viewBox="0 0 {geometry.width} {geometry.height}"
-        role="img"
-        aria-label="The valley"
-      >
+    <div
+      id="board"
+      on.pointerdown={if event.button == 0 { workshop.press(event.id, cell_under(event)) }}
+      on.pointermove={workshop.point(event.id, cell_under(event))}
+      on.pointerup={workshop.release(event.id)}
+      on.pointercancel={workshop.cancel(event.id)}
+      on.pointerleave={workshop.leave()}
+    >
+      <svg viewBox="0 0 {width} {height}" aria-hidden="true">
         <Terrain/>
         <Forecourt/>
-        <Footpaths network={network}/>
-        <Features layout={network.layout}/>
-        <Track network={network}/>
-        <Buildings network={network}/>
-        <Names network={network}/>
+        <Footpaths network={workshop.joined}/>
+        <Features layout={workshop.built}/>
+        <Track network={workshop.joined}/>
+        <Buildings network={workshop.joined}/>
+      </svg>
+      <svg viewBox="0 0 {width} {height}" role="img" aria-label="The valley">
+        <Names network={workshop.joined}/>
+        <Cursor/>
       </svg>
     </div>
   </div>
+}
+
+// A drag may go on past the edge, where it gives a square that's just off the board.
+fn cell_under(event: PointerEvent) -> Cell {
+  column = (event.x / event.width * F64(grid.columns)).floor()
+  row = (event.y / event.height * F64(grid.rows)).floor()
+  Cell(column.to_int_clamped(-1, grid.columns), row.to_int_clamped(-1, grid.rows))
 }

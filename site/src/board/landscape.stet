@@ -38,9 +38,14 @@ fn patch(ground: Ground) -> Text {
   var path = ""
   for cell in grid.cells.filter(cell => ground_at(cell) == ground) {
     var ends = Side.all.map(side => cell.beside(side)).filter(next => runs_on(ground, next))
-    (east, south) = (cell.beside(:east), cell.beside(:south))
-    is_block = [east, south, east.beside(:south)].all(next => runs_on(ground, next))
-    ends.push(if is_block { east.beside(:south) } else { cell })
+    ends.push(cell)
+
+    // A diagonal fills the middle of a block of four.
+    for next in [cell.beside(:east), cell.beside(:west)] {
+      block = [next, cell.beside(:south), next.beside(:south)]
+      if block.all(other => runs_on(ground, other)) { ends.push(next.beside(:south)) }
+    }
+
     for end in ends { path.add("M{center(cell).pair()}L{center(end).pair()}") }
   }
 

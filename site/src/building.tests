@@ -1,0 +1,58 @@
+import test_tabs { css, open_blank_tab, open_tab }
+import ./steps { drag, halts, point, tenants, use_tool }
+
+with test_tabs
+
+test "one quick drag from the halt into the junction joins them, with no complaint" {
+  tab = open_tab("/")
+  drag(tab, [(3, 5), (8, 5)])
+  expect halts(tab) == ["Fiddlers Green"] and tab.count(css(".toast")) == 0
+  expect (tab.attribute(css(".ballast"), "d") else "").contains("M360 330L420 330")
+  use_tool(tab, "Lift", 6, 5)
+  expect halts(tab) == ["Fiddlers Green", "no line"]
+  expect not (tab.attribute(css(".ballast"), "d") else "").contains("M360 330L420 330")
+}
+
+test "a cottage gets the tenant that was promised, who then needs a halt" {
+  tab = open_tab("/")
+  tab.click("Cottage")
+  point(tab, 16, 6)
+  expect tab.is_visible("A horn player would live here.")
+  drag(tab, [(16, 6)])
+  expect tab.attribute(css(".cottage.horn"), "transform") == "translate(990 390)"
+  expect tenants(tab) == ["Nell", "Otis", "no halt"]
+  use_tool(tab, "Halt", 15, 5)
+  expect tenants(tab) == ["Nell", "Otis"]
+}
+
+test "a refused piece is explained, and changes nothing" {
+  tab = open_tab("/")
+  use_tool(tab, "Cottage", 11, 1)
+  expect tab.is_visible("Musicians only settle beside woods, water or hills.")
+  use_tool(tab, "Halt", 2, 4)
+  expect tab.is_visible("Something is already there. Lift it first.")
+  expect tenants(tab) == ["Nell"] and tab.count(css(".halt")) == 1
+}
+
+test "dragging a building puts down just one, where it's let go" {
+  tab = open_tab("/")
+  tab.click("Halt")
+  drag(tab, [(11, 1), (12, 1), (12, 2)])
+  expect tab.count(css(".halt")) == 2
+  expect tab.attribute(css(".halt.livery-1"), "transform") == "translate(750 150)"
+}
+
+test "a second finger doesn't join in a stroke, and an interrupted stroke is taken back" {
+  tab = open_blank_tab()
+  tab.add_touch_screen()
+  tab.visit("/")
+  side = tab.bounding_box(css("#board")).width / 19.0
+  tab.finger_down(css("#board"), 5.5 * side, 5.5 * side)
+  tab.finger_down(css("#board"), 6.5 * side, 5.5 * side, finger: 2)
+  tab.finger_move(css("#board"), 7.5 * side, 5.5 * side, finger: 2)
+  expect halts(tab) == ["Fiddlers Green", "no line"]
+  tab.finger_move(css("#board"), 7.5 * side, 5.5 * side)
+  expect halts(tab) == ["Fiddlers Green"]
+  tab.cancel_touch()
+  expect halts(tab) == ["Fiddlers Green", "no line"]
+}

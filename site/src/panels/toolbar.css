@@ -1,0 +1,11 @@
+.toolbar { display: flex; align-items: center; gap: 4px; min-height: 38px; }
+.tools { display: flex; gap: 4px; }
+.tools button[aria-pressed="true"] { background: var(--cream); color: var(--night); }
+.advice { flex: 1; margin: 0 8px; font-size: 0.82rem; line-height: 1.2; color: var(--faint); }
+
+@media (max-width: 700px) {
+  .toolbar { flex-wrap: wrap; }
+  .tools { width: 100%; }
+  .tools button { flex: 1; padding-inline: 6px; }
+  .advice { margin-left: 0; min-height: 3.6em; align-content: center; }
+}

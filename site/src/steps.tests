@@ -1,0 +1,25 @@
+// Steps that the page's tests share. A square is given by its column and row.
+import test_tabs { BrowserTab, css }
+
+pub fn point(tab: BrowserTab, column: Int, row: Int) {
+  side = tab.bounding_box(css("#board")).width / 19.0
+  tab.point_at(css("#board"), (F64(column) + 0.5) * side, (F64(row) + 0.5) * side)
+}
+
+pub fn drag(tab: BrowserTab, squares: [(Int, Int)]) {
+  for i, (column, row) in squares {
+    point(tab, column, row)
+    if i == 0 { tab.pointer_down() }
+  }
+
+  tab.pointer_up()
+}
+
+pub fn use_tool(tab: BrowserTab, tool: Str, column: Int, row: Int) {
+  tab.click(tool)
+  drag(tab, [(column, row)])
+}
+
+pub fn halts(tab: BrowserTab) -> List<Text> { tab.texts(css(".halt-name text")) }
+
+pub fn tenants(tab: BrowserTab) -> List<Text> { tab.texts(css(".tenant-name text")) }
