@@ -1,10 +1,11 @@
 import widgets/toasts
 import ./board/board { Board }
+import ./panels/masthead { Masthead }
 import ./panels/toolbar { Toolbar }
 
 view Page() {
   <main class="dark">
-    <header class="masthead"><h1>"Last Train " <em>"to the"</em> " Jam"</h1></header>
+    <Masthead/>
     <div class="model">
       <Toolbar/>
       <Board/>

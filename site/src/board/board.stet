@@ -1,11 +1,13 @@
 // The model railway, seen from above. What moves is on its own layer, so the scenery isn't redrawn.
 import ../rules/grid { Cell }
+import ../state/session
 import ../state/workshop
 import ./buildings { Buildings, Footpaths, Forecourt, Names }
 import ./cursor { Cursor }
 import ./geometry { height, width }
 import ./landscape { Features, Terrain }
 import ./track { Track }
+import ./trains { Trains }
 
 pub view Board() {
   <div class="baseboard">
@@ -26,6 +28,7 @@ pub view Board() {
         <Buildings network={workshop.joined}/>
       </svg>
       <svg viewBox="0 0 {width} {height}" role="img" aria-label="The valley">
+        <Trains service={session.tonight.service}/>
         <Names network={workshop.joined}/>
         <Cursor/>
       </svg>

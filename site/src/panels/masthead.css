@@ -1,0 +1,2 @@
+.controls { display: flex; gap: 6px; }
+.primary { flex: 1; }

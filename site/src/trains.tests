@@ -1,0 +1,30 @@
+import test_tabs { BrowserTab, css, open_tab, wait }
+import ./steps { drag }
+
+with test_tabs
+
+// The column that the middle of the only engine is over.
+fn engine_column(tab: BrowserTab) -> F64 {
+  transform = tab.attribute(css(".engine"), "transform") else panic("there's no engine")
+  (x, _) = transform.replace("translate(", "").cut(' ')
+  ((x.to_float() else panic("the transform has another form")) / 60.0).floor()
+}
+
+test "a joined halt gets a train, which carries its fiddler a square a second" {
+  tab = open_tab("/")
+  tab.set_frame_rate(4)
+  expect tab.count(css(".train")) == 0
+  drag(tab, [(4, 5), (7, 5)])
+  expect engine_column(tab) == 3.0
+
+  // The train sets out on the next half bar.
+  tab.click("Play")
+  wait(3s)
+  expect engine_column(tab) == 5.0 and tab.count(css(".passenger.fiddle")) == 1
+  tab.click("Pause")
+  wait(10s)
+  expect engine_column(tab) == 5.0
+  tab.click("Play")
+  wait(3500ms)
+  expect engine_column(tab) == 8.0 and tab.count(css(".passenger")) == 0
+}
