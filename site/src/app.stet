@@ -2,6 +2,9 @@ import widgets/toasts
 import ./board/board { Board }
 import ./panels/masthead { Masthead }
 import ./panels/toolbar { Toolbar }
+import ./state/speaker { Speaker, WebAudio }
+
+with Speaker = WebAudio {}
 
 view Page() {
   <main class="dark">

@@ -18,7 +18,6 @@ test "a joined halt gets a train, which carries its fiddler a square a second" {
   expect engine_column(tab) == 3.0
 
   // The train sets out on the next half bar.
-  tab.click("Play")
   wait(3s)
   expect engine_column(tab) == 5.0 and tab.count(css(".passenger.fiddle")) == 1
   tab.click("Pause")

@@ -15,7 +15,10 @@ pub view Board() {
       id="board"
       on.pointerdown={if event.button == 0 { workshop.press(event.id, cell_under(event)) }}
       on.pointermove={workshop.point(event.id, cell_under(event))}
-      on.pointerup={workshop.release(event.id)}
+      on.pointerup={
+        workshop.release(event.id)
+        session.start_once()
+      }
       on.pointercancel={workshop.cancel(event.id)}
       on.pointerleave={workshop.leave()}
     >

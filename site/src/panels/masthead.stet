@@ -13,6 +13,14 @@ pub view Masthead() {
       <button on.click={session.skip_to_next_evening()}>
         <Icon name={icons.skip_forward}/>"Next evening"
       </button>
+      <button
+        class="icon"
+        aria-label="Mute"
+        aria-pressed={session.is_muted}
+        on.click={session.toggle_mute()}
+      >
+        <Icon name={if session.is_muted { icons.volume_x } else { icons.volume_2 }}/>
+      </button>
     </div>
   </header>
 }

@@ -22,3 +22,9 @@ const names: List<Text> = [
 ]
 
 pub fn Musician.name(self) -> Text { names[@number] }
+
+// Where the musician stands, from -6 on the left to 6 on the right. The bassist is in the middle.
+pub fn Musician.spot(self) -> Int {
+  if self == bassist { return 0 }
+  (@number / 2 + 1) * if @number % 2 == 0 { -1 } else { 1 }
+}

@@ -1,6 +1,8 @@
 // The evening that's being played, and the clock that drives it.
+import ../music/cues { cues_of_beat }
 import ../music/tunes
 import ../rules/evening { Evening }
+import ./speaker { Speaker }
 import ./workshop
 
 var evenings_played = 0
@@ -9,10 +11,12 @@ live beat_length = 1m / @tune.beats_a_minute
 
 pub var tonight = Evening(workshop.joined)
 pub var is_playing = false
+pub var is_muted = false
 pub var has_started = false
 
 var beat_began = Clock.monotonic()
 var into_beat = 0s
+var has_sounded_beat = false
 
 // The time in beats, which moves smoothly for the sake of the pictures.
 pub live time = F64(@tonight.now) + min(@into_beat.float_seconds() / @tune.beat_seconds(), 0.999)
@@ -22,13 +26,30 @@ pub fn play() {
   @is_playing = true
   @has_started = true
   @beat_began = Clock.monotonic() - @into_beat
+  sound_beat()
+}
+
+// The first thing that's built starts the band, but after that a pause is the player's own choice.
+pub fn start_once() {
+  if not @has_started { play() }
+}
+
+fn pause() {
+  @is_playing = false
+  Speaker.hush()
 }
 
 pub fn toggle() {
-  if @is_playing { @is_playing = false } else { play() }
+  if @is_playing { pause() } else { play() }
+}
+
+pub fn toggle_mute() {
+  @is_muted = not @is_muted
+  Speaker.hush()
 }
 
 pub fn skip_to_next_evening() {
+  Speaker.hush()
   begin_next_evening()
   @beat_began = Clock.monotonic()
   begin_beat()
@@ -39,7 +60,19 @@ fn begin_next_evening() {
   @tonight = Evening(workshop.joined)
 }
 
-fn begin_beat() { @into_beat = 0s }
+fn begin_beat() {
+  @into_beat = 0s
+  @has_sounded_beat = false
+  if @is_playing { sound_beat() }
+}
+
+fn sound_beat() {
+  if @has_sounded_beat { return }
+  @has_sounded_beat = true
+  if not @is_muted {
+    Speaker.play_beat(cues_of_beat(@tonight, @tune), @tune.beat_seconds())
+  }
+}
 
 // A timer keeps the beat, since a hidden tab gets no frames, and the band should play on there.
 task keep_time {

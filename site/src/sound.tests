@@ -1,0 +1,81 @@
+import test_tabs { open_tab, wait }
+import ./music/cues { Cue }
+import ./state/speaker { Speaker }
+import ./steps { drag }
+
+// Writes down the initials of those who start a note in each beat.
+data Listener { beats: List<Text> = [], cues: List<Cue> = [], is_hushed: Bool = true }
+
+Listener is Speaker {
+  fn play_beat(edit self, cues: [Cue], _beat_seconds: F64) {
+    var initials = ""
+    for player in Set.of(cues.map(cue => cue.player)) { initials.add(player.name().first_bytes(1)) }
+    @beats.push(initials)
+    @cues.extend(cues)
+    @is_hushed = false
+  }
+
+  fn hush(edit self) { @is_hushed = true }
+}
+
+test "nothing sounds until Play, and then the bassist walks at two beats a second"
+    with test_tabs, Speaker = Listener {} {
+  tab = open_tab("/")
+  wait(2s)
+  expect Speaker.beats == []
+  tab.click("Play")
+  wait(1700ms)
+  expect Speaker.cues.map(cue => cue.sound)
+    == [:bass(41), :bass(45), :bass(48), :bass(50), :bass(48)]
+  expect Speaker.cues.map(cue => cue.delay.round_to(2)) == [0.0, 0.32, 0.0, 0.0, 0.32]
+  expect Speaker.cues.map(cue => cue.seconds.round_to(2)) == [0.5, 0.18, 0.5, 0.32, 0.18]
+}
+
+test "Pause and Mute cut the sound, and no beat is played twice"
+    with test_tabs, Speaker = Listener {} {
+  tab = open_tab("/")
+  tab.click("Play")
+  wait(700ms)
+  tab.click("Pause")
+  wait(5s)
+  expect Speaker.is_hushed and Speaker.beats.size == 2
+  tab.click("Play")
+  wait(400ms)
+  expect not Speaker.is_hushed and Speaker.beats.size == 3
+  tab.click("Mute")
+  wait(2s)
+  expect Speaker.is_hushed and Speaker.beats.size == 3
+  tab.click("Mute")
+  wait(500ms)
+  expect Speaker.beats.size == 4
+}
+
+// The train sets out on beat 2 and arrives on the bar line at 12, so Nell comes in on the next.
+test "the first piece of track starts the band, and the fiddler is heard only while she's there"
+    with test_tabs, Speaker = Listener {} {
+  tab = open_tab("/")
+  tab.set_frame_rate(1)
+  drag(tab, [(4, 5), (7, 5)])
+  wait(40s)
+  expect Speaker.beats.find_where(beat => beat.contains("N")) == 16
+  expect (Speaker.beats.find_last_where(beat => beat.contains("N")) else 0) / 4 == 15
+}
+
+test "the band plays on in a hidden tab" with test_tabs, Speaker = Listener {} {
+  tab = open_tab("/")
+  tab.click("Play")
+  tab.hide()
+  wait(2200ms)
+  expect Speaker.beats.size == 5
+}
+
+test "the real speaker takes every step without complaint" with test_tabs {
+  test_tabs.browser_only()
+  tab = open_tab("/")
+  for step in ["Play", "Mute", "Mute", "Next evening", "Pause"] {
+    tab.click(step)
+    wait(600ms)
+  }
+
+  expect tab.browser_messages() == []
+}
