@@ -2,6 +2,7 @@ import widgets/toasts
 import ./board/board { Board }
 import ./panels/masthead { Masthead }
 import ./panels/toolbar { Toolbar }
+import ./stage/stage { Stage }
 import ./state/speaker { Speaker, WebAudio }
 
 with Speaker = WebAudio {}
@@ -10,6 +11,7 @@ view Page() {
   <main class="dark">
     <Masthead/>
     <div class="model">
+      <Stage/>
       <Toolbar/>
       <Board/>
     </div>

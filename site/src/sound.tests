@@ -70,9 +70,10 @@ test "the band plays on in a hidden tab" with test_tabs, Speaker = Listener {} {
 }
 
 test "the real speaker takes every step without complaint" with test_tabs {
-  test_tabs.browser_only()
+  // Dragging needs a layout, so this runs in Chromium, which has Web Audio.
   tab = open_tab("/")
-  for step in ["Play", "Mute", "Mute", "Next evening", "Pause"] {
+  drag(tab, [(4, 5), (7, 5)])
+  for step in ["Mute", "Mute", "Next evening", "Pause"] {
     tab.click(step)
     wait(600ms)
   }

@@ -21,6 +21,9 @@ var has_sounded_beat = false
 // The time in beats, which moves smoothly for the sake of the pictures.
 pub live time = F64(@tonight.now) + min(@into_beat.float_seconds() / @tune.beat_seconds(), 0.999)
 
+// Night falls over the first two and a half hours.
+pub live darkness = min(F64(@tonight.now) / 150.0, 1.0)
+
 pub fn play() {
   if @is_playing { return }
   @is_playing = true

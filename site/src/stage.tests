@@ -1,0 +1,23 @@
+import test_tabs { css, wait }
+import ./steps { drag }
+
+with test_tabs
+
+test "a fiddler walks on, takes the spotlight in her turn, and goes with her train" {
+  tab = test_tabs.open_tab("/")
+  tab.set_frame_rate(2)
+  drag(tab, [(4, 5), (7, 5)])
+  wait(5800ms)
+  expect tab.texts(css(".performer")) == ["Walter"]
+  wait(1s)
+  expect tab.texts(css(".performer.fiddle")) == ["Nell"]
+    and tab.texts(css(".soloist")) == ["Walter"]
+  wait(1500ms)
+  expect tab.texts(css(".soloist")) == ["Nell"]
+
+  // It's sixteen minutes past seven.
+  expect tab.attribute(css(".hour.hand"), "transform") == "rotate(218)"
+  expect tab.attribute(css(".minute.hand"), "transform") == "rotate(96)"
+  wait(25s)
+  expect tab.texts(css(".performer")) == ["Walter"] and tab.count(css(".passenger")) == 1
+}

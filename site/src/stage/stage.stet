@@ -1,0 +1,78 @@
+// The band, seen from across the tracks.
+import math { pi }
+import ../music/score { notes_of_bar }
+import ../rules/band { beats_per_bar }
+import ../rules/musician { Musician, bassist }
+import ../rules/service { Villager }
+import ../state/session
+import ./backdrop { Platform, Sky, StationClock, height, width }
+import ./figure { Figure }
+import ./gesture { gesture_at }
+
+const spacing = 72.0
+const beats_to_walk = 1.8
+
+live notes = notes_of_bar(session.tonight, session.tune)
+
+pub view Stage() {
+  <div class="stage">
+    <svg viewBox="0 0 {width} {height}" aria-hidden="true"><Sky darkness={session.darkness}/></svg>
+    <svg viewBox="0 0 {width} {height}" role="img" aria-label="The band on the platform">
+      <Platform/>
+      <StationClock minutes_past_seven={session.tonight.now}/>
+      <Performer musician={bassist} away={0.0}/>
+      for i, villager in session.tonight.service.villagers key i {
+        away = distance_from_spot(villager, session.time) else continue
+        <Performer musician={villager.musician} away={away}/>
+      }
+    </svg>
+  </div>
+}
+
+// This goes from 1 to 0 as a musician walks on, and back as they leave. It's none once they've
+// gone.
+fn distance_from_spot(villager: Villager, time: F64) -> F64? {
+  walked = (time - F64(villager.since)) / beats_to_walk
+  match villager.place {
+    :at_session => max(1.0 - walked, 0.0)
+    :riding_home(_) if walked < 1.0 => walked
+    else => none
+  }
+}
+
+view Performer(musician: Musician, away: F64) {
+  live own_notes = @notes.filter(note => note.player == musician)
+  live is_soloist = session.tonight.band.solo?.musician == musician
+  live x = F64(width / 2) + spacing * (F64(musician.spot()) + F64(musician.spot()).sign() * away)
+  live sway = (session.time * pi).sin() * if @is_soloist { 5.0 } else { 2.0 }
+
+  <g
+    class="performer {musician.instrument.name}"
+    class.soloist={@is_soloist}
+    transform="translate({@x} 170)"
+    opacity={1.0 - away * away}
+  >
+    <path class="spotlight" d="M-7 -150h14l43 148a50 8 0 0 1 -100 0z"/>
+    <g transform="translate(0 {-5.0 * (away * 4.0 * pi).sin().abs()}) scale(1.1)">
+      <Figure
+        musician={musician}
+        gesture={gesture_at(@own_notes, session.time.floor_mod(F64(beats_per_bar)))}
+        sway={@sway}
+      />
+    </g>
+    if @is_soloist { <RisingNotes/> }
+    <text class="name" y="25">{musician.name()}</text>
+  </g>
+}
+
+view RisingNotes() {
+  for i in 0..3 {
+    age = ((session.time + F64(i)) / 3.0).floor_mod(1.0)
+    x = 24.0 + 22.0 * age + 6.0 * (age * 7.0 + F64(i)).sin()
+    <path
+      class="quaver"
+      d="M{x} {-92.0 - 36.0 * age}a4 3 -20 1 1 -1.5 -3v-12q2 4 7 6q-3 1 -5.5 -1z"
+      opacity={(age * pi).sin()}
+    />
+  }
+}
