@@ -45,6 +45,13 @@ main {
 .model { grid-area: model; display: grid; grid-template-columns: minmax(0, 1fr); gap: 8px; align-content: start; }
 .masthead { grid-area: masthead; display: grid; gap: 10px; }
 
+aside { grid-area: notices; display: grid; grid-template-columns: minmax(0, 1fr); gap: 8px; align-content: start; }
+aside section { padding: 9px 12px; border-radius: 10px; background: var(--panel); }
+aside p { margin: 2px 0 0; font-size: 0.84rem; line-height: 1.35; }
+aside h2 { display: flex; justify-content: space-between; align-items: baseline; margin: 0; font-size: 1.1rem; }
+aside h2 small { font: 0.78rem var(--font-sans); color: var(--faint); }
+aside h2 .time { font-size: 1rem; font-weight: 700; font-variant-numeric: tabular-nums; color: var(--brass); }
+
 h1 { margin: 0; font-size: 1.9rem; line-height: 1.1; color: var(--brass); }
 h1 em { font-size: 0.7em; font-weight: 400; color: var(--cream); }
 

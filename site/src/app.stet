@@ -1,6 +1,8 @@
 import widgets/toasts
 import ./board/board { Board }
+import ./panels/bill { Bill }
 import ./panels/masthead { Masthead }
+import ./panels/now_playing { NowPlaying }
 import ./panels/toolbar { Toolbar }
 import ./stage/stage { Stage }
 import ./state/speaker { Speaker, WebAudio }
@@ -15,6 +17,10 @@ view Page() {
       <Toolbar/>
       <Board/>
     </div>
+    <aside>
+      <NowPlaying/>
+      <Bill/>
+    </aside>
     <toasts.ToastList/>
   </main>
 }

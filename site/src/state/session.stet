@@ -10,6 +10,7 @@ pub live tune = tunes.tunes[@evenings_played % tunes.tunes.size]
 live beat_length = 1m / @tune.beats_a_minute
 
 pub var tonight = Evening(workshop.joined)
+pub var forecast = Evening(workshop.joined).forecast()
 pub var is_playing = false
 pub var is_muted = false
 pub var has_started = false
@@ -61,6 +62,7 @@ pub fn skip_to_next_evening() {
 fn begin_next_evening() {
   @evenings_played += 1
   @tonight = Evening(workshop.joined)
+  @forecast = @tonight.forecast()
 }
 
 fn begin_beat() {
@@ -105,4 +107,5 @@ task follow_layout {
   restart on workshop.joined
 
   @tonight.rebuild(workshop.joined)
+  @forecast = @tonight.forecast()
 }

@@ -1,0 +1,42 @@
+import test_tabs { css, open_tab, wait }
+import ./steps { drag, use_tool }
+
+with test_tabs
+
+test "the bill forecasts a visit as soon as there's a line, and the evening bears it out" {
+  tab = open_tab("/")
+  tab.set_frame_rate(1)
+  chart = css(".bill .fiddle svg")
+  expect tab.attribute(chart, "aria-label") == "The fiddler isn't coming"
+  expect tab.texts(css(".activity")) == ["Soloing", "No line"]
+
+  drag(tab, [(4, 5), (7, 5)])
+  expect tab.attribute(chart, "aria-label")
+    == "The fiddler plays 7:16 to 8:04, 8:44 to 9:24, 10:04 to 10:44"
+  expect tab.texts(css(".fiddle .journey")) == ["10 min"]
+  expect tab.attribute(css(".fiddle .visit[x='4']"), "width") == "12"
+  expect tab.attribute(css(".fiddle .solo[x='12']"), "width") == "4"
+  expect tab.texts(css("div.hours span")) == ["7", "8", "9", "10", "11"]
+  expect tab.texts(css(".lineup")) == ["Bass alone. Walter has the solo, and Nell is next."]
+
+  wait(8200ms)
+  expect tab.texts(css(".time")) == ["7:16"]
+    and tab.attribute(css(".fiddle .now"), "d") == "M4 0v10"
+  expect tab.texts(css(".lineup")) == ["Duet. Nell has the solo, and Walter is next."]
+  use_tool(tab, "Lift", 6, 5)
+  expect tab.attribute(chart, "aria-label") == "The fiddler plays 7:16 to 11:00"
+}
+
+test "each evening is followed by another, with a new tune" {
+  tab = open_tab("/")
+  tab.set_frame_rate(1)
+  tab.click("Play")
+  wait(121s)
+  expect tab.texts(css(".lineup")) == ["Bass alone. Walter plays everyone goodnight."]
+  wait(1200ms)
+  expect tab.has_text(css("#tune-title"), "Minor Delays") and tab.texts(css(".time")) == ["7:00"]
+  wait(5s)
+  tab.click("Next evening")
+  expect tab.has_text(css("#tune-title"), "The Slow Train Home")
+    and tab.texts(css(".time")) == ["7:00"]
+}

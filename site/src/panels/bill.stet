@@ -1,0 +1,60 @@
+// A chart of who plays when: as it happened up to now, and as it will go from here.
+import ../rules/band { beats_per_bar }
+import ../rules/bill { Entry, spells }
+import ../rules/evening { clock_time }
+import ../rules/service { last_train }
+import ../state/session
+
+live minutes = session.forecast.size * beats_per_bar
+
+pub view Bill() {
+  <section aria-labelledby="bill-title">
+    <h2 id="bill-title">
+      "Tonight's bill" <small>"Last train to the jam: {clock_time(last_train)}"</small>
+    </h2>
+    <div class="hours" aria-hidden="true">
+      for minute in 0..@minutes by 60 * (@minutes / 600 + 1) {
+        <span style.left="{(100.0 * F64(minute) / F64(@minutes)).round_to(1)}%">
+          {clock_time(minute).cut(':').0}
+        </span>
+      }
+    </div>
+    <ul class="bill">
+      for entry in bill.entries(session.tonight) key entry.musician.number { <Row entry={entry}/> }
+    </ul>
+    <p class="key">
+      <i class="key-visit"></i>"at the session" <i class="key-solo"></i>"taking a solo"
+    </p>
+  </section>
+}
+
+view Row(entry: Entry) {
+  live musician = entry.musician
+  live visits = spells(session.forecast, bar => bar.players.has(@musician))
+  live solos = spells(session.forecast, bar => bar.soloist == @musician)
+  live times = @visits.map(
+    it => "{clock_time(it.start * beats_per_bar)} to {clock_time(it.end * beats_per_bar)}"
+  )
+
+  <li class={@musician.instrument.name}>
+    <b>{@musician.name()}</b>
+    <span class="activity is-{entry.activity.name}">{entry.activity.words}</span>
+    <span class="journey">
+      if entry.journey is some(journey) { "{journey} min" }
+    </span>
+    <svg
+      viewBox="0 0 {session.forecast.size} 10"
+      preserveAspectRatio="none"
+      role="img"
+      aria-label="The {@musician.instrument.player} {if @times.is_empty() { "isn't coming" } else { "plays {@times.join(", ")}" }}"
+    >
+      for visit in @visits key visit.start {
+        <rect class="visit" x={visit.start} y="2" width={visit.end - visit.start} height="6"/>
+      }
+      for solo in @solos key solo.start {
+        <rect class="solo" x={solo.start} y="1" width={solo.end - solo.start} height="8"/>
+      }
+      <path class="now" d="M{F64(session.tonight.now) / F64(beats_per_bar)} 0v10"/>
+    </svg>
+  </li>
+}

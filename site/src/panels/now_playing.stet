@@ -1,0 +1,37 @@
+// The tune, the time, and whose solo it is.
+import ../rules/band { beats_per_bar }
+import ../rules/evening { clock_time }
+import ../state/session
+
+table ensemble(players: Int) -> Str {
+  1    => "Bass alone"
+  2    => "Duet"
+  3    => "Trio"
+  4    => "Quartet"
+  5    => "Quintet"
+  6    => "Sextet"
+  7    => "Septet"
+  8    => "Octet"
+  9    => "Nonet"
+  else => "Big band"
+}
+
+pub view NowPlaying() {
+  <section aria-labelledby="tune-title">
+    <h2 id="tune-title">
+      {session.tune.title} <small class="time">{clock_time(session.tonight.now)}</small>
+    </h2>
+    <p class="lineup"><b>"{ensemble(session.tonight.band.players.size)}. "</b> {solo_news()}</p>
+  </section>
+}
+
+fn solo_news() -> Text {
+  solo = session.tonight.band.solo else panic("the bassist is always there")
+  name = solo.musician.name()
+  if session.tonight.is_last_bar { return "{name} plays everyone goodnight." }
+
+  match session.forecast.get(solo.ends / beats_per_bar)?.soloist {
+    some(next) if next != solo.musician => "{name} has the solo, and {next.name()} is next."
+    else => "{name} has the solo."
+  }
+}

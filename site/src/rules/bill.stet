@@ -1,0 +1,67 @@
+// What the bill says about each musician.
+import ./evening { Bar, Evening }
+import ./musician { Musician, bassist }
+import ./network { Cottage }
+import ./railway { beats_per_section }
+
+// The bars from `start` up to, but not including, `end`.
+pub data Spell { start: Int, end: Int }
+
+// Each unbroken run of the bars that pass the test.
+pub fn spells(bars: [Bar], passes: fn(Bar) -> Bool) -> List<Spell> {
+  var found = List<Spell>()
+  for index, bar in bars {
+    if not passes(bar) { continue }
+    if found.last()?.end == index {
+      found[found.size - 1].end += 1
+    } else {
+      found.push(Spell { start: index, end: index + 1 })
+    }
+  }
+
+  found
+}
+
+pub table Activity | words: Str {
+  soloing          | "Soloing"
+  playing          | "Playing"
+  stranded         | "Stranded"
+  unpacking        | "Unpacking"
+  traveling        | "On the way"
+  held             | "At a signal"
+  leaving          | "Going home"
+  resting          | "At home"
+  no_line          | "No line"
+  no_halt          | "No halt"
+}
+
+// `journey` is in minutes, and leaves out any wait at a signal.
+pub data Entry { musician: Musician, activity: Activity, journey: Int? }
+
+pub fn entries(evening: Evening) -> List<Entry> {
+  network = evening.service.network
+  activity: Activity = if evening.band.solo?.musician == bassist { :soloing } else { :playing }
+  var found: List<Entry> = [Entry { musician: bassist, activity, journey: none }]
+  for cottage in network.cottages {
+    journey = network.route_for(cottage).map(route => (route.size - 1) * beats_per_section)
+    found.push(Entry { musician: cottage.tenant, activity: activity_of(evening, cottage), journey })
+  }
+
+  found
+}
+
+fn activity_of(evening: Evening, cottage: Cottage) -> Activity {
+  service = evening.service
+  villager = service.villager(cottage.tenant) else panic("every cottage has a villager")
+  has_line = service.halt_of(cottage.tenant) is not none
+  match villager.place {
+    :at_session if evening.band.solo?.musician == cottage.tenant => :soloing
+    :at_session if not has_line => :stranded
+    :at_session => if evening.band.has(cottage.tenant) { :playing } else { :unpacking }
+    :riding_out(halt) if service.railway.train(halt)?.is_held_at_signal() == true => :held
+    :riding_out(_) => :traveling
+    :riding_home(_) => :leaving
+    :home if has_line => :resting
+    :home => if cottage.halt is none { :no_halt } else { :no_line }
+  }
+}
