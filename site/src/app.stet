@@ -1,4 +1,5 @@
 import widgets/toasts
+import widgets/tooltips
 import ./board/board { Board }
 import ./panels/bill { Bill }
 import ./panels/masthead { Masthead }
@@ -22,5 +23,6 @@ view Page() {
       <Bill/>
     </aside>
     <toasts.ToastList/>
+    <tooltips.Tooltips/>
   </main>
 }

@@ -23,3 +23,8 @@ pub fn use_tool(tab: BrowserTab, tool: Str, column: Int, row: Int) {
 pub fn halts(tab: BrowserTab) -> List<Text> { tab.texts(css(".halt-name text")) }
 
 pub fn tenants(tab: BrowserTab) -> List<Text> { tab.texts(css(".tenant-name text")) }
+
+pub fn choose(tab: BrowserTab, menu_item: Str) {
+  tab.click("More")
+  tab.click(menu_item)
+}

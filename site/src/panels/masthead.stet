@@ -16,6 +16,7 @@ pub view Masthead() {
       <button
         class="icon"
         aria-label="Mute"
+        data-tip="Mute"
         aria-pressed={session.is_muted}
         on.click={session.toggle_mute()}
       >

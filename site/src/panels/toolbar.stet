@@ -1,10 +1,12 @@
 // The tools, and a line about what the chosen one will do.
 import icons { Icon }
+import widgets/menus
 import ../rules/layout { Tool }
+import ../rules/samples
 import ../rules/valley
 import ../state/workshop
 
-table label(tool: Tool) -> Str {
+table title(tool: Tool) -> Str {
   :track   => "Track"
   :halt    => "Halt"
   :cottage => "Cottage"
@@ -40,10 +42,35 @@ pub view Toolbar() {
       for tool in Tool.all {
         <button aria-pressed={workshop.tool == tool} on.click={workshop.choose(tool)}>
           <Icon name={icon(tool)}/>
-          {label(tool)}
+          {title(tool)}
         </button>
       }
     </div>
     <p class="advice">{@advice}</p>
+    <button
+      class="icon ghost"
+      aria-label="Undo"
+      data-tip="Undo"
+      disabled={not workshop.history.can_undo()}
+      on.click={workshop.undo_change()}
+    >
+      <Icon name={icons.undo_2}/>
+    </button>
+    <button
+      class="icon ghost"
+      aria-label="Redo"
+      data-tip="Redo"
+      disabled={not workshop.history.can_redo()}
+      on.click={workshop.redo_change()}
+    >
+      <Icon name={icons.redo_2}/>
+    </button>
+    <menus.Menu class="icon ghost" aria-label="More">
+      view label() { <Icon name={icons.ellipsis}/> }
+      <menus.MenuItem on.click={workshop.replace_with(samples.whole_valley)}>
+        "Lay the sample railway"
+      </menus.MenuItem>
+      <menus.MenuItem on.click={workshop.replace_with([])}>"Clear the board"</menus.MenuItem>
+    </menus.Menu>
   </div>
 }

@@ -1,4 +1,7 @@
 // The layout, and the tool that the player is changing it with.
+import json { Json }
+import storage
+import extra/undo { History }
 import widgets/toasts
 import ../rules/grid { Cell }
 import ../rules/layout { Layout, Tool }
@@ -8,7 +11,17 @@ import ../rules/samples
 // One press of the pointer, until it's let go.
 data Stroke { pointer: Int, tool: Tool, last: Cell, before: Layout }
 
-pub var built = Layout.from_plan(samples.first_village)
+data Saved { plan: List<Text> }
+Saved is Json
+
+live saved = storage.slot(
+  "railway",
+  Saved { plan: samples.first_village },
+  on.outside_change: follow_other_tab(),
+)
+
+pub var built = Layout.from_plan(@saved.value.plan)
+pub var history = History<Layout>.new()
 pub live joined = Network(@built)
 
 pub var tool = Tool.track
@@ -45,8 +58,10 @@ pub fn release(pointer: Int) {
   refusal = @built.refusal(ended.tool, ended.last)
   apply_if_allowed(ended.tool, ended.last)
 
-  // It's natural to drag track from a halt into the junction, so that needs no complaint.
+  // It's natural to drag from a halt into the junction, so only a stroke that did nothing is
+  // refused.
   if @built == ended.before and refusal is some(why) { toasts.show(why.reason, kind: :warning) }
+  finish_change(ended.before)
 }
 
 // Takes back a stroke that was interrupted.
@@ -62,4 +77,37 @@ fn end_stroke(pointer: Int) -> Stroke? {
 
 fn apply_if_allowed(used: Tool, cell: Cell) {
   @built.apply(used, cell) catch _ { return }
+}
+
+pub fn replace_with(plan: [Text]) {
+  drop_stroke()
+  finish_change(replace(edit @built, Layout.from_plan(plan)))
+}
+
+// In the middle of a stroke, Undo takes back just that stroke.
+pub fn undo_change() {
+  if @stroke is not none { return drop_stroke() }
+  if @history.undo(edit @built) { save() }
+}
+
+pub fn redo_change() {
+  if @stroke is none and @history.redo(edit @built) { save() }
+}
+
+fn drop_stroke() {
+  if @stroke?.pointer is some(pointer) { cancel(pointer) }
+}
+
+fn finish_change(before: Layout) {
+  if @built == before { return }
+  @history.record(before)
+  save()
+}
+
+fn save() { @saved.set(Saved { plan: @built.plan() }) }
+
+fn follow_other_tab() {
+  @stroke = none
+  @history.clear()
+  @built = Layout.from_plan(@saved.value.plan)
 }

@@ -1,0 +1,51 @@
+import test_tabs { css, open_tab }
+import ./steps { drag, halts, point, tenants, use_tool }
+
+with test_tabs
+
+test "Undo takes back a whole stroke, and a refused piece isn't a step" {
+  tab = open_tab("/")
+  drag(tab, [(4, 5), (6, 5), (7, 5)])
+  use_tool(tab, "Halt", 0, 0)
+  tab.click("Undo")
+  expect halts(tab) == ["Fiddlers Green", "no line"] and tab.is_disabled("Undo")
+  tab.click("Redo")
+  expect halts(tab) == ["Fiddlers Green"] and tab.is_disabled("Redo")
+}
+
+test "the sample railway and an empty board can each be undone" {
+  tab = open_tab("/")
+  steps.choose(tab, "Lay the sample railway")
+  expect tenants(tab) == ["Nell", "Otis", "Ida", "Joss", "Mabel", "Kofi", "Rosa"]
+  expect tab.count(css(".train")) == 6
+  steps.choose(tab, "Clear the board")
+  expect tenants(tab) == [] and tab.count(css(".train")) == 0
+  tab.click("Undo")
+  tab.click("Undo")
+  tab.reload()
+  expect tenants(tab) == ["Nell"]
+}
+
+test "the layout outlasts a reload" {
+  tab = open_tab("/")
+  drag(tab, [(4, 5), (7, 5)])
+  tab.reload()
+  expect halts(tab) == ["Fiddlers Green"]
+}
+
+test "another tab's change is followed, and neither Undo nor a stroke in progress erases it" {
+  tab = open_tab("/")
+  drag(tab, [(11, 5)])
+  point(tab, 12, 5)
+  tab.pointer_down()
+  tab.store(:local, "railway", `{"plan":["","","",".b.A"]}`)
+  tab.pointer_up()
+  expect tenants(tab) == ["Otis"] and tab.is_disabled("Undo")
+}
+
+test "a save that can't be read gives the first village" {
+  tab = open_tab("/")
+  tab.store(:local, "railway", "leaves on the line")
+  tab.reload()
+  expect tenants(tab) == ["Nell"]
+}
