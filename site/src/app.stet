@@ -2,6 +2,7 @@ import widgets/toasts
 import widgets/tooltips
 import ./board/board { Board }
 import ./panels/bill { Bill }
+import ./panels/goals { Goals }
 import ./panels/masthead { Masthead }
 import ./panels/now_playing { NowPlaying }
 import ./panels/toolbar { Toolbar }
@@ -21,6 +22,7 @@ view Page() {
     <aside>
       <NowPlaying/>
       <Bill/>
+      <Goals/>
     </aside>
     <toasts.ToastList/>
     <tooltips.Tooltips/>

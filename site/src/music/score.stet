@@ -1,11 +1,11 @@
 // Turns a bar of the evening into the notes that are heard.
+import ../rules/band { bars_per_phrase }
 import ../rules/evening { Evening, is_present }
 import ../rules/musician { Musician }
 import ./figures
 import ./tunes { Chord, Tune }
 
 pub const quavers_per_bar = 8
-const bars_per_phrase = 4
 
 pub type Drum = kick | snare | high_tom | low_tom | ride | hi_hat | shaker | woodblock
 pub type Sound = bass(pitch: Int) | fiddle(pitch: Int) | horn(pitch: Int) | drum(Drum)

@@ -4,7 +4,8 @@ import ./musician { Musician }
 pub const beats_per_bar = 4
 
 // A solo lasts for one phrase.
-pub const beats_per_phrase = 4 * beats_per_bar
+pub const bars_per_phrase = 4
+pub const beats_per_phrase = bars_per_phrase * beats_per_bar
 
 // Someone who has stepped off a train, and hasn't left yet.
 pub data Guest { musician: Musician, arrived: Int }

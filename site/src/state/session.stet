@@ -2,6 +2,7 @@
 import ../music/cues { cues_of_beat }
 import ../music/tunes
 import ../rules/evening { Evening }
+import ./progress
 import ./speaker { Speaker }
 import ./workshop
 
@@ -108,4 +109,10 @@ task follow_layout {
 
   @tonight.rebuild(workshop.joined)
   @forecast = @tonight.forecast()
+}
+
+task judge_goals {
+  restart on @tonight.bars.size
+
+  if @has_started { progress.record(@tonight.bars) }
 }
