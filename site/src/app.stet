@@ -7,12 +7,13 @@ import ./panels/masthead { Masthead }
 import ./panels/now_playing { NowPlaying }
 import ./panels/toolbar { Toolbar }
 import ./stage/stage { Stage }
+import ./state/keys
 import ./state/speaker { Speaker, WebAudio }
 
 with Speaker = WebAudio {}
 
 view Page() {
-  <main class="dark">
+  <main class="dark" on.keydown={keys.press_anywhere(event)}>
     <Masthead/>
     <div class="model">
       <Stage/>

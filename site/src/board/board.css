@@ -8,3 +8,4 @@
 /* On a phone the board scrolls sideways, so that its squares stay large enough for a finger. */
 #board { display: grid; min-width: 640px; user-select: none; touch-action: none; cursor: crosshair; }
 svg { grid-area: 1 / 1; display: block; width: 100%; pointer-events: none; will-change: transform; }
+.baseboard:has(:focus-visible) { border-color: var(--brass); }

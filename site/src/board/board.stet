@@ -1,5 +1,6 @@
 // The model railway, seen from above. What moves is on its own layer, so the scenery isn't redrawn.
 import ../rules/grid { Cell }
+import ../state/keys
 import ../state/session
 import ../state/workshop
 import ./buildings { Buildings, Footpaths, Forecourt, Names }
@@ -13,6 +14,10 @@ pub view Board() {
   <div class="baseboard">
     <div
       id="board"
+      role="application"
+      aria-label="The board. The arrow keys move, and Enter uses the tool."
+      tabindex="0"
+      on.keydown={keys.press_on_board(event)}
       on.pointerdown={if event.button == 0 { workshop.press(event.id, cell_under(event)) }}
       on.pointermove={workshop.point(event.id, cell_under(event))}
       on.pointerup={

@@ -1,8 +1,11 @@
 // The title, and the controls for the evening.
 import icons { Icon }
 import ../state/session
+import ./help { Help }
 
 pub view Masthead() {
+  var shows_help = false
+
   <header class="masthead">
     <h1>"Last Train " <em>"to the"</em> " Jam"</h1>
     <div class="controls">
@@ -22,6 +25,10 @@ pub view Masthead() {
       >
         <Icon name={if session.is_muted { icons.volume_x } else { icons.volume_2 }}/>
       </button>
+      <button class="icon" aria-label="Help" data-tip="How it works" on.click={@shows_help = true}>
+        <Icon name={icons.circle_question_mark}/>
+      </button>
     </div>
+    if @shows_help { <Help on.close={@shows_help = false}/> }
   </header>
 }

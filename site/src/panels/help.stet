@@ -1,0 +1,28 @@
+// How the railway works, and its keys.
+import widgets/dialog
+import widgets/shortcuts
+import ../state/keys
+
+pub view Help(on.close) {
+  <dialog.Dialog aria-label="How it works" on.close={on.close()}>
+    <h2 tabindex="-1" autofocus>"How it works"</h2>
+    <p>
+      <b>"Cottages. "</b>
+      "The commonest landscape in the eight squares round a cottage decides who moves in. They'll walk two squares to a halt."
+    </p>
+    <p>
+      <b>"Trains. "</b>
+      "Each halt has one, with three seats. Musicians play while it goes home, rests and comes back, so a longer line makes a later and longer visit. Trains that share track take turns."
+    </p>
+    <p>
+      <b>"The session. "</b>
+      "Newcomers join on the next bar. Each solo goes to whoever has waited longest, and a train will wait for it to end. After ten, only those who haven't been yet set out."
+    </p>
+    <p>
+      <b>"Keys. "</b>
+      "On the board, the arrows move and Enter uses the tool. Hold Shift to use it as you move."
+    </p>
+    <shortcuts.Sheet commands={keys.commands}/>
+    <footer><button class="primary" on.click={on.close()}>"All aboard"</button></footer>
+  </dialog.Dialog>
+}

@@ -1,0 +1,64 @@
+// The keyboard, which can do all that the pointer can.
+import widgets/shortcuts { Command }
+import ../rules/grid { Side }
+import ../rules/layout { Tool }
+import ../rules/valley
+import ./session
+import ./workshop
+
+pub type Action = choose(Tool) | play_or_pause | mute | undo | redo
+
+pub const commands: List<Command<Action>> = [
+  Command { id: :choose(:track), label: "Track", keys: "1" },
+  Command { id: :choose(:halt), label: "Halt", keys: "2" },
+  Command { id: :choose(:cottage), label: "Cottage", keys: "3" },
+  Command { id: :choose(:lift), label: "Lift", keys: "4" },
+  Command { id: :play_or_pause, label: "Play or pause", keys: "p" },
+  Command { id: :mute, label: "Mute", keys: "m" },
+  Command { id: :undo, label: "Undo", keys: "mod+z" },
+  Command { id: :redo, label: "Redo", keys: "mod+shift+z" },
+]
+
+// The keyboard acts as one more pointer, with an id that no real one has.
+const keyboard = -2
+
+var listener = shortcuts.Listener()
+
+pub fn press_anywhere(event: KeyEvent) {
+  chosen = @listener.press(event, commands) else return
+  match chosen {
+    :choose(tool) => workshop.choose(tool)
+    :play_or_pause => session.toggle()
+    :mute => session.toggle_mute()
+    :undo => workshop.undo_change()
+    :redo => workshop.redo_change()
+  }
+}
+
+pub fn press_on_board(event: KeyEvent) {
+  if event.ctrl or event.alt or event.meta { return }
+  match event.key {
+    "ArrowUp" => step(:north, event.shift)
+    "ArrowRight" => step(:east, event.shift)
+    "ArrowDown" => step(:south, event.shift)
+    "ArrowLeft" => step(:west, event.shift)
+    "Enter" | " " => use_tool()
+    else => return
+  }
+
+  event.prevent_default()
+}
+
+// If there's no cursor, the first arrow key brings one out beside the junction.
+fn step(side: Side, is_building: Bool) {
+  here = workshop.cursor else return workshop.point(keyboard, valley.approach(side))
+  if not here.beside(side).is_on_board() { return }
+  workshop.point(keyboard, here.beside(side))
+  if is_building { use_tool() }
+}
+
+fn use_tool() {
+  workshop.press(keyboard, workshop.cursor else return)
+  workshop.release(keyboard)
+  session.start_once()
+}
