@@ -9,6 +9,7 @@ test "a fiddler walks on, takes the spotlight in her turn, and goes with her tra
   drag(tab, [(4, 5), (7, 5)])
   wait(5800ms)
   expect tab.texts(css(".performer")) == ["Walter"]
+  expect tab.count(css(".arrival.livery-0 .rider.fiddle")) == 1
   wait(1s)
   expect tab.texts(css(".performer.fiddle")) == ["Nell"]
     and tab.texts(css(".soloist")) == ["Walter"]

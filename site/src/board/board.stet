@@ -5,6 +5,7 @@ import ../state/session
 import ../state/workshop
 import ./buildings { Buildings, Footpaths, Forecourt, Names }
 import ./cursor { Cursor }
+import ./dusk { Dusk }
 import ./geometry { height, width }
 import ./landscape { Features, Terrain }
 import ./track { Track }
@@ -34,6 +35,9 @@ pub view Board() {
         <Features layout={workshop.built}/>
         <Track network={workshop.joined}/>
         <Buildings network={workshop.joined}/>
+      </svg>
+      <svg viewBox="0 0 {width} {height}" aria-hidden="true">
+        <Dusk network={workshop.joined} darkness={session.darkness}/>
       </svg>
       <svg viewBox="0 0 {width} {height}" role="img" aria-label="The valley">
         <Trains service={session.tonight.service}/>

@@ -47,7 +47,8 @@ pub view Buildings(network: Network) {
 }
 
 pub view HaltDrawing(exit: Side) {
-  <g transform="rotate({direction(exit).degrees()})">
+  // The shelter stays at the top, clear of the halt's name.
+  <g transform="rotate({direction(exit).degrees()}) scale(1 {if exit == :west { -1 } else { 1 }})">
     <path class="platform" d="M27 -27h-52q-6 0 -6 6v36q0 6 6 6h52v-8h-53v-26h53z"/>
     <rect class="shadow" x="-17" y="-28" width="36" height="15" rx="2"/>
     <rect class="shelter" x="-19" y="-31" width="36" height="15" rx="2"/>

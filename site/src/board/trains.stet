@@ -1,5 +1,5 @@
 // The trains and their signals.
-import ../rules/railway { Railway, Train, beats_per_section }
+import ../rules/railway { Railway, Train }
 import ../rules/service { Service, Villager }
 import ../state/session
 import ./geometry { on_route }
@@ -28,8 +28,7 @@ view Signal(railway: Railway, train: Train) {
 
 // The engine and its open coach fit on one section together. The engine pushes on the way home.
 view TrainDrawing(train: Train, passengers: List<Villager>) {
-  live part = (session.time / F64(beats_per_section)).floor_mod(1.0)
-  live middle = F64(train.from) + F64(train.to - train.from) * @part
+  live middle = train.position(session.time)
 
   <g class="train livery-{train.halt}">
     <g class="coach" transform={on_route(train.route, @middle - 0.22)}>

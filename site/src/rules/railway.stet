@@ -131,6 +131,11 @@ fn Train.clashes_with(self, other: Train) -> Bool {
 
 fn Train.holds(self, section: Cell) -> Bool { @route.find(section) is some(at) and at <= @reach }
 
+// How many sections along its route the train is, at a time that may fall between beats.
+pub fn Train.position(self, time: F64) -> F64 {
+  F64(@from) + F64(@to - @from) * (time / F64(beats_per_section)).floor_mod(1.0)
+}
+
 pub fn Train.is_held_at_signal(self) -> Bool { @leg == :outbound and @from == @to }
 
 // The position in the train's route of its first shared section, which a signal guards.

@@ -5,6 +5,7 @@ import ../rules/band { beats_per_bar }
 import ../rules/musician { Musician, bassist }
 import ../rules/service { Villager }
 import ../state/session
+import ./arrivals { Arrivals }
 import ./backdrop { Platform, Sky, StationClock, height, width }
 import ./figure { Figure }
 import ./gesture { gesture_at }
@@ -18,6 +19,7 @@ pub view Stage() {
   <div class="stage">
     <svg viewBox="0 0 {width} {height}" aria-hidden="true"><Sky darkness={session.darkness}/></svg>
     <svg viewBox="0 0 {width} {height}" role="img" aria-label="The band on the platform">
+      <Arrivals service={session.tonight.service}/>
       <Platform/>
       <StationClock minutes_past_seven={session.tonight.now}/>
       <Performer musician={bassist} away={0.0}/>
