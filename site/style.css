@@ -52,6 +52,8 @@ aside h2 { display: flex; justify-content: space-between; align-items: baseline;
 aside h2 small { font: 0.78rem var(--font-sans); color: var(--faint); }
 aside h2 .time { font-size: 1rem; font-weight: 700; font-variant-numeric: tabular-nums; color: var(--brass); }
 
+dialog p { color: var(--cream); }
+
 h1 { margin: 0; font-size: 1.9rem; line-height: 1.1; color: var(--brass); }
 h1 em { font-size: 0.7em; font-weight: 400; color: var(--cream); }
 

@@ -6,10 +6,10 @@ with test_tabs
 test "one quick drag from the halt into the junction joins them, with no complaint" {
   tab = open_tab("/")
   drag(tab, [(3, 5), (8, 5)])
-  expect halts(tab) == ["Fiddlers Green"] and tab.count(css(".toast")) == 0
+  expect halts(tab) == ["Bowfield"] and tab.count(css(".toast")) == 0
   expect (tab.attribute(css(".ballast"), "d") else "").contains("M360 330L420 330")
   use_tool(tab, "Lift", 6, 5)
-  expect halts(tab) == ["Fiddlers Green", "no line"]
+  expect halts(tab) == ["Bowfield", "no line"]
   expect not (tab.attribute(css(".ballast"), "d") else "").contains("M360 330L420 330")
 }
 
@@ -50,9 +50,9 @@ test "a second finger doesn't join in a stroke, and an interrupted stroke is tak
   tab.finger_down(css("#board"), 5.5 * side, 5.5 * side)
   tab.finger_down(css("#board"), 6.5 * side, 5.5 * side, finger: 2)
   tab.finger_move(css("#board"), 7.5 * side, 5.5 * side, finger: 2)
-  expect halts(tab) == ["Fiddlers Green", "no line"]
+  expect halts(tab) == ["Bowfield", "no line"]
   tab.finger_move(css("#board"), 7.5 * side, 5.5 * side)
-  expect halts(tab) == ["Fiddlers Green"]
+  expect halts(tab) == ["Bowfield"]
   tab.cancel_touch()
-  expect halts(tab) == ["Fiddlers Green", "no line"]
+  expect halts(tab) == ["Bowfield", "no line"]
 }

@@ -7,11 +7,11 @@ test "a line can be laid, lifted and brought back from the keyboard" {
   tab = open_tab("/")
   tab.focus(css("#board"))
   for key in ["left", "enter", "shift+left", "shift+left"] { tab.press(key) }
-  expect halts(tab) == ["Fiddlers Green"] and tab.is_visible("Pause")
+  expect halts(tab) == ["Bowfield"] and tab.is_visible("Pause")
   for key in ["4", "space", "p"] { tab.press(key) }
-  expect halts(tab) == ["Fiddlers Green", "no line"] and tab.is_visible("Play")
+  expect halts(tab) == ["Bowfield", "no line"] and tab.is_visible("Play")
   tab.press("ctrl+z")
-  expect halts(tab) == ["Fiddlers Green"]
+  expect halts(tab) == ["Bowfield"]
 }
 
 test "the cursor stops at the edge of the board" {

@@ -8,9 +8,9 @@ test "Undo takes back a whole stroke, and a refused piece isn't a step" {
   drag(tab, [(4, 5), (6, 5), (7, 5)])
   use_tool(tab, "Halt", 0, 0)
   tab.click("Undo")
-  expect halts(tab) == ["Fiddlers Green", "no line"] and tab.is_disabled("Undo")
+  expect halts(tab) == ["Bowfield", "no line"] and tab.is_disabled("Undo")
   tab.click("Redo")
-  expect halts(tab) == ["Fiddlers Green"] and tab.is_disabled("Redo")
+  expect halts(tab) == ["Bowfield"] and tab.is_disabled("Redo")
 }
 
 test "the sample railway and an empty board can each be undone" {
@@ -30,7 +30,7 @@ test "the layout outlasts a reload" {
   tab = open_tab("/")
   drag(tab, [(4, 5), (7, 5)])
   tab.reload()
-  expect halts(tab) == ["Fiddlers Green"]
+  expect halts(tab) == ["Bowfield"]
 }
 
 test "another tab's change is followed, and neither Undo nor a stroke in progress erases it" {

@@ -69,7 +69,7 @@ pub view CottageDrawing() {
 pub view Names(network: Network) {
   for halt in network.halts {
     <g class="halt-name" transform={on_square(halt.cell)}>
-      <text x={inward_shift(halt.cell.column)} y={if halt.exit == some(:south) { -21 } else { 27 }}>
+      <text y={if halt.exit == some(:south) { -21 } else { 27 }}>
         {halt_name(halt.number)}
       </text>
       if halt.route is none { <Problem words="no line"/> }
@@ -81,11 +81,6 @@ pub view Names(network: Network) {
       if cottage.halt is none { <Problem words="no halt"/> }
     </g>
   }
-}
-
-// A halt's name is wider than its square, so at the board's edge it would be cut off.
-fn inward_shift(column: Int) -> Int {
-  if column == 0 { 20 } else if column == grid.columns - 1 { -20 } else { 0 }
 }
 
 view Problem(words: Str) {

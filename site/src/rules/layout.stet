@@ -22,8 +22,8 @@ pub table Refusal | reason: Str {
 }
 
 const halt_names: List<Text> = [
-  "Fiddlers Green", "Upper Tempo", "Reedham", "Much Humming", "Little Riffing", "Coda End",
-  "Nether Quaver", "Long Rest",
+  "Bowfield", "Uptempo", "Reedham", "Humby", "Riffley", "Coda End",
+  "Quaverly", "Longrest",
 ]
 
 pub fn halt_name(halt: HaltNumber) -> Text { halt_names[halt] }
