@@ -8,3 +8,15 @@ test "the page opens on one village, which has no line yet" {
   expect tab.texts(css(".tenant-name text")) == ["Nell"]
   expect tab.attribute(css(".cottage.fiddle"), "transform") == "translate(150 270)"
 }
+
+test "the first screen says where to drag, and offers a finished railway" {
+  tab = open_tab("/")
+  expect tab.is_visible("Drag here to lay track") and tab.is_visible("Listen in")
+  tab.click("Hear a full railway")
+  expect tab.count(css(".train")) == 6 and tab.is_visible("Pause")
+  expect not tab.is_visible("Drag here to lay track") and not tab.is_visible("Listen in")
+
+  // Someone who comes back isn't tempted to replace what they've built.
+  tab.reload()
+  expect tab.is_visible("Listen in") and not tab.is_visible("Hear a full railway")
+}

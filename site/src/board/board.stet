@@ -7,6 +7,7 @@ import ./buildings { Buildings, Footpaths, Forecourt, Names }
 import ./cursor { Cursor }
 import ./dusk { Dusk }
 import ./geometry { height, width }
+import ./guide { Guide }
 import ./landscape { Features, Terrain }
 import ./track { Track }
 import ./trains { Trains }
@@ -42,6 +43,7 @@ pub view Board() {
       <svg viewBox="0 0 {width} {height}" role="img" aria-label="The valley">
         <Trains service={session.tonight.service}/>
         <Names network={workshop.joined}/>
+        <Guide/>
         <Cursor/>
       </svg>
     </div>

@@ -13,7 +13,7 @@ pub view Forecourt() {
         <path class="platform" d="M26 -30h62v16h-62zM26 14h62v16h-62z"/>
         <circle class="flower-bed" cx="58" cy="58" r="15"/>
         <path class="flowers" d="M52 52h.1M63 53h.1M58 60h.1M51 62h.1M65 63h.1"/>
-        <path class="way-in" d="M104 -6l-7 6 7 6"/>
+        <path class="way-in" d="M99 -6l-7 6 7 6"/>
       </g>
     }
   </g>

@@ -9,6 +9,7 @@ import ./arrivals { Arrivals }
 import ./backdrop { Platform, Sky, StationClock, height, width }
 import ./figure { Figure }
 import ./gesture { gesture_at }
+import ./invitation { Invitation }
 
 const spacing = 72.0
 const beats_to_walk = 1.8
@@ -28,6 +29,7 @@ pub view Stage() {
         <Performer musician={villager.musician} away={away}/>
       }
     </svg>
+    <Invitation/>
   </div>
 }
 
