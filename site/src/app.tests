@@ -1,4 +1,5 @@
 import test_tabs { css, open_tab }
+import ./steps
 
 with test_tabs
 
@@ -19,4 +20,16 @@ test "the first screen says where to drag, and offers a finished railway" {
   // Someone who comes back isn't tempted to replace what they've built.
   tab.reload()
   expect tab.is_visible("Listen in") and not tab.is_visible("Hear a full railway")
+}
+
+test "the page fits a phone, where a finger can slide the board without building on it" {
+  tab = open_tab("/")
+  tab.resize(390, 800)
+  expect not tab.overflows_horizontally(css("html"))
+  tab.click("Slide")
+  steps.drag(tab, [(4, 5), (7, 5)])
+  expect tab.is_disabled("Undo")
+  tab.click("Track")
+  steps.drag(tab, [(4, 5), (7, 5)])
+  expect steps.halts(tab) == ["Bowfield"]
 }

@@ -9,3 +9,4 @@
 #board { display: grid; min-width: 640px; user-select: none; touch-action: none; cursor: crosshair; }
 svg { grid-area: 1 / 1; display: block; width: 100%; pointer-events: none; will-change: transform; }
 .baseboard:has(:focus-visible) { border-color: var(--brass); }
+#board.sliding { touch-action: auto; cursor: grab; }

@@ -16,6 +16,7 @@ pub view Board() {
   <div class="baseboard">
     <div
       id="board"
+      class.sliding={workshop.is_sliding}
       role="application"
       aria-label="The board. The arrow keys move, and Enter uses the tool."
       tabindex="0"

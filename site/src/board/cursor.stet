@@ -7,6 +7,7 @@ import ./buildings { CottageDrawing, HaltDrawing }
 import ./geometry { on_square }
 
 pub view Cursor() {
+  if workshop.is_sliding { return }
   if workshop.tool == :cottage {
     for halt in workshop.joined.halts { <Catchment cell={halt.cell}/> }
   }

@@ -3,9 +3,13 @@
 .tools button[aria-pressed="true"] { background: var(--cream); color: var(--night); }
 .advice { flex: 1; margin: 0 8px; font-size: 0.82rem; line-height: 1.2; color: var(--faint); }
 
+@media (min-width: 701px) {
+  .slide { display: none; }
+}
+
 @media (max-width: 700px) {
   .toolbar { flex-wrap: wrap; }
   .tools { width: 100%; }
-  .tools button { flex: 1; padding-inline: 6px; }
+  .tools button { flex: 1; gap: 4px; padding-inline: 4px; font-size: 0.8rem; }
   .advice { margin-left: 0; min-height: 3.6em; align-content: center; }
 }

@@ -23,6 +23,7 @@ fn icon(tool: Tool) -> icons.Drawing {
 }
 
 live advice: Text = match workshop.tool {
+  _ if workshop.is_sliding => "Swipe to see the rest of the valley."
   :track => "Drag to lay track. It joins up by itself."
   :halt => "Put a halt beside the track. Each has a train with three seats."
   :cottage =>
@@ -40,11 +41,18 @@ pub view Toolbar() {
   <div class="toolbar">
     <div class="tools" role="group" aria-label="Tools">
       for tool in Tool.all {
-        <button aria-pressed={workshop.tool == tool} on.click={workshop.choose(tool)}>
+        <button
+          aria-pressed={workshop.tool == tool and not workshop.is_sliding}
+          on.click={workshop.choose(tool)}
+        >
           <Icon name={icon(tool)}/>
           {title(tool)}
         </button>
       }
+      <button class="slide" aria-pressed={workshop.is_sliding} on.click={workshop.toggle_sliding()}>
+        <Icon name={icons.hand}/>
+        "Slide"
+      </button>
     </div>
     <p class="advice">{@advice}</p>
     <button

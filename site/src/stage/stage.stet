@@ -16,8 +16,16 @@ const beats_to_walk = 1.8
 
 live notes = notes_of_bar(session.tonight, session.tune)
 
+// A narrow screen shows just as much of the platform as the players might need.
+live width_in_use = 2.0 * spacing * (F64(furthest_spot()) + 0.7)
+
+fn furthest_spot() -> Int {
+  spots = session.tonight.service.villagers.map(villager => villager.musician.spot().abs())
+  max(spots.max() else 0, 3)
+}
+
 pub view Stage() {
-  <div class="stage">
+  <div class="stage" style.--zoom={F64(width) / @width_in_use}>
     <svg viewBox="0 0 {width} {height}" aria-hidden="true"><Sky darkness={session.darkness}/></svg>
     <svg viewBox="0 0 {width} {height}" role="img" aria-label="The band on the platform">
       <Arrivals service={session.tonight.service}/>

@@ -28,12 +28,21 @@ pub var tool = Tool.track
 pub var cursor: Cell? = none
 var stroke: Stroke? = none
 
-pub fn choose(chosen: Tool) { @tool = chosen }
+// On a narrow screen, a finger can slide the board along instead of building on it.
+pub var is_sliding = false
+
+pub fn choose(chosen: Tool) {
+  @tool = chosen
+  @is_sliding = false
+}
+
+pub fn toggle_sliding() { @is_sliding = not @is_sliding }
 
 // A building goes down where the pointer is let go, while the other tools work all along a drag.
 fn is_dragged(used: Tool) -> Bool { used is :track | :lift }
 
 pub fn press(pointer: Int, cell: Cell) {
+  if @is_sliding { return }
   if @stroke is some(stroke) and stroke.pointer != pointer { return }
   @cursor = cell
   @stroke = Stroke { pointer, tool: @tool, last: cell, before: @built }
