@@ -30,6 +30,15 @@ pub fn Band.is_in_mid_solo(self, musician: Musician, now: Int) -> Bool {
   @solo is some(solo) and solo.musician == musician and solo.ends > now
 }
 
+// Whether the musician's wait for a solo had begun by `time`.
+spec fn was_waiting_by(band: Band, guests: [Guest], musician: Musician, time: Int) -> Bool {
+  if band.has(musician) {
+    any player in band.players { player.musician == musician and player.waiting_since <= time }
+  } else {
+    any guest in guests { guest.musician == musician and guest.arrived <= time }
+  }
+}
+
 // This is the only way to change a band, and it can only be called on a bar line.
 pub fn Band.begin_bar(edit self, now: Int, guests: [Guest]) {
   proved require now % beats_per_bar == 0
@@ -38,18 +47,56 @@ pub fn Band.begin_bar(edit self, now: Int, guests: [Guest]) {
   claim every player in @players { guests.any(guest => guest.musician == player.musician) }
   claim every guest in guests { @has(guest.musician) }
 
+  // One of them has the solo, and it hasn't run over.
+  claim if @solo is some(solo) {
+    @has(solo.musician) and solo.ends > now
+  } else {
+    guests.is_empty()
+  }
+
+  // Nobody is cut off in the middle of a solo.
+  claim every guest in guests {
+    not old @is_in_mid_solo(guest.musician, now) or @solo == old @solo
+  }
+
+  // A new solo never passes over someone who has waited longer.
+  claim if @solo is some(solo) and @solo != old @solo {
+    every other in @players {
+      other.musician == solo.musician
+        or was_waiting_by(old self, guests, solo.musician, other.waiting_since)
+    }
+  }
+
+  @admit(now, guests)
+  is_solo_going_on = @solo is some(solo) and solo.ends > now and @has(solo.musician)
+  if not is_solo_going_on { @pass_solo(now - now % beats_per_phrase + beats_per_phrase) }
+}
+
+fn Band.admit(edit self, now: Int, guests: [Guest]) {
+  proved require now % beats_per_bar == 0
+  claim @solo == old @solo
+  claim every player in @players { guests.any(guest => guest.musician == player.musician) }
+  claim every guest in guests { @has(guest.musician) }
+
+  // Those who stay keep their place in the queue, and a newcomer's wait began when they arrived.
+  claim every player in @players {
+    if (old self).has(player.musician) {
+      (old @players).has(player)
+    } else {
+      player.joined == now
+        and guests.has(Guest { musician: player.musician, arrived: player.waiting_since })
+    }
+  }
+
   @players.retain(player => guests.any(guest => guest.musician == player.musician))
   for guest in guests {
     if @has(guest.musician) { continue }
     @players.push(Player { musician: guest.musician, joined: now, waiting_since: guest.arrived })
   }
-
-  is_solo_going_on = @solo is some(solo) and solo.ends > now and @has(solo.musician)
-  if not is_solo_going_on { @pass_solo(now - now % beats_per_phrase + beats_per_phrase) }
 }
 
 fn Band.pass_solo(edit self, ends: Int) {
-  // The solo goes to a player than whom nobody has waited longer.
+  // The solo goes to whoever has waited longest.
   claim (@solo is none) == @players.is_empty()
   claim if @solo is some(solo) {
     any chosen in old @players {

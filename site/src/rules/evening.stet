@@ -44,6 +44,13 @@ pub fn Evening.advance(edit self) {
   // The band stays as it is in the middle of a bar.
   claim @now % beats_per_bar == 0 or identical(@band, old @band)
 
+  // On a bar line, nobody who has already arrived is left out.
+  claim if @now % beats_per_bar == 0 and not old @is_last_bar {
+    every villager in @service.villagers {
+      villager.place != :at_session or villager.since >= @now or @band.has(villager.musician)
+    }
+  }
+
   @now += 1
   @begin_beat()
 }
@@ -66,6 +73,11 @@ fn Evening.begin_beat(edit self) {
 // Someone who steps off the train right on a bar line still has to unpack, and waits for the next.
 fn guests(service: Service, now: Int) -> List<Guest> {
   claim every guest in result { is_present(service, guest.musician) }
+  claim every villager in service.villagers {
+    villager.place != :at_session
+      or villager.since >= now
+      or result.has(Guest { musician: villager.musician, arrived: villager.since })
+  }
 
   var ready: List<Guest> = [Guest { musician: bassist, arrived: 0 }]
   for villager in service.villagers {
