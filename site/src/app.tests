@@ -33,3 +33,10 @@ test "the page fits a phone, where a finger can slide the board without building
   steps.drag(tab, [(4, 5), (7, 5)])
   expect steps.halts(tab) == ["Bowfield"]
 }
+
+test "nothing that's done at random to a running railway breaks the page" {
+  tab = open_tab("/")
+  tab.set_frame_rate(1)
+  tab.click("Hear a full railway")
+  tab.run_random_steps(60)
+}

@@ -49,3 +49,16 @@ test "a save that can't be read gives the first village" {
   tab.reload()
   expect tenants(tab) == ["Nell"]
 }
+
+test "Undo in the middle of a stroke takes back just that stroke, and ends it" {
+  tab = open_tab("/")
+  use_tool(tab, "Cottage", 1, 4)
+  tab.click("Lift")
+  point(tab, 2, 4)
+  tab.pointer_down()
+  expect tenants(tab) == ["Otis"]
+  tab.press("ctrl+z")
+  point(tab, 1, 4)
+  tab.pointer_up()
+  expect tenants(tab) == ["Nell", "Otis"]
+}

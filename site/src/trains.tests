@@ -27,3 +27,23 @@ test "a joined halt gets a train, which carries its fiddler a square a second" {
   wait(3500ms)
   expect engine_column(tab) == 8.0 and tab.count(css(".passenger")) == 0
 }
+
+// Nell's train holds the shared track until 7:20, so Otis's waits just south of the points.
+test "a train waits at a red signal, which clears once the shared line is free" {
+  tab = open_tab("/")
+  tab.set_frame_rate(2)
+  tab.store(
+    :local,
+    "railway",
+    `{"plan":["","","","","..a","...A====","......=","......=","......=B",".......b"]}`,
+  )
+  tab.reload()
+  tab.click("Play")
+  wait(7600ms)
+  expect tab.count(css(".signal")) == 2 and tab.count(css(".signal.clear")) == 0
+  expect tab.attribute(css(".livery-1 .engine"), "transform") == "translate(390 374.4) rotate(-90)"
+  expect tab.texts(css(".horn .activity")) == ["At a signal"]
+  wait(2600ms)
+  expect tab.count(css(".signal.clear")) == 1
+    and tab.texts(css(".horn .activity")) == ["On the way"]
+}

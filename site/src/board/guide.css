@@ -4,7 +4,7 @@ text { fill: var(--cream); font-size: 15px; font-weight: 700; text-anchor: middl
 .dashes { stroke-dasharray: 8 12; }
 
 @media (prefers-reduced-motion: no-preference) {
-  .dashes { animation: march 0.8s linear infinite; }
+  .dashes { animation: march 0.8s linear 12; }
 }
 
 @keyframes march { to { stroke-dashoffset: -20; } }

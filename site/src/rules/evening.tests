@@ -133,3 +133,22 @@ test "however the layout is changed under the trains, everyone plays and gets ho
     expect has_played or evening.service.network.route_for(cottage) is none
   }
 }
+
+test "on one long, crowded line everyone gets their turn, however late it gets" {
+  plan: List<Text> = [
+    "...................",
+    ".........==========",
+    ".........=........=",
+    ".........=........=",
+    ".ab.cd............=",
+    "...ABC............=",
+    "..====D...........=",
+    ".eE..=F...........=",
+    ".....=Gf..........=",
+    ".....=.Hg.........=",
+    ".....==============",
+  ]
+  evening = evening_at(plan, 0)
+  expect evening.service.railway.trains.size == 8 and evening.service.villagers.size == 7
+  expect Set.of(evening.forecast().flat_map(bar => bar.players)).size == 8
+}

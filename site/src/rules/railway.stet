@@ -83,13 +83,13 @@ pub fn Railway.move(edit self, index: Size, now: Int) {
   @trains[index] = standing
 
   moved = @next_move(standing, now)
-  if @is_clear_for(index, moved) { @trains[index] = moved }
+  if moved.reach <= standing.reach or @is_clear_for(index, moved) { @trains[index] = moved }
 }
 
 // What a standing train would do next, if no other were in its way.
 fn Railway.next_move(self, train: Train, now: Int) -> Train {
   proved require is_on_held_track(train) and train.from == train.to
-  claim is_on_held_track(result)
+  claim is_on_held_track(result) and result.route == train.route
 
   (at, platform) = (train.to, train.route.size - 1)
   match train.leg {
@@ -129,7 +129,14 @@ fn Train.clashes_with(self, other: Train) -> Bool {
   false
 }
 
-fn Train.holds(self, section: Cell) -> Bool { @route.find(section) is some(at) and at <= @reach }
+fn Train.holds(self, section: Cell) -> Bool {
+  for i, here in @route {
+    if i > @reach { break }
+    if here == section { return true }
+  }
+
+  false
+}
 
 // How many sections along its route the train is, at a time that may fall between beats.
 pub fn Train.position(self, time: F64) -> F64 {

@@ -46,6 +46,9 @@ fn schedule(ready: Rig, cue: Cue, beat_start: F64) {
   level.connect(position)
   position.connect(ready.platform)
   source.start(beat_start + cue.delay)
+
+  // If a slow machine starts the note late, it still mustn't run over the bar line.
+  source.stop(beat_start + cue.delay + cue.seconds)
 }
 
 // The old rig is left to fade, and the next beat builds a new one.

@@ -45,7 +45,10 @@ pub fn press(pointer: Int, cell: Cell) {
   if @is_sliding { return }
   if @stroke is some(stroke) and stroke.pointer != pointer { return }
   @cursor = cell
-  @stroke = Stroke { pointer, tool: @tool, last: cell, before: @built }
+
+  // If the last release was never heard, that stroke's work becomes part of this one.
+  before = @stroke?.before else @built
+  @stroke = Stroke { pointer, tool: @tool, last: cell, before }
   if is_dragged(@tool) { apply_if_allowed(@tool, cell) }
 }
 
