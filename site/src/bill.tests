@@ -25,6 +25,8 @@ test "the bill forecasts a visit as soon as there's a line, and the evening bear
   expect tab.texts(css(".lineup")) == ["Duet. Nell has the solo, and Walter is next."]
   use_tool(tab, "Lift", 6, 5)
   expect tab.attribute(chart, "aria-label") == "The fiddler plays 7:16 to 11:00"
+  tab.click("Next evening")
+  expect tab.attribute(chart, "aria-label") == "The fiddler isn't coming"
 }
 
 test "each evening is followed by another, with a new tune" {

@@ -4,7 +4,12 @@ import ./state/speaker { Speaker }
 import ./steps { drag }
 
 // Writes down the initials of those who start a note in each beat.
-data Listener { beats: List<Text> = [], cues: List<Cue> = [], is_hushed: Bool = true }
+data Listener {
+  beats: List<Text> = [],
+  cues: List<Cue> = [],
+  is_hushed: Bool = true,
+  hushes: Int = 0,
+}
 
 Listener is Speaker {
   fn play_beat(edit self, cues: [Cue], _beat_seconds: F64) {
@@ -15,7 +20,10 @@ Listener is Speaker {
     @is_hushed = false
   }
 
-  fn hush(edit self) { @is_hushed = true }
+  fn hush(edit self) {
+    @is_hushed = true
+    @hushes += 1
+  }
 }
 
 test "nothing sounds until Play, and then the bassist walks at two beats a second"
@@ -59,6 +67,15 @@ test "the first piece of track starts the band, and the fiddler is heard only wh
   wait(40s)
   expect Speaker.beats.find_where(beat => beat.contains("N")) == 16
   expect (Speaker.beats.find_last_where(beat => beat.contains("N")) else 0) / 4 == 15
+}
+
+test "skipping to the next evening cuts off the old band" with test_tabs, Speaker = Listener {} {
+  tab = open_tab("/")
+  tab.click("Play")
+  wait(200ms)
+  tab.click("Next evening")
+  wait(400ms)
+  expect Speaker.hushes == 1 and Speaker.beats.size == 2
 }
 
 test "the band plays on in a hidden tab" with test_tabs, Speaker = Listener {} {

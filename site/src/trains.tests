@@ -43,6 +43,7 @@ test "a train waits at a red signal, which clears once the shared line is free" 
   expect tab.count(css(".signal")) == 2 and tab.count(css(".signal.clear")) == 0
   expect tab.attribute(css(".livery-1 .engine"), "transform") == "translate(390 374.4) rotate(-90)"
   expect tab.texts(css(".horn .activity")) == ["At a signal"]
+  expect tab.count(css(".livery-1 .passenger.horn")) == 1 and tab.count(css(".passenger")) == 1
   wait(2600ms)
   expect tab.count(css(".signal.clear")) == 1
     and tab.texts(css(".horn .activity")) == ["On the way"]

@@ -57,3 +57,11 @@ test "trains for different platforms never wait for each other" {
   move_all(edit railway, 6)
   expect positions(railway) == [(:at_junction, Cell(8, 5)), (:at_junction, Cell(10, 5))]
 }
+
+test "a train holds all the way to the platform before it enters shared track" {
+  var railway = all_sent_out(shared_line)
+  move_all(edit railway, 2)
+  expect railway.trains[0].reach == 2
+  move_all(edit railway, 1)
+  expect railway.trains[0].reach == 5
+}
