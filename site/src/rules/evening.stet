@@ -38,7 +38,11 @@ pub fn Evening.new(network: Network) -> Evening {
   evening
 }
 
-pub fn Evening.rebuild(edit self, network: Network) { @service.rebuild(network, @now) }
+pub fn Evening.rebuild(edit self, network: Network) {
+  claim @now == old @now and identical(@band, old @band)
+
+  @service.rebuild(network, @now)
+}
 
 pub fn Evening.advance(edit self) {
   // The band stays as it is in the middle of a bar.
