@@ -1,5 +1,11 @@
 // Steps that the page's tests share. A square is given by its column and row.
+import json
 import test_tabs { BrowserTab, css }
+
+pub fn load_plan(tab: BrowserTab, plan: List<Text>) {
+  tab.store(:local, "railway", "\{\"plan\":{json.encode(plan)}}")
+  tab.reload()
+}
 
 pub fn point(tab: BrowserTab, column: Int, row: Int) {
   side = tab.bounding_box(css("#board")).width / 19.0

@@ -1,5 +1,6 @@
 import test_tabs { BrowserTab, css, open_tab, wait }
-import ./steps { drag }
+import ./rules/plans
+import ./steps { drag, load_plan }
 
 with test_tabs
 
@@ -47,4 +48,27 @@ test "a train waits at a red signal, which clears once the shared line is free" 
   wait(2600ms)
   expect tab.count(css(".signal.clear")) == 1
     and tab.texts(css(".horn .activity")) == ["On the way"]
+}
+
+// The train reaches the junction at 7:18, and is home again at 7:40.
+test "a halt turns to face a short cut only once its train is home" {
+  tab = open_tab("/")
+  tab.set_frame_rate(1)
+  load_plan(tab, plans.long_way_round)
+  tab.click("Play")
+  wait(7600ms)
+  drag(tab, [(4, 5)])
+  expect tab.texts(css(".fiddle .activity")) == ["On the way"] and engine_column(tab) == 7.0
+
+  wait(12s)
+  expect halt_exit(tab) == "south"
+  wait(1s)
+  expect halt_exit(tab) == "east"
+}
+
+// The side on which the rails of Nell's halt are drawn running out.
+fn halt_exit(tab: BrowserTab) -> Text {
+  path = tab.attribute(css(".sleepers"), "d") else panic("there's no track")
+  exits = [("south", "M210 360L210 308"), ("east", "M240 330L188 330")]
+  exits.filter(exit => path.contains(exit.1)).map(exit => exit.0).join(" ")
 }

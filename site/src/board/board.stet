@@ -33,17 +33,17 @@ pub view Board() {
       <svg viewBox="0 0 {width} {height}" aria-hidden="true">
         <Terrain/>
         <Forecourt/>
-        <Footpaths network={workshop.joined}/>
+        <Footpaths network={session.rails}/>
         <Features layout={workshop.built}/>
-        <Track network={workshop.joined}/>
-        <Buildings network={workshop.joined}/>
+        <Track network={session.rails}/>
+        <Buildings network={session.rails}/>
       </svg>
       <svg viewBox="0 0 {width} {height}" aria-hidden="true">
-        <Dusk network={workshop.joined} darkness={session.darkness}/>
+        <Dusk network={session.rails} darkness={session.darkness}/>
       </svg>
       <svg viewBox="0 0 {width} {height}" role="img" aria-label="The valley">
         <Trains service={session.tonight.service}/>
-        <Names network={workshop.joined}/>
+        <Names network={session.rails}/>
         <Guide/>
         <Cursor/>
       </svg>

@@ -73,14 +73,10 @@ fn point_along(route: Route, sections: F64) -> Point {
   last = route.size - 1
   at = sections.round().to_int_clamped(0, last)
   (cell, past_middle) = (route[at], sections - F64(at))
-  to = if at < last { side_toward(cell, route[at + 1]) } else { side_toward(route[at - 1], cell) }
-  from = if at > 0 { side_toward(cell, route[at - 1]) } else { to.opposite() }
+  to = if at < last { cell.side_toward(route[at + 1]) } else { route[at - 1].side_toward(cell) }
+  from = if at > 0 { cell.side_toward(route[at - 1]) } else { to.opposite() }
   if from == to.opposite() { return center(cell) + direction(to) * (past_middle * square) }
   on_curve(cell, from, to, half, past_middle + 0.5)
-}
-
-fn side_toward(cell: Cell, neighbor: Cell) -> Side {
-  Side.all.first_where(side => cell.beside(side) == neighbor) else panic("a route has a gap")
 }
 
 // The transform that puts a drawing on a route, with its right side toward the junction.

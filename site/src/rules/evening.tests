@@ -1,7 +1,7 @@
 import random
 import ./grid { Side }
 import ./layout { Layout, Tool }
-import ./plans { network_of, one_village, shared_line }
+import ./plans { long_way_round, network_of, one_village, shared_line, short_cut }
 import ./valley
 
 expect [0, 65, 300, 361].map(clock_time) == ["7:00", "8:05", "12:00", "1:01"]
@@ -63,6 +63,13 @@ test "lifting the track under a train sends its passengers home" {
   var evening = evening_at(one_village, 5)
   evening.rebuild(network_of(broken_line))
   expect evening.service.railway.trains.is_empty() and visits(evening.forecast(), "Nell") == []
+}
+
+test "a short cut from another side of a halt doesn't take off its train" {
+  var evening = evening_at(long_way_round, 15)
+  evening.rebuild(network_of(short_cut))
+  expect evening.service.villagers[0].place == :riding_out(0)
+  expect visits(evening.forecast(), "Nell")[0].starts_with("7:20-")
 }
 
 test "a stranded musician plays until closing time, unless the line is mended" {

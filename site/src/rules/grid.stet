@@ -30,6 +30,10 @@ pub fn Cell.is_on_board(self) -> Bool { 0 <= @column < columns and 0 <= @row < r
 
 pub fn Cell.beside(self, side: Side) -> Cell { Cell(@column + side.across, @row + side.down) }
 
+pub fn Cell.side_toward(self, neighbor: Cell) -> Side {
+  Side.all.first_where(side => @beside(side) == neighbor) else panic("the squares don't touch")
+}
+
 // How many steps it takes to walk there, where a step may be diagonal.
 pub fn Cell.steps_to(self, other: Cell) -> Int {
   max((@column - other.column).abs(), (@row - other.row).abs())

@@ -109,10 +109,19 @@ pub fn Network.joins(self, cell: Cell) -> List<Side> {
 
 // Whether a train could still run from its halt to the end of a route that it was given earlier.
 pub fn Network.is_intact(self, halt: HaltNumber, route: Route) -> Bool {
-  for i in 1..route.size {
-    here = route[i - 1]
-    if not @joins(here).any(side => here.beside(side) == route[i]) { return false }
+  for i in 1..route.size - 1 {
+    if not @layout.has_track(route[i]) { return false }
   }
 
   @halt(halt)?.cell == route[0]
+}
+
+// A halt goes on facing the route that its train is using, and only turns once that's home.
+pub fn Network.with_halts_facing(self, routes: [Route]) -> Network {
+  halts = @halts.map(halt => {
+    route = routes.first_where(route => route[0] == halt.cell) else return halt
+    Halt { ..halt, exit: halt.cell.side_toward(route[1]) }
+  })
+
+  Network { ..self, halts }
 }

@@ -1,4 +1,4 @@
-import ./plans { network_of, one_village, shared_line }
+import ./plans { long_way_round, network_of, one_village, shared_line, short_cut }
 
 fn route_of(plan: [Text]) -> Route? { (try network_of(plan).halt(0)).route }
 
@@ -35,4 +35,19 @@ test "a route is broken by lifting its track or moving its halt, but not by a ne
   expect network_of(shared_line).is_intact(0, route)
   expect not network_of(["", "", "", "", "", "...A=.=="]).is_intact(0, route)
   expect not network_of(["", "", "", "", "....A", "...B===="]).is_intact(0, route)
+}
+
+test "lifting any one square of a route breaks it" {
+  route = route_of(one_village) else panic("the village has a line")
+  var layout = Layout.from_plan(one_village)
+  layout.apply(:lift, route[each(0..5)])
+  expect not Network(layout).is_intact(0, route)
+}
+
+test "a halt's rails stay joined to a route that's in use, though there's now a shorter one" {
+  route = route_of(long_way_round) else panic("the village has a line")
+  network = network_of(short_cut)
+  expect network.is_intact(0, route)
+  expect network.with_halts_facing([route]).joins(Cell(3, 5)) == [:south]
+  expect network.with_halts_facing([]).joins(Cell(3, 5)) == [:east]
 }

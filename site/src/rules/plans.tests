@@ -20,3 +20,9 @@ pub const shared_line: List<Text> = [
   "......=B",
   ".......b",
 ]
+
+// Nell's halt faces south, onto a line of nine sections.
+pub const long_way_round: List<Text> = ["", "", "", "", "..a", "...A.===", "...=..=", "...===="]
+
+// One more square gives that halt a line of five sections, to the east.
+pub const short_cut: List<Text> = ["", "", "", "", "..a", "...A====", "...=..=", "...===="]

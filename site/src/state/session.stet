@@ -23,6 +23,10 @@ var has_sounded_beat = false
 // The time in beats, which moves smoothly for the sake of the pictures.
 pub live time = F64(@tonight.now) + min(@into_beat.float_seconds() / @tune.beat_seconds(), 0.999)
 
+// The network as it's drawn. The routes seldom change, so the track isn't redrawn on each beat.
+live routes_in_use = @tonight.service.railway.trains.map(train => train.route)
+pub live rails = workshop.joined.with_halts_facing(@routes_in_use)
+
 // Night falls over the first two and a half hours.
 pub live darkness = min(F64(@tonight.now) / 150.0, 1.0)
 
