@@ -29,6 +29,29 @@ test "a joined halt gets a train, which carries its fiddler a square a second" {
   expect engine_column(tab) == 8.0 and tab.count(css(".passenger")) == 0
 }
 
+// The first and last columns that any part of the only train is over, leaving out its steam.
+fn columns_covered(tab: BrowserTab) -> (F64, F64) {
+  board = tab.bounding_box(css("#board"))
+  (coach, engine) = (tab.bounding_box(css(".coach")), tab.bounding_box(css(".engine rect.frame")))
+  side = board.width / 19.0
+  (((coach.x - board.x) / side).floor(), ((engine.x + engine.width - board.x) / side).floor())
+}
+
+// The train stands at the platform from 7:10 until 7:14.
+test "all of a train is drawn on the squares that it occupies, going out and coming home" {
+  tab = open_tab("/")
+  tab.set_frame_rate(4)
+  load_plan(tab, plans.one_village)
+  expect columns_covered(tab) == (3.0, 3.0)
+  tab.click("Play")
+  wait(600ms)
+  (out, home) = ([(3, 4), (4, 5), (5, 6), (6, 7), (7, 8)], [(7, 8), (6, 7), (5, 6), (4, 5), (3, 4)])
+  for (first, last) in out[..] + [(8, 8), (8, 8)] + home + [(3, 3)] {
+    expect columns_covered(tab) == (F64(first), F64(last))
+    wait(1s)
+  }
+}
+
 // Nell's train holds the shared track until 7:20, so Otis's waits just south of the points.
 test "a train waits at a red signal, which clears once the shared line is free" {
   tab = open_tab("/")

@@ -117,6 +117,22 @@ fn expect_fair_solos(bars: [Bar]) {
   }
 }
 
+// Each train is drawn on joined rails and clear of the others, and has a seat for everyone aboard.
+fn expect_safe_trains(evening: Evening) {
+  trains = evening.service.railway.trains
+  rails = evening.service.network.with_halts_facing(trains.map(train => train.route))
+  var covered = Set<grid.Cell>()
+  for train in trains {
+    position = train.position(F64(evening.now) + 0.5)
+    behind = train.route[position.floor().to_int() else panic("a position is a number")]
+    ahead = train.route[position.ceil().to_int() else panic("a position is a number")]
+    expect behind == ahead or rails.joins(behind).has(behind.side_toward(ahead))
+    expect not covered.has(behind) and not covered.has(ahead)
+    for cell in [behind, ahead] { covered.add(cell) }
+    expect evening.service.villagers.count(villager => villager.is_aboard(train)) <= 3
+  }
+}
+
 test "however the layout is changed under the trains, everyone plays and gets home" {
   var rng = random.new(each(0..60)), layout = Layout()
   for _ in 0..4 { scribble(edit layout, edit rng, :track, 60) }
@@ -132,6 +148,8 @@ test "however the layout is changed under the trains, everyone plays and gets ho
       scribble(edit layout, edit rng, Tool.all[rng.below(4)], 8)
       evening.rebuild(Network(layout))
     }
+
+    expect_safe_trains(evening)
   }
 
   expect_fair_solos(evening.bars)

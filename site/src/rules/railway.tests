@@ -65,3 +65,15 @@ test "a train holds all the way to the platform before it enters shared track" {
   move_all(edit railway, 1)
   expect railway.trains[0].reach == 5
 }
+
+test "between moves, a train slides from the section that it's leaving to the one it's entering" {
+  var railway = all_sent_out(one_village)
+  times = [6.0, 6.5, 7.5]
+  move_all(edit railway, 2)
+  expect times.map(time => railway.trains[0].position(time)) == [1.0, 1.25, 1.75]
+  move_all(edit railway, 20)
+  expect times.map(time => railway.trains[0].position(time)) == [5.0, 5.0, 5.0]
+  railway.send_home(0, 0)
+  move_all(edit railway, 2)
+  expect times.map(time => railway.trains[0].position(time)) == [4.0, 3.75, 3.25]
+}
