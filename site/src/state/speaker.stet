@@ -13,6 +13,9 @@ pub port Speaker {
 
 // Sounds are scheduled this many seconds ahead, so that a late timer doesn't make them late.
 const lead = 0.1
+
+// The sound never falls further behind the picture than this.
+const longest_lead = 0.3
 const most_recordings = 600
 
 // The players feed the platform, which reaches the output directly and by way of the echo.
@@ -20,7 +23,7 @@ data Rig { context: AudioContext, platform: GainNode, output: GainNode }
 
 var audio: AudioContext? = none
 var rig: Rig? = none
-var next_beat_at = 0.0
+var next_beat_at: F64? = none
 var recordings = Map<(Sound, Size), AudioBuffer>()
 
 pub data WebAudio {}
@@ -33,7 +36,7 @@ pub WebAudio is Speaker {
 fn schedule_beat(cues: [Cue], beat_seconds: F64) {
   ready = ready_rig() else return
   now = ready.context.current_time
-  start = if now <= @next_beat_at <= now + 3.0 * lead { @next_beat_at } else { now + lead }
+  start = if @next_beat_at is some(due) and due >= now { due } else { now + lead }
   @next_beat_at = start + beat_seconds
   for cue in cues { schedule(ready, cue, start) }
 }
@@ -55,7 +58,7 @@ fn schedule(ready: Rig, cue: Cue, beat_start: F64) {
 fn fade_out() {
   fading = @rig.take() else return
   fading.output.gain.set_target_at_time(0, fading.context.current_time, 0.015)
-  @next_beat_at = -1.0
+  @next_beat_at = none
 }
 
 // A browser allows sound only after a click or a key press, so nothing is made until it's needed.
@@ -65,11 +68,12 @@ fn ready_rig() -> Rig? {
   }
 
   context = try @audio
-  if context.state != :running {
-    // Time stands still in a suspended context, so without this every beat would sound at once.
-    fade_out()
-    wake(context)
-  }
+  is_suspended = context.state != :running
+  has_stalled = @next_beat_at is some(due) and due > context.current_time + longest_lead
+
+  // Without this, every beat that went by while the audio clock stood still would sound at once.
+  if is_suspended or has_stalled { fade_out() }
+  if is_suspended { wake(context) }
 
   if @rig is none { @rig = new_rig(context) }
   @rig

@@ -1,0 +1,90 @@
+// Runs in the page before it loads. The page gets an offline audio context in place of a sound card,
+// and timers that follow that context's clock, so a recording is the same however slow the machine.
+(() => {
+  const rate = 32000, tick = 16;
+  const realTimeout = setTimeout.bind(window);
+  const settle = () => scheduler.postTask(() => {});
+
+  let pageTime = 0, lastTimer = 0;
+  const timers = new Map();
+  performance.now = () => pageTime;
+  window.clearTimeout = id => timers.delete(id);
+  window.setTimeout = (run, delay = 0) => {
+    timers.set(++lastTimer, { run, due: pageTime + delay });
+    return lastTimer;
+  };
+
+  async function runTimers() {
+    for (const [id, { run, due }] of [...timers]) {
+      if (due > pageTime || !timers.delete(id)) continue;
+      run();
+      await settle();
+    }
+  }
+
+  async function click(label) {
+    for (let tries = 0; tries < 1000; tries++) {
+      const button = [...document.querySelectorAll("button")]
+        .find(it => (it.ariaLabel ?? it.textContent) === label);
+      if (button) {
+        button.click();
+        return settle();
+      }
+      await new Promise(resolve => realTimeout(resolve, 20));
+    }
+    throw new Error(`there's no ${label} button`);
+  }
+
+  // What each note was told, and the time on the audio clock when it was.
+  const notes = new Map();
+  for (const order of ["start", "stop"]) {
+    const obey = AudioBufferSourceNode.prototype[order];
+    AudioBufferSourceNode.prototype[order] = function (time) {
+      notes.set(this, { ...notes.get(this), told: this.context.currentTime, [order]: time });
+      obey.call(this, time);
+    };
+  }
+
+  // Presses Play, and records the left channel. Each event has a time `at`, in seconds, and one of:
+  //   click      the label of a button to press
+  //   busy       how long the page's timers are held up, while the sound goes on
+  //   stalled    how long the audio clock stands still, while the page goes on
+  //   suspended  the same, but the context says so, and stays silent unless it's asked to resume
+  window.record = async (seconds, events) => {
+    const context = new OfflineAudioContext(2, seconds * rate, rate);
+    const renderOn = context.resume.bind(context);
+    let state = "running", wasWoken = false, busyUntil = 0;
+    Object.defineProperty(context, "state", { get: () => state });
+    context.resume = async () => { wasWoken = true; };
+    window.AudioContext = function () { return context; };
+
+    async function happen(event) {
+      if (event.click) await click(event.click);
+      if (event.busy) busyUntil = pageTime + event.busy * 1000;
+      if (event.suspended) [state, wasWoken] = ["suspended", false];
+      for (let left = (event.stalled ?? event.suspended ?? 0) * 1000; left > 0; left -= tick) {
+        pageTime += tick;
+        await runTimers();
+      }
+      if (state === "suspended" && !wasWoken) throw new Error("the page never resumed its sound");
+      state = "running";
+    }
+
+    await click("Play");
+    const pauses = [];
+    for (let ms = tick; ms < seconds * 1000; ms += tick) pauses.push(context.suspend(ms / 1000));
+    const rendering = context.startRendering();
+    for (const pause of pauses) {
+      await pause;
+      pageTime += tick;
+      if (pageTime >= busyUntil) await runTimers();
+      while (events[0]?.at <= context.currentTime) await happen(events.shift());
+      renderOn();
+    }
+
+    const samples = (await rendering).getChannelData(0);
+    let bytes = "";
+    for (const byte of new Uint8Array(samples.buffer)) bytes += String.fromCharCode(byte);
+    return { rate, notes: [...notes.values()], samples: btoa(bytes) };
+  };
+})();
