@@ -5,8 +5,9 @@ import ./score { Drum, Sound }
 
 pub const sample_rate = 32_000
 
-// A departing train stands for two beats with its passengers aboard, and the echo is shorter.
-pub const echo_seconds = 0.8
+// A departing train stands for two beats with its passengers aboard. The echo has to be over by
+// then, even in the fastest tune and with the sound lagging behind the picture.
+pub const echo_seconds = 0.55
 
 const cycle_length = 1024
 const fade_length = 800
