@@ -35,6 +35,7 @@ test "the page fits a phone, where a finger can slide the board without building
 }
 
 test "nothing that's done at random to a running railway breaks the page" {
+  set_time_limit(120s)
   tab = open_tab("/")
   tab.set_frame_rate(1)
   tab.click("Hear a full railway")

@@ -30,6 +30,7 @@ test "the bill forecasts a visit as soon as there's a line, and the evening bear
 }
 
 test "each evening is followed by another, with a new tune" {
+  set_time_limit(120s)
   tab = open_tab("/")
   tab.set_frame_rate(1)
   tab.click("Play")

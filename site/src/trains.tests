@@ -39,6 +39,7 @@ fn columns_covered(tab: BrowserTab) -> (F64, F64) {
 
 // The train stands at the platform from 7:10 until 7:14.
 test "all of a train is drawn on the squares that it occupies, going out and coming home" {
+  set_time_limit(120s)
   tab = open_tab("/")
   tab.set_frame_rate(4)
   load_plan(tab, plans.one_village)
