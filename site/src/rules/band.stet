@@ -18,6 +18,16 @@ pub data Solo { musician: Musician, ends: Int }
 pub type Band { pub readonly players: List<Player>, pub readonly solo: Solo? }
   // Everyone joined on a whole bar.
   claim every player in @players { player.joined % beats_per_bar == 0 }
+  // Nobody has two places in the queue.
+  claim every i, a in @players {
+    every j, b in @players { i == j or a.musician != b.musician }
+  }
+  // A solo ends with a phrase, and its player's next wait begins then.
+  claim if @solo is some(solo) {
+    solo.ends % beats_per_phrase == 0 and any it in @players {
+      it.musician == solo.musician and it.waiting_since == solo.ends
+    }
+  }
 
 pub fn Band.new() -> Band { Band { players: [], solo: none } }
 
@@ -67,14 +77,29 @@ pub fn Band.begin_bar(edit self, now: Int, guests: [Guest]) {
     }
   }
 
+  // A new solo is over within a phrase.
+  claim if @solo is some(solo) and @solo != old @solo and now >= 0 {
+    solo.ends <= now + beats_per_phrase
+  }
+
+  // Everyone but the soloist keeps their place, and a newcomer's wait began when they arrived.
+  claim every player in @players {
+    @solo?.musician == player.musician
+      or if (old self).has(player.musician) {
+        (old @players).has(player)
+      } else {
+        guests.has(Guest { musician: player.musician, arrived: player.waiting_since })
+      }
+  }
+
   @admit(now, guests)
-  is_solo_going_on = @solo is some(solo) and solo.ends > now and @has(solo.musician)
+  is_solo_going_on = @solo is some(solo) and solo.ends > now
   if not is_solo_going_on { @pass_solo(now - now % beats_per_phrase + beats_per_phrase) }
 }
 
 fn Band.admit(edit self, now: Int, guests: [Guest]) {
   proved require now % beats_per_bar == 0
-  claim @solo == old @solo
+  claim @solo == if guests.any(it => it.musician == old @solo?.musician) { old @solo } else { none }
   claim every player in @players { guests.any(guest => guest.musician == player.musician) }
   claim every guest in guests { @has(guest.musician) }
 
@@ -88,6 +113,7 @@ fn Band.admit(edit self, now: Int, guests: [Guest]) {
     }
   }
 
+  if not guests.any(guest => guest.musician == @solo?.musician) { @solo = none }
   @players.retain(player => guests.any(guest => guest.musician == player.musician))
   for guest in guests {
     if @has(guest.musician) { continue }
@@ -96,6 +122,8 @@ fn Band.admit(edit self, now: Int, guests: [Guest]) {
 }
 
 fn Band.pass_solo(edit self, ends: Int) {
+  proved require ends % beats_per_phrase == 0
+
   // The solo goes to whoever has waited longest.
   claim (@solo is none) == @players.is_empty()
   claim if @solo is some(solo) {
