@@ -21,6 +21,35 @@ pub type Network {
   pub readonly halts: List<Halt>,
   pub readonly cottages: List<Cottage>,
 }
+  // Each route follows the rails from its halt to a platform.
+  claim every halt in @halts { is_well_routed(@layout, halt) }
+
+spec fn is_well_routed(layout: Layout, halt: Halt) -> Bool {
+  route = halt.route else return true
+  route[0] == halt.cell and leads_to_platform(route) and is_laid(layout, route)
+}
+
+pub spec fn is_platform(cell: Cell) -> Bool {
+  any side: Side { cell == valley.platform(side) }
+}
+
+spec fn are_neighbors(a: Cell, b: Cell) -> Bool {
+  (a.column - b.column).abs() + (a.row - b.row).abs() == 1
+}
+
+pub spec fn leads_to_platform(route: Route) -> Bool {
+  is_platform(route[route.size - 1])
+    and every i in 1..route.size { are_neighbors(route[i - 1], route[i]) }
+}
+
+// Whether there's track on every square between the route's ends.
+pub spec fn is_laid(layout: Layout, route: Route) -> Bool {
+  every i in 1..route.size - 1 { layout.has_track(route[i]) }
+}
+
+spec fn is_on_rails(layout: Layout, cell: Cell, distance: Int) -> Bool {
+  if distance == 0 { is_platform(cell) } else { distance > 0 and layout.has_track(cell) }
+}
 
 pub fn Network.new(layout: Layout) -> Network {
   distances = distances_to_junction(layout)
@@ -47,12 +76,24 @@ pub fn Network.new(layout: Layout) -> Network {
 
 // How far each platform, and each square of track that leads to one, is from the nearest platform.
 fn distances_to_junction(layout: Layout) -> Map<Cell, Int> {
+  claim every cell, distance in result { is_on_rails(layout, cell, distance) }
+
   var distances = Map<Cell, Int>(), frontier = Deque<(Cell, Int)>()
-  for side in Side.all { frontier.push_back((valley.platform(side), 0)) }
+  for side in Side.all {
+    invariant every entry in frontier { is_on_rails(layout, entry.0, entry.1) }
+
+    frontier.push_back((valley.platform(side), 0))
+  }
+
   while frontier.pop_front() is some((cell, distance)) {
+    invariant every entry in frontier { is_on_rails(layout, entry.0, entry.1) }
+    invariant every at, steps in distances { is_on_rails(layout, at, steps) }
+
     if distances.has(cell) { continue }
     distances[cell] = distance
     for side in Side.all {
+      invariant every entry in frontier { is_on_rails(layout, entry.0, entry.1) }
+
       next = cell.beside(side)
       if layout.has_track(next) { frontier.push_back((next, distance + 1)) }
     }
@@ -69,9 +110,21 @@ fn best_exit(layout: Layout, distances: Map<Cell, Int>, halt: Cell) -> Side? {
 
 // Each step depends only on the square that it's taken from, so routes that meet stay together.
 fn route_from(distances: Map<Cell, Int>, halt: Cell, exit: Side?) -> Route? {
+  proved require every _, distance in distances { distance >= 0 }
+  claim if result is some(route) {
+    route[0] == halt and every i in 1..route.size {
+      are_neighbors(route[i - 1], route[i]) and distances.get(route[i]) == route.size - 1 - i
+    }
+  }
+
   var here = halt.beside(try exit)
   var route: List<Cell> = [halt, here]
   for left in reverse 0..(try distances.get(here)) {
+    invariant here == route[route.size - 1] and route.size >= 2
+    invariant every i in 1..route.size {
+      are_neighbors(route[i - 1], route[i]) and distances.get(route[i]) == left + route.size - 1 - i
+    }
+
     onward = Side.all.first_where(side => distances.get(here.beside(side)) == left)
     here = here.beside(onward else panic("every square has a neighbor that's one step closer"))
     route.push(here)
@@ -109,6 +162,8 @@ pub fn Network.joins(self, cell: Cell) -> List<Side> {
 
 // Whether a train could still run from its halt to the end of a route that it was given earlier.
 pub fn Network.is_intact(self, halt: HaltNumber, route: Route) -> Bool {
+  claim result == (is_laid(@layout, route) and @halt(halt)?.cell == route[0])
+
   for i in 1..route.size - 1 {
     if not @layout.has_track(route[i]) { return false }
   }
