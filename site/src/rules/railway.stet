@@ -5,7 +5,7 @@
 // that another route shares, it has to hold all the rest of the way, so it never stops there.
 import ./grid { Cell }
 import ./layout { HaltNumber }
-import ./network { Route }
+import ./network { Route, leads_to_platform }
 
 pub const beats_per_section = 2
 
@@ -27,6 +27,19 @@ spec fn is_on_held_track(train: Train) -> Bool {
   0 <= train.from <= train.reach and 0 <= train.to <= train.reach and train.reach < train.route.size
 }
 
+spec fn is_where_its_leg_says(train: Train) -> Bool {
+  match train.leg {
+    :at_halt => train.from == 0 and train.to == 0
+    :at_junction => stands_at_platform(train)
+    :outbound | :homebound => (train.to - train.from).abs() <= 1
+  }
+}
+
+// Every route ends at a platform.
+pub spec fn stands_at_platform(train: Train) -> Bool {
+  train.from == train.route.size - 1 and train.to == train.from
+}
+
 spec fn hold_nothing_in_common(a: Train, b: Train) -> Bool {
   every i, here in a.route {
     every j, there in b.route { i > a.reach or j > b.reach or here != there }
@@ -41,6 +54,13 @@ pub type Railway { pub readonly trains: List<Train> }
   claim every train in @trains { is_on_held_track(train) }
   claim every i, a in @trains {
     every j, b in @trains { i == j or hold_nothing_in_common(a, b) }
+  }
+  claim every train in @trains {
+    leads_to_platform(train.route) and is_where_its_leg_says(train)
+  }
+  // No halt has two trains.
+  claim every i, a in @trains {
+    every j, b in @trains { i == j or a.halt != b.halt }
   }
 
 // Two trains never occupy one section, counting both of the sections that a moving train is on.
@@ -60,6 +80,8 @@ pub fn Railway.train(self, halt: HaltNumber) -> Train? {
 
 // Puts a train on the rails at its halt, unless another holds that section.
 pub fn Railway.add(edit self, halt: HaltNumber, route: Route, standing_since: Int) {
+  proved require leads_to_platform(route) and every other in @trains { other.halt != halt }
+
   train = Train { halt, route, leg_began: standing_since }
   if @is_clear_for(@trains.size, train) { @trains.push(train) }
 }
@@ -72,12 +94,30 @@ pub fn Railway.send_out(edit self, index: Size, now: Int) { @begin_leg(index, :o
 pub fn Railway.send_home(edit self, index: Size, now: Int) { @begin_leg(index, :homebound, now) }
 
 fn Railway.begin_leg(edit self, index: Size, leg: Leg, now: Int) {
+  proved require leg is :outbound | :homebound
+
   @trains[index].leg = leg
   @trains[index].leg_began = now
 }
 
+// A train goes on from where it was, so it can't jump past another, and only arriving ends a leg.
+spec fn has_moved_on(before: Train, after: Train, now: Int) -> Bool {
+  after.halt == before.halt
+    and after.route == before.route
+    and after.from == before.to
+    and match (before.leg, after.leg) {
+      (:outbound, :at_junction) | (:homebound, :at_halt) => after.leg_began == now
+      else => after.leg == before.leg and after.leg_began == before.leg_began
+    }
+}
+
 // The train finishes entering one section, and starts for the next if its signal is clear.
 pub fn Railway.move(edit self, index: Size, now: Int) {
+  claim @trains.size == old @trains.size
+  claim every i, before in old @trains {
+    if i == index { has_moved_on(before, @trains[i], now) } else { @trains[i] == before }
+  }
+
   train = @trains[index]
   standing = Train { ..train, from: train.to }
   @trains[index] = standing
@@ -90,6 +130,8 @@ pub fn Railway.move(edit self, index: Size, now: Int) {
 fn Railway.next_move(self, train: Train, now: Int) -> Train {
   proved require is_on_held_track(train) and train.from == train.to
   claim is_on_held_track(result) and result.route == train.route
+  claim has_moved_on(train, result, now)
+  claim if is_where_its_leg_says(train) { is_where_its_leg_says(result) }
 
   (at, platform) = (train.to, train.route.size - 1)
   match train.leg {

@@ -6,7 +6,7 @@
 import ./band { Band }
 import ./layout { HaltNumber }
 import ./musician { Musician }
-import ./network { Network }
+import ./network { Network, is_laid }
 import ./railway { Railway, Train }
 
 pub const seats = 3
@@ -37,6 +37,8 @@ pub type Service {
   pub readonly railway: Railway,
   pub readonly villagers: List<Villager>,
 }
+  // No train is left on a line that has been broken.
+  claim every train in @railway.trains { is_laid(@network.layout, train.route) }
 
 pub fn Service.new(network: Network) -> Service {
   var service = Service { network, railway: Railway(), villagers: [] }
@@ -58,6 +60,13 @@ pub spec fn nobody_left(before: [Villager], after: [Villager]) -> Bool {
 pub fn Service.rebuild(edit self, network: Network, now: Int) {
   claim nobody_left(old @villagers, @villagers)
 
+  // A train that's out carries on, unless some of its track or its halt has been lifted.
+  claim every train in old @railway.trains {
+    train.leg == :at_halt
+      or not network.is_intact(train.halt, train.route)
+      or @railway.trains.has(train)
+  }
+
   @network = network
   @railway.retain(train => network.is_intact(train.halt, train.route))
   for edit villager in @villagers {
@@ -73,6 +82,11 @@ pub fn Service.rebuild(edit self, network: Network, now: Int) {
 
 // Gives each joined halt a train. One that's out keeps its old route until it's home again.
 fn supply_trains(edit railway: Railway, network: Network, now: Int) {
+  claim every train in old railway.trains { train.leg == :at_halt or railway.trains.has(train) }
+  claim every train in railway.trains {
+    (old railway.trains).has(train) or is_laid(network.layout, train.route)
+  }
+
   for halt in network.halts {
     route = halt.route else continue
     match railway.train(halt.number) {
