@@ -111,8 +111,35 @@ spec fn has_moved_on(before: Train, after: Train, now: Int) -> Bool {
     }
 }
 
+// Moves each train once.
+pub fn Railway.move_trains(edit self, now: Int) {
+  claim @trains.size == old @trains.size
+  claim every i, before in old @trains { has_moved_on(before, @trains[i], now) }
+
+  // Homebound trains free their sections first, and then the one that set out earliest is served.
+  var order = List.filled_by(@trains.size, i => i)
+  order.sort_by(i => (@trains[i].leg != :homebound, @trains[i].leg_began))
+  prove every i in 0..@trains.size { order.has(i) }
+  prove every i, a in order {
+    every j, b in order { i == j or a != b }
+  }
+
+  for done, index in order {
+    invariant @trains.size == old @trains.size
+    invariant every i, before in old @trains {
+      if order[..done].has(i) {
+        has_moved_on(before, @trains[i], now)
+      } else {
+        @trains[i] == before
+      }
+    }
+
+    @move(index, now)
+  }
+}
+
 // The train finishes entering one section, and starts for the next if its signal is clear.
-pub fn Railway.move(edit self, index: Size, now: Int) {
+fn Railway.move(edit self, index: Size, now: Int) {
   claim @trains.size == old @trains.size
   claim every i, before in old @trains {
     if i == index { has_moved_on(before, @trains[i], now) } else { @trains[i] == before }

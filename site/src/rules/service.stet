@@ -7,7 +7,7 @@ import ./band { Band }
 import ./layout { HaltNumber }
 import ./musician { Musician }
 import ./network { Network, is_laid }
-import ./railway { Railway, Train }
+import ./railway { Railway, Train, stands_at_platform }
 
 pub const seats = 3
 pub const rest_at_halt = 16
@@ -39,6 +39,58 @@ pub type Service {
 }
   // No train is left on a line that has been broken.
   claim every train in @railway.trains { is_laid(@network.layout, train.route) }
+  // Nobody is in two places at once.
+  claim every i, a in @villagers {
+    every j, b in @villagers { i == j or a.musician != b.musician }
+  }
+  // Nobody is left aboard a train that has arrived, or that has been taken off.
+  claim every villager in @villagers { is_carried(@railway, villager.place) }
+
+spec fn is_carried(railway: Railway, place: Place) -> Bool {
+  match place {
+    :riding_out(halt) => any it in railway.trains { it.halt == halt and it.leg == :outbound }
+    :riding_home(halt) => any it in railway.trains { it.halt == halt and it.leg == :homebound }
+    :home | :at_session => true
+  }
+}
+
+// The only way to join the session is to step off a train as it comes to a stand at the platform.
+pub spec fn has_just_arrived(
+  before: Service,
+  after: Service,
+  villager: Villager,
+  now: Int,
+) -> Bool {
+  villager.since == now and any train in after.railway.trains {
+    train.leg == :at_junction
+      and train.leg_began == now
+      and stands_at_platform(train)
+      and any it in before.villagers {
+        it.musician == villager.musician and it.place == :riding_out(train.halt)
+      }
+  }
+}
+
+// There are three ways to leave the session.
+pub spec fn has_just_left(after: Service, band: Band, musician: Musician, now: Int) -> Bool {
+  has_lost_cottage = every cottage in after.network.cottages { cottage.tenant != musician }
+  has_walked_home = now >= closing_time and after.halt_of(musician) is none
+  has_boarded = any it in after.villagers {
+    it.musician == musician and has_just_boarded(after, it, now)
+  }
+
+  has_lost_cottage or has_walked_home or (has_boarded and not band.is_in_mid_solo(musician, now))
+}
+
+spec fn has_just_boarded(service: Service, villager: Villager, now: Int) -> Bool {
+  any train in service.railway.trains {
+    train.leg == :homebound
+      and train.leg_began == now
+      and stands_at_platform(train)
+      and service.halt_of(villager.musician) == train.halt
+      and villager.place == :riding_home(train.halt)
+  }
+}
 
 pub fn Service.new(network: Network) -> Service {
   var service = Service { network, railway: Railway(), villagers: [] }
@@ -59,6 +111,7 @@ pub spec fn nobody_left(before: [Villager], after: [Villager]) -> Bool {
 // any model railway, and its passengers go home.
 pub fn Service.rebuild(edit self, network: Network, now: Int) {
   claim nobody_left(old @villagers, @villagers)
+  claim every it in @villagers { it.place != :at_session or (old @villagers).has(it) }
 
   // A train that's out carries on, unless some of its track or its halt has been lifted.
   claim every train in old @railway.trains {
@@ -75,8 +128,13 @@ pub fn Service.rebuild(edit self, network: Network, now: Int) {
     if is_riding and not has_train { villager.go(:home, now) }
   }
 
-  newcomers = network.cottages.filter(cottage => @villager(cottage.tenant) is none)
-  @villagers.append(newcomers.map(cottage => Villager { musician: cottage.tenant, since: now }))
+  for cottage in network.cottages {
+    is_new = @villager(cottage.tenant) is none
+    if is_new {
+      @villagers.push(Villager { musician: cottage.tenant, since: now })
+    }
+  }
+
   supply_trains(edit @railway, network, now)
 }
 
@@ -103,26 +161,50 @@ fn supply_trains(edit railway: Railway, network: Network, now: Int) {
 // Moves every train on by a section, and sets down the passengers of those that arrive.
 pub fn Service.run_trains(edit self, now: Int) {
   claim nobody_left(old @villagers, @villagers)
+  claim every it in @villagers {
+    it.place != :at_session or (old @villagers).has(it) or has_just_arrived(old self, self, it, now)
+  }
 
-  for index in 0..@railway.trains.size { @start_from_halt(index, now) }
+  for index in 0..@railway.trains.size {
+    invariant @villagers.size == old @villagers.size
+    invariant every i, it in @villagers {
+      it == (old @villagers)[i] or is_setting_out(@railway, it)
+    }
 
-  // Homebound trains free their sections first, and then the one that set out earliest is served.
-  var order = List.filled_by(@railway.trains.size, i => i)
-  order.sort_by(i => (@railway.trains[i].leg != :homebound, @railway.trains[i].leg_began))
-  for index in order { @railway.move(index, now) }
+    @start_from_halt(index, now)
+  }
 
-  for edit villager in @villagers {
-    train = @railway.trains.first_where(train => villager.is_aboard(train)) else continue
+  @railway.move_trains(now)
+  set_down(edit @villagers, @railway, now)
+  supply_trains(edit @railway, @network, now)
+}
+
+spec fn is_setting_out(railway: Railway, villager: Villager) -> Bool {
+  any train in railway.trains { villager.place == :riding_out(train.halt) and train.to == 0 }
+}
+
+fn set_down(edit villagers: List<Villager>, railway: Railway, now: Int) {
+  claim villagers.size == old villagers.size
+  claim every i, before in old villagers {
+    villagers[i] == match railway.trains.first_where(train => before.is_aboard(train))?.leg {
+      some(:at_junction) => Villager { ..before, place: :at_session, since: now, has_been: true }
+      some(:at_halt) => Villager { ..before, place: :home, since: now }
+      else => before
+    }
+  }
+
+  for edit villager in villagers {
+    train = railway.trains.first_where(train => villager.is_aboard(train)) else continue
     if train.leg == :at_junction { villager.go(:at_session, now) }
     if train.leg == :at_halt { villager.go(:home, now) }
   }
-
-  supply_trains(edit @railway, @network, now)
 }
 
 // A rested train sets out if it has anyone to bring or to fetch.
 fn Service.start_from_halt(edit self, index: Size, now: Int) {
   claim nobody_left(old @villagers, @villagers)
+  claim @villagers.size == old @villagers.size
+  claim every i, it in @villagers { it == (old @villagers)[i] or is_setting_out(@railway, it) }
 
   train = @railway.trains[index]
   if train.leg != :at_halt or now < train.leg_began + rest_at_halt { return }
@@ -158,7 +240,16 @@ pub fn Service.halt_of(self, musician: Musician) -> HaltNumber? {
 
 // This is the only way that anyone leaves the session, and it's called on each bar line.
 pub fn Service.see_people_off(edit self, band: Band, now: Int) {
-  for index in 0..@railway.trains.size { @start_from_junction(index, band, now) }
+  claim every it in @villagers { it.place != :at_session or (old @villagers).has(it) }
+  claim every it in old @villagers {
+    it.place != :at_session or @villagers.has(it) or has_just_left(self, band, it.musician, now)
+  }
+
+  for index in 0..@railway.trains.size {
+    invariant only_boarded(old @villagers, self, band, now)
+
+    @start_from_junction(index, band, now)
+  }
 
   @villagers.retain(it => @network.cottages.any(cottage => cottage.tenant == it.musician))
   if now < closing_time { return }
@@ -168,8 +259,21 @@ pub fn Service.see_people_off(edit self, band: Band, now: Int) {
   }
 }
 
+spec fn only_boarded(before: [Villager], after: Service, band: Band, now: Int) -> Bool {
+  after.villagers.size == before.size and every i, it in before {
+    after.villagers[i] == it
+      or (it.place == :at_session
+        and after.villagers[i].musician == it.musician
+        and has_just_boarded(after, after.villagers[i], now)
+        and not band.is_in_mid_solo(it.musician, now))
+  }
+}
+
 // A train takes home those who were there before it came, and waits if one of them is soloing.
 fn Service.start_from_junction(edit self, index: Size, band: Band, now: Int) {
+  claim every train in old @railway.trains { train.leg != :homebound or @railway.trains.has(train) }
+  claim only_boarded(old @villagers, self, band, now)
+
   train = @railway.trains[index]
   if train.leg != :at_junction or train.leg_began == now { return }
 
