@@ -3,7 +3,7 @@ import ./band { Band, Guest, beats_per_bar, beats_per_phrase }
 import ./musician { Musician, bassist }
 import ./network { Network }
 import ./railway { beats_per_section }
-import ./service { Service }
+import ./service { Service, has_just_arrived, has_just_left }
 
 // What happened in one bar.
 pub data Bar { players: List<Musician>, soloist: Musician?, held_trains: Int = 0 }
@@ -26,6 +26,8 @@ pub spec fn is_present(service: Service, musician: Musician) -> Bool {
 }
 
 pub fn Evening.new(network: Network) -> Evening {
+  claim result.now == 0 and every it in result.service.villagers { it.place != :at_session }
+
   var evening = Evening {
     now: 0,
     service: Service(network),
@@ -41,10 +43,40 @@ pub fn Evening.new(network: Network) -> Evening {
 pub fn Evening.rebuild(edit self, network: Network) {
   claim @now == old @now and identical(@band, old @band)
 
+  // Building brings nobody to the session, and takes nobody from it.
+  claim every it in @service.villagers {
+    it.place != :at_session or (old @service.villagers).has(it)
+  }
+
+  claim every it in old @service.villagers { it.place != :at_session or @service.villagers.has(it) }
+
+  // Nobody's journey is cut short while their train's track and halt are still there.
+  claim every train in old @service.railway.trains {
+    not network.is_intact(train.halt, train.route) or every it in old @service.villagers {
+      not it.is_aboard(train) or @service.villagers.has(it)
+    }
+  }
+
   @service.rebuild(network, @now)
 }
 
 pub fn Evening.advance(edit self) {
+  claim @now == old @now + 1
+
+  // People come to the session only as their train reaches the platform.
+  claim every it in @service.villagers {
+    it.place != :at_session
+      or (old @service.villagers).has(it)
+      or has_just_arrived(old @service, @service, it, @now)
+  }
+
+  // They leave only on a bar line, and in one of the three ways.
+  claim every it in old @service.villagers {
+    it.place != :at_session
+      or @service.villagers.has(it)
+      or (@now % beats_per_bar == 0 and has_just_left(@service, old @band, it.musician, @now))
+  }
+
   // The band stays as it is in the middle of a bar.
   claim @now % beats_per_bar == 0 or identical(@band, old @band)
 

@@ -165,6 +165,11 @@ pub fn Service.run_trains(edit self, now: Int) {
     it.place != :at_session or (old @villagers).has(it) or has_just_arrived(old self, self, it, now)
   }
 
+  // Whoever is on the way stays aboard until they're at the session.
+  claim every i, it in old @villagers {
+    it.place is not :riding_out(_) or @villagers[i] == it or @villagers[i].place == :at_session
+  }
+
   for index in 0..@railway.trains.size {
     invariant @villagers.size == old @villagers.size
     invariant every i, it in @villagers {
@@ -245,6 +250,8 @@ pub fn Service.see_people_off(edit self, band: Band, now: Int) {
     it.place != :at_session or @villagers.has(it) or has_just_left(self, band, it.musician, now)
   }
 
+  claim new_arrivals_stay(old @railway, @railway, now)
+
   for index in 0..@railway.trains.size {
     invariant only_boarded(old @villagers, self, band, now)
 
@@ -259,6 +266,10 @@ pub fn Service.see_people_off(edit self, band: Band, now: Int) {
   }
 }
 
+spec fn new_arrivals_stay(before: Railway, after: Railway, now: Int) -> Bool {
+  every train in before.trains { train.leg_began != now or after.trains.has(train) }
+}
+
 spec fn only_boarded(before: [Villager], after: Service, band: Band, now: Int) -> Bool {
   after.villagers.size == before.size and every i, it in before {
     after.villagers[i] == it
@@ -271,7 +282,7 @@ spec fn only_boarded(before: [Villager], after: Service, band: Band, now: Int) -
 
 // A train takes home those who were there before it came, and waits if one of them is soloing.
 fn Service.start_from_junction(edit self, index: Size, band: Band, now: Int) {
-  claim every train in old @railway.trains { train.leg != :homebound or @railway.trains.has(train) }
+  claim new_arrivals_stay(old @railway, @railway, now)
   claim only_boarded(old @villagers, self, band, now)
 
   train = @railway.trains[index]
