@@ -18,11 +18,37 @@ pub type Evening {
 }
   // Nobody is in the band who hasn't arrived, or who has left.
   claim every player in @band.players { is_present(@service, player.musician) }
+  claim @now >= 0 and every it in @service.villagers { it.place != :at_session or it.since <= @now }
+  // No solo overruns, and everyone but the soloist is already waiting for theirs.
+  claim if @band.solo is some(solo) { @is_last_bar or solo.ends > @now }
+  claim every it in @band.players {
+    @band.solo?.musician == it.musician or it.waiting_since <= @now
+  }
 
 pub spec fn is_present(service: Service, musician: Musician) -> Bool {
   musician == bassist or any villager in service.villagers {
     villager.musician == musician and villager.place == :at_session
   }
+}
+
+// When a musician's wait for a solo began. For one who isn't in the band yet, that's on arriving.
+spec fn wait_began(band: Band, service: Service, musician: Musician) -> Int {
+  if band.players.first_where(it => it.musician == musician) is some(player) {
+    return player.waiting_since
+  }
+
+  service.villager(musician)?.since else 0
+}
+
+spec fn has_waited_longest(band: Band, service: Service, musician: Musician) -> Bool {
+  every other: Musician {
+    not is_present(service, other)
+      or wait_began(band, service, musician) <= wait_began(band, service, other)
+  }
+}
+
+spec fn solo_goes_on(band: Band, service: Service, now: Int) -> Bool {
+  band.solo is some(solo) and solo.ends > now and is_present(service, solo.musician)
 }
 
 pub fn Evening.new(network: Network) -> Evening {
@@ -36,7 +62,7 @@ pub fn Evening.new(network: Network) -> Evening {
     is_last_bar: false,
   }
 
-  evening.begin_beat()
+  evening.begin_beat(0)
   evening
 }
 
@@ -87,11 +113,48 @@ pub fn Evening.advance(edit self) {
     }
   }
 
-  @now += 1
-  @begin_beat()
+  // A solo goes on until it ends or its player leaves.
+  claim if solo_goes_on(old @band, @service, @now) { @band.solo == old @band.solo }
+
+  // Then the rest of the phrase goes to whoever has waited longest, of all who are present.
+  claim if @now % beats_per_bar == 0
+      and not old @is_last_bar
+      and not solo_goes_on(old @band, @service, @now) {
+    @band.solo is some(solo)
+      and is_present(@service, solo.musician)
+      and @now < solo.ends <= @now + beats_per_phrase
+      and has_waited_longest(old @band, @service, solo.musician)
+  }
+
+  // The soloist's next wait begins when the solo ends, and everyone else keeps their place.
+  claim every player in @band.players {
+    player.waiting_since
+      == if @band.solo is some(solo) and solo.musician == player.musician {
+        solo.ends
+      } else {
+        wait_began(old @band, @service, player.musician)
+      }
+  }
+
+  // Nobody takes two solos running while there's anyone else in the band.
+  claim if @band.solo != old @band.solo and @band.solo?.musician == old @band.solo?.musician {
+    every player in @band.players { player.musician == @band.solo?.musician }
+  }
+
+  @begin_beat(@now + 1)
+
+  // Anyone who's present and not yet in the band arrived on this beat, and so hasn't waited at all.
+  prove if @band.solo is some(solo) and @band.solo != old @band.solo {
+    wait_began(old @band, @service, solo.musician) <= @now and every it in @band.players {
+      wait_began(old @band, @service, solo.musician) <= wait_began(old @band, @service, it.musician)
+    }
+  }
 }
 
-fn Evening.begin_beat(edit self) {
+fn Evening.begin_beat(edit self, beat: Int) {
+  proved require @now <= beat <= @now + 1
+
+  @now = beat
   if @is_last_bar { return }
   if @now % beats_per_section == 0 { @service.run_trains(@now) }
   if @now % beats_per_bar != 0 { return }
@@ -109,6 +172,12 @@ fn Evening.begin_beat(edit self) {
 // Someone who steps off the train right on a bar line still has to unpack, and waits for the next.
 fn guests(service: Service, now: Int) -> List<Guest> {
   claim every guest in result { is_present(service, guest.musician) }
+  claim result.has(Guest { musician: bassist, arrived: 0 })
+  claim every guest in result {
+    guest.arrived == (service.villager(guest.musician)?.since else 0)
+      and (guest.musician == bassist or guest.arrived < now)
+  }
+
   claim every villager in service.villagers {
     villager.place != :at_session
       or villager.since >= now

@@ -2,7 +2,7 @@
 // has to choose a curve or set any points.
 import ./grid { Cell, Side }
 import ./layout { HaltNumber, Layout }
-import ./musician { Musician }
+import ./musician { Musician, bassist }
 import ./valley
 
 // How many squares a musician will walk to a halt.
@@ -23,6 +23,7 @@ pub type Network {
 }
   // Each route follows the rails from its halt to a platform.
   claim every halt in @halts { is_well_routed(@layout, halt) }
+  claim every cottage in @cottages { cottage.tenant != bassist }
 
 spec fn is_well_routed(layout: Layout, halt: Halt) -> Bool {
   route = halt.route else return true

@@ -5,7 +5,7 @@
 // line means a later arrival and a longer visit.
 import ./band { Band }
 import ./layout { HaltNumber }
-import ./musician { Musician }
+import ./musician { Musician, bassist }
 import ./network { Network, is_laid }
 import ./railway { Railway, Train, stands_at_platform }
 
@@ -43,6 +43,7 @@ pub type Service {
   claim every i, a in @villagers {
     every j, b in @villagers { i == j or a.musician != b.musician }
   }
+  claim every villager in @villagers { villager.musician != bassist }
   // Nobody is left aboard a train that has arrived, or that has been taken off.
   claim every villager in @villagers { is_carried(@railway, villager.place) }
 
