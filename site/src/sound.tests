@@ -7,16 +7,18 @@ import ./steps { drag }
 data Listener {
   beats: List<Text> = [],
   cues: List<Cue> = [],
+  seconds: F64 = 0.0,
   is_hushed: Bool = true,
   hushes: Int = 0,
 }
 
 Listener is Speaker {
-  fn play_beat(edit self, cues: [Cue], _beat_seconds: F64) {
+  fn play_beat(edit self, cues: [Cue], beat_seconds: F64) {
     var initials = ""
     for player in Set.of(cues.map(cue => cue.player)) { initials.add(player.name().first_bytes(1)) }
     @beats.push(initials)
     @cues.extend(cues)
+    @seconds += beat_seconds
     @is_hushed = false
   }
 
@@ -76,6 +78,17 @@ test "skipping to the next evening cuts off the old band" with test_tabs, Speake
   tab.click("Next evening")
   wait(400ms)
   expect Speaker.hushes == 1 and Speaker.beats.size == 2
+}
+
+test "in each tune, the speaker's beats are as long as the clock's"
+    with test_tabs, Speaker = Listener {} {
+  (skips, beats) = each((0, 30), (1, 33), (2, 26), (3, 35))
+  tab = open_tab("/")
+  tab.set_frame_rate(1)
+  for _ in 0..skips { tab.click("Next evening") }
+  tab.click("Play")
+  wait(14900ms)
+  expect Speaker.beats.size == beats and Speaker.seconds.round_to(3) == 15.0
 }
 
 test "the band plays on in a hidden tab" with test_tabs, Speaker = Listener {} {
