@@ -8,9 +8,13 @@ import ./panels/now_playing { NowPlaying }
 import ./panels/toolbar { Toolbar }
 import ./stage/stage { Stage }
 import ./state/keys
+import ./state/session
 import ./state/speaker { Speaker, WebAudio }
 
 with Speaker = WebAudio {}
+
+// Only the evening's own beat makes any sound.
+claim never uses Speaker.play_beat except [session.sound_beat]
 
 view Page() {
   <main class="dark" on.keydown={keys.press_anywhere(event)}>

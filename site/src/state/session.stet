@@ -77,6 +77,11 @@ fn begin_beat() {
 }
 
 fn sound_beat() {
+  // The speaker gets nothing but an evening's cues, which belong to those who are present.
+  claim before Speaker.play_beat(sent, _) {
+    last cues_of_beat returned cued and identical(sent, cued)
+  }
+
   if @has_sounded_beat { return }
   @has_sounded_beat = true
   if not @is_muted {
