@@ -80,21 +80,14 @@ fn distances_to_junction(layout: Layout) -> Map<Cell, Int> {
   claim every cell, distance in result { is_on_rails(layout, cell, distance) }
 
   var distances = Map<Cell, Int>(), frontier = Deque<(Cell, Int)>()
-  for side in Side.all {
-    invariant every entry in frontier { is_on_rails(layout, entry.0, entry.1) }
-
-    frontier.push_back((valley.platform(side), 0))
-  }
+  for side in Side.all { frontier.push_back((valley.platform(side), 0)) }
 
   while frontier.pop_front() is some((cell, distance)) {
     invariant every entry in frontier { is_on_rails(layout, entry.0, entry.1) }
-    invariant every at, steps in distances { is_on_rails(layout, at, steps) }
 
     if distances.has(cell) { continue }
     distances[cell] = distance
     for side in Side.all {
-      invariant every entry in frontier { is_on_rails(layout, entry.0, entry.1) }
-
       next = cell.beside(side)
       if layout.has_track(next) { frontier.push_back((next, distance + 1)) }
     }

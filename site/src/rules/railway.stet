@@ -119,13 +119,11 @@ pub fn Railway.move_trains(edit self, now: Int) {
   // Homebound trains free their sections first, and then the one that set out earliest is served.
   var order = List.filled_by(@trains.size, i => i)
   order.sort_by(i => (@trains[i].leg != :homebound, @trains[i].leg_began))
-  prove every i in 0..@trains.size { order.has(i) }
   prove every i, a in order {
     every j, b in order { i == j or a != b }
   }
 
   for done, index in order {
-    invariant @trains.size == old @trains.size
     invariant every i, before in old @trains {
       if order[..done].has(i) {
         has_moved_on(before, @trains[i], now)

@@ -172,7 +172,6 @@ pub fn Service.run_trains(edit self, now: Int) {
   }
 
   for index in 0..@railway.trains.size {
-    invariant @villagers.size == old @villagers.size
     invariant every i, it in @villagers {
       it == (old @villagers)[i] or is_setting_out(@railway, it)
     }
