@@ -18,6 +18,7 @@ pub type Evening {
 }
   // Nobody is in the band who hasn't arrived, or who has left.
   claim every player in @band.players { is_present(@service, player.musician) }
+  // No time of arrival is in the future.
   claim @now >= 0 and every it in @service.villagers { it.place != :at_session or it.since <= @now }
   // No solo overruns, and everyone but the soloist is already waiting for theirs.
   claim if @band.solo is some(solo) { @is_last_bar or solo.ends > @now }
@@ -68,6 +69,7 @@ pub fn Evening.new(network: Network) -> Evening {
 
 pub fn Evening.rebuild(edit self, network: Network) {
   claim @now == old @now and identical(@band, old @band)
+  claim identical(@service.network, network)
 
   // Building brings nobody to the session, and takes nobody from it.
   claim every it in @service.villagers {
@@ -87,7 +89,7 @@ pub fn Evening.rebuild(edit self, network: Network) {
 }
 
 pub fn Evening.advance(edit self) {
-  claim @now == old @now + 1
+  claim @now == old @now + 1 and identical(@service.network, old @service.network)
 
   // People come to the session only as their train reaches the platform.
   claim every it in @service.villagers {

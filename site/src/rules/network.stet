@@ -30,7 +30,7 @@ spec fn is_well_routed(layout: Layout, halt: Halt) -> Bool {
   route[0] == halt.cell and leads_to_platform(route) and is_laid(layout, route)
 }
 
-pub spec fn is_platform(cell: Cell) -> Bool {
+spec fn is_platform(cell: Cell) -> Bool {
   any side: Side { cell == valley.platform(side) }
 }
 

@@ -250,6 +250,12 @@ pub fn Service.see_people_off(edit self, band: Band, now: Int) {
     it.place != :at_session or @villagers.has(it) or has_just_left(self, band, it.musician, now)
   }
 
+  // Nobody stays on without a cottage, or without a line after closing time.
+  claim every it in @villagers {
+    @network.cottages.any(cottage => cottage.tenant == it.musician)
+      and (it.place != :at_session or now < closing_time or @halt_of(it.musician) is not none)
+  }
+
   claim new_arrivals_stay(old @railway, @railway, now)
 
   for index in 0..@railway.trains.size {
@@ -266,6 +272,7 @@ pub fn Service.see_people_off(edit self, band: Band, now: Int) {
   }
 }
 
+// A train isn't sent off on the beat that it comes in.
 spec fn new_arrivals_stay(before: Railway, after: Railway, now: Int) -> Bool {
   every train in before.trains { train.leg_began != now or after.trains.has(train) }
 }
