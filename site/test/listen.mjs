@@ -12,7 +12,7 @@ after(() => browser.close());
 
 const audible = 0.01, silent = 0.0005;
 
-// Nell's train arrives at 5 s. She plays from 6 s until she boards at 32 s, and it pulls out at 33 s.
+// Nell arrives at 5 s, and plays from 6 s to 32 s. Her train home pulls out at 33 s.
 const drummersVillage = ["", "", "", "", ".....a", "...A===="];
 
 async function record(seconds, { plan = [], events = [] } = {}) {
@@ -38,7 +38,8 @@ async function record(seconds, { plan = [], events = [] } = {}) {
     level: (from, to) => peak(between(sound, from, to)),
     drums: (from, to) => peak(between(treble, from, to)),
     pitch(from, to) {
-      const strengths = Array.from({ length: 90 }, (_, it) => strength(between(sound, from, to), it));
+      const wave = between(sound, from, to);
+      const strengths = Array.from({ length: 90 }, (_, pitch) => strength(wave, pitch));
       return strengths.indexOf(Math.max(...strengths));
     },
   };
@@ -47,30 +48,31 @@ async function record(seconds, { plan = [], events = [] } = {}) {
 function assertHeard(level) { assert.ok(level > audible, `${level} is too faint to hear`); }
 function assertSilent(level) { assert.ok(level < silent, `${level} can be heard`); }
 
-test("the bassist's first bar comes out in tune and in time, a tenth of a second late", async () => {
+test("the bassist's first bar is in tune and in time, a tenth of a second late", async () => {
   const heard = await record(2.2);
   const bar = heard.notes.slice(0, 5);
   assert.deepEqual(
     bar.map(note => `${note.start.toFixed(3)}-${note.stop.toFixed(3)}`),
     ["0.100-0.600", "0.920-1.100", "1.100-1.600", "1.600-1.920", "1.920-2.100"],
   );
+  assert.deepEqual(bar.map(note => note.loudness.toFixed(1)), ["0.8", "1.0", "0.8", "0.8", "1.0"]);
   assertSilent(heard.level(0, 0.1));
   for (const note of bar) assert.ok(heard.level(note.start, note.start + 0.05) > 0.1);
   assert.deepEqual(bar.map(note => heard.pitch(note.start, note.stop)), [41, 45, 48, 50, 48]);
 });
 
-test("a drummer is heard from the bar after she arrives until she leaves, and nothing clips", async () => {
+test("a drummer is heard from the bar after she arrives until she leaves", async () => {
   const heard = await record(36, { plan: drummersVillage });
   assertSilent(heard.drums(0, 6.1));
   assertHeard(heard.drums(6.1, 6.15));
   for (let bar = 6.1; bar < 32; bar += 2) assertHeard(heard.drums(bar, bar + 2));
   assertSilent(heard.drums(33, 36));
   assertHeard(heard.level(33, 36));
-  assert.ok(heard.level(0, 36) < 1);
+  assert.ok(heard.level(0, 36) < 1, "the sound clips");
 });
 
 for (const [stop, start] of [["Pause", "Play"], ["Mute", "Mute"]]) {
-  test(`${stop} cuts off what's sounding and what's about to, and ${start} brings it back`, async () => {
+  test(`${stop} cuts off the sound, and ${start} brings it back`, async () => {
     const heard = await record(4, { events: [{ at: 1.7, click: stop }, { at: 3, click: start }] });
     assertHeard(heard.level(1.65, 1.7));
     assertSilent(heard.level(1.85, 3));
@@ -79,14 +81,16 @@ for (const [stop, start] of [["Pause", "Play"], ["Mute", "Mute"]]) {
 }
 
 test("last evening's drummer isn't heard in the next", async () => {
-  const heard = await record(9, { plan: drummersVillage, events: [{ at: 6.55, click: "Next evening" }] });
+  const events = [{ at: 6.55, click: "Next evening" }];
+  const heard = await record(9, { plan: drummersVillage, events });
   assertHeard(heard.drums(6.1, 6.55));
   assertSilent(heard.drums(6.7, 9));
   assertHeard(heard.level(6.7, 9));
 });
 
 // A note starts at most 0.32 s into its beat, and a beat may be 0.3 s behind the picture.
-for (const trouble of [{ busy: 1.3 }, { stalled: 0.15 }, { stalled: 0.25 }, { stalled: 3 }, { suspended: 3 }]) {
+const stalls = [0.15, 0.25, 3].map(stalled => ({ stalled }));
+for (const trouble of [{ busy: 1.3 }, ...stalls, { suspended: 3 }]) {
   test(`the sound keeps up with the picture after ${JSON.stringify(trouble)}`, async () => {
     const heard = await record(5, { events: [{ at: 1.2, ...trouble }] });
     for (const { told, start } of heard.notes) {

@@ -1,5 +1,5 @@
-// Runs in the page before it loads. The page gets an offline audio context in place of a sound card,
-// and timers that follow that context's clock, so a recording is the same however slow the machine.
+// Runs in the page before it loads. The page gets an offline audio context for a sound card, and
+// timers that follow that context's clock, so a recording is the same however slow the machine.
 (() => {
   const rate = 32000, tick = 16;
   const realTimeout = setTimeout.bind(window);
@@ -44,6 +44,11 @@
       obey.call(this, time);
     };
   }
+
+  AudioBufferSourceNode.prototype.connect = function (next) {
+    notes.set(this, { ...notes.get(this), loudness: next.gain?.value });
+    return AudioNode.prototype.connect.call(this, next);
+  };
 
   // Presses Play, and records the left channel. Each event has a time `at`, in seconds, and one of:
   //   click      the label of a button to press
