@@ -5,10 +5,11 @@ band, and hear it change as each train comes and goes. The page synthesizes all 
 
 It's written in Stet, whose pages are experimental, and it has been tried only in Chromium.
 
-    stet run --watch    # serves the page, and needs Node 22.15 or later
-    stet prove          # proves the claims
-    stet test           # runs the tests, some of them in Chromium
-    stet release        # writes the site to site/dist
+    stet run --watch     # serves the page, and needs Node 22.15 or later
+    stet prove           # proves the claims
+    stet test            # runs the tests, some of them in Chromium
+    stet test --scripts  # also listens to the built page, using `chromium` or CHROME_PATH
+    stet release         # writes the site to site/dist
 
 ## How to play
 
@@ -25,28 +26,46 @@ take turns. The layout and your goals are saved in the browser, and Help lists t
 
 ## The rules, and how they're checked
 
+The proofs cover every evening, whatever is built or lifted during it. They stop at the page: its
+clock, its drawing and Web Audio are only tested. They say nothing of a call that panics. Some
+indexes and sums, and that a route can always find its next square, are checked at run time.
+
 **A musician is heard only between arriving and leaving, and joins on a whole bar.**
-- Proved: every sound that's cued belongs to a member of the band, and every member is Walter or is
-  at the session. The band changes only on a bar line, where it takes in everyone who has already
-  arrived. No note crosses a bar line. Running the trains or changing the layout removes nobody
-  from the session in between.
-- Only tested: that people reach the session when their train does and leave with it, the timing of
-  notes in seconds, and that the canopy's 0.8-second echo is over before a train pulls out.
-- Tests listen to what's sent to the speaker. They only check that Web Audio accepts it, and not
-  what comes out. Sound runs about a tenth of a second behind the picture.
+- Proved, of arriving: someone comes to the session only on the beat when the train that they're on
+  stops at a platform, and nobody is left aboard.
+- Proved, of leaving: it happens only on a bar line, and in one of three ways. They board their own
+  halt's train at the platform, or their cottage is gone, or it's 11:00 or later and they have no
+  line. Building brings nobody to the session, and takes nobody from it in the middle of a bar.
+- Proved, of playing: the speaker is sent only an evening's cues, each cue belongs to a member of
+  its band, and every member is Walter or is at the session. The band changes only on a bar line,
+  where it takes in everyone who arrived before that beat. No note is written across a bar line.
+- Only tested: which halt is someone's own and whether it has a line, that trains set out at all,
+  that every member has notes to play, the timing of notes in seconds, and that the canopy's
+  0.55-second echo is over before a train pulls out.
+- Also only tested: what comes out. site/test/listen.mjs records the built page's Web Audio in
+  Chromium, on a simulated clock. It checks the bass's pitch and timing, that a drummer is heard only
+  during her visit, and that Pause, Mute and Next evening cut the sound. No test uses a sound card.
+- Sound runs about 0.1 seconds behind the picture, and up to 0.3 after a hiccup, besides any delay
+  in the device.
 
 **Two trains never occupy one section of track.** A section is a square.
-- Proved, whatever is built or lifted meanwhile, and counting both squares that a moving train is on.
-- Only tested: that routes follow the rails, that trains are drawn where they are, and that they
-  never jam, so everyone with a line plays and gets home. That includes layouts that are changed at
-  random under the trains.
+- Proved, counting both squares that a moving train is on.
+- Also proved: every route runs square by square over laid track, from a halt to a platform. Each
+  move starts where the last one ended and goes one square at most, so no train jumps past another.
+  Building never takes off a train that's out while its halt and its track are still there.
+- Only tested: that trains are drawn on the squares that they occupy, going out and coming home, and
+  on rails that are drawn as joined. So is that they carry three at most, and never jam, so everyone
+  with a line plays and gets home. That includes layouts that are changed at random under the trains.
 
 **The next solo goes to whoever present has waited longest.** A wait begins on arriving, and again
 when one's solo ends.
-- Proved: someone present always has the solo, a new solo never passes over a longer wait, and
-  nobody who's still present is cut off.
-- Only tested: that the band is told the right times of arrival, that solos fill four-bar phrases,
-  and that a train waits for its soloist.
+- Proved, from each beat to the next: a solo goes on until its four-bar phrase ends or its player
+  leaves. The next begins on that bar line, and goes to someone present whose wait is the longest.
+  A newcomer's wait dates from their train's arrival, the soloist's starts again, and everyone else
+  keeps their place.
+- Also proved: nobody takes two solos running while there's anyone else in the band, and no train
+  takes someone home in the middle of their solo.
+- Only tested: that Walter opens the evening, and who wins a tie.
 
 It's also proved that the commonest landscape decides a tenant's instrument (counting the squares is
 only tested), and that a tool never removes a piece, except for Lift on its own square. The music,
@@ -62,9 +81,11 @@ the bill, the goals, saving and the controls are only tested.
   solos first, or on a new evening the first on the bill. Walter takes his turn too.
 - After 10:00, only those who haven't been yet set out. The evening ends when everyone is home, and
   not before 11:00.
-- If you break a train's line, the train is taken off and its passengers go home. Anyone stranded
-  at the session plays on until the line is mended, or walks home at 11:00. Someone whose cottage
-  is lifted finishes the bar.
+- Laying track never takes a train off. One that's out keeps its route, and its halt turns to face a
+  shorter line only once it's home.
+- If you lift a train's halt or any of its route, the train is taken off and its passengers go home.
+  Anyone stranded at the session plays on until the line is mended, or from 11:00 walks home. Someone
+  whose cottage is lifted finishes the bar. Those two can leave in the middle of a solo.
 
 ## The code
 
