@@ -94,6 +94,8 @@ spec fn has_just_boarded(service: Service, villager: Villager, now: Int) -> Bool
 }
 
 pub fn Service.new(network: Network) -> Service {
+  claim every villager in result.villagers { villager.place == :home }
+
   var service = Service { network, railway: Railway(), villagers: [] }
   service.rebuild(network, 0)
   service
