@@ -108,3 +108,11 @@ for (const trouble of [{ stalled: 28 }, { suspended: 28 }]) {
     assertHeard(heard.level(7.15, 9));
   });
 }
+
+// The sound comes back near the end of the second evening, when Nell is at home.
+test("a drummer who left during a stall of minutes isn't heard afterward", async () => {
+  const heard = await record(8, { plan: drummersVillage, events: [{ at: 7, stalled: 223 }] });
+  assertHeard(heard.drums(6.1, 7));
+  assertSilent(heard.drums(7.1, 8));
+  assertHeard(heard.level(7.1, 8));
+});
