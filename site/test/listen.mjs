@@ -19,6 +19,7 @@ async function record(seconds, { plan = [], events = [] } = {}) {
   const setup = `localStorage.railway = ${JSON.stringify(JSON.stringify({ plan }))}; ${recorder}`;
   const { rate, notes, samples } =
     await browser.evaluate(setup, `record(${seconds}, ${JSON.stringify(events)})`);
+  assertNothingPilesUp(notes);
   const sound = new Float32Array(Uint8Array.from(Buffer.from(samples, "base64")).buffer);
   const between = (wave, from, to) => wave.subarray(from * rate, to * rate);
   const peak = wave => wave.reduce((most, sample) => Math.max(most, Math.abs(sample)), 0);
@@ -43,6 +44,14 @@ async function record(seconds, { plan = [], events = [] } = {}) {
       return strengths.indexOf(Math.max(...strengths));
     },
   };
+}
+
+// Whatever is scheduled while the audio clock stands still all starts together when it moves again.
+function assertNothingPilesUp(notes) {
+  for (const [told, together] of Map.groupBy(notes, note => note.told)) {
+    const beats = new Set(together.map(note => note.pageTime)).size;
+    assert.ok(beats <= 2, `${beats} beats were left waiting at ${told}`);
+  }
 }
 
 function assertHeard(level) { assert.ok(level > audible, `${level} is too faint to hear`); }

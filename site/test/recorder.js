@@ -35,12 +35,13 @@
     throw new Error(`there's no ${label} button`);
   }
 
-  // What each note was told, and the time on the audio clock when it was.
+  // What each note was told, and when that was by the audio clock and by the page's.
   const notes = new Map();
   for (const order of ["start", "stop"]) {
     const obey = AudioBufferSourceNode.prototype[order];
     AudioBufferSourceNode.prototype[order] = function (time) {
-      notes.set(this, { ...notes.get(this), told: this.context.currentTime, [order]: time });
+      const told = this.context.currentTime;
+      notes.set(this, { ...notes.get(this), told, pageTime, [order]: time });
       obey.call(this, time);
     };
   }
