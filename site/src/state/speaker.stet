@@ -24,13 +24,14 @@ data Rig { context: AudioContext, platform: GainNode, output: GainNode }
 var audio: AudioContext? = none
 var rig: Rig? = none
 var next_beat_at: F64? = none
+var clock_at_last_beat: F64? = none
 var recordings = Map<(Sound, Size), AudioBuffer>()
 
 pub data WebAudio {}
 
 pub WebAudio is Speaker {
   fn play_beat(self, cues: [Cue], beat_seconds: F64) { schedule_beat(cues, beat_seconds) }
-  fn hush(self) { fade_out() }
+  fn hush(self) { start_afresh() }
 }
 
 fn schedule_beat(cues: [Cue], beat_seconds: F64) {
@@ -54,6 +55,12 @@ fn schedule(ready: Rig, cue: Cue, beat_start: F64) {
   source.stop(beat_start + cue.delay + cue.seconds)
 }
 
+// The next beat is played even if it comes before the audio clock has had time to move.
+fn start_afresh() {
+  fade_out()
+  @clock_at_last_beat = none
+}
+
 // The old rig is left to fade, and the next beat builds a new one.
 fn fade_out() {
   fading = @rig.take() else return
@@ -68,12 +75,15 @@ fn ready_rig() -> Rig? {
   }
 
   context = try @audio
+  now = context.current_time
   is_suspended = context.state != :running
-  has_stalled = @next_beat_at is some(due) and due > context.current_time + longest_lead
-
-  // Without this, every beat that went by while the audio clock stood still would sound at once.
+  has_stalled = @next_beat_at is some(due) and due > now + longest_lead
   if is_suspended or has_stalled { fade_out() }
   if is_suspended { wake(context) }
+
+  // Beats that go by while the audio clock stands still are left out, or they'd all start at once.
+  if @clock_at_last_beat == now { return none }
+  @clock_at_last_beat = now
 
   if @rig is none { @rig = new_rig(context) }
   @rig
