@@ -22,3 +22,16 @@ test "a fiddler walks on, takes the spotlight in her turn, and goes with her tra
   wait(25s)
   expect tab.texts(css(".performer")) == ["Walter"] and tab.count(css(".passenger")) == 1
 }
+
+// Nell is playing at 7:18, and the bar ends at 7:20.
+test "a musician whose cottage is lifted finishes the bar, and then walks off" {
+  tab = test_tabs.open_tab("/")
+  tab.set_frame_rate(4)
+  drag(tab, [(4, 5), (7, 5)])
+  wait(9s)
+  steps.use_tool(tab, "Lift", 2, 4)
+  wait(1600ms)
+  expect tab.texts(css(".performer")) == ["Walter", "Nell"]
+  wait(700ms)
+  expect tab.texts(css(".performer")) == ["Walter"]
+}
