@@ -1,5 +1,7 @@
-import test_tabs { open_tab, wait }
+import test_tabs { css, open_tab, wait }
 import ./music/cues { Cue }
+import ./music/synth
+import ./rules/plans
 import ./state/speaker { Speaker }
 import ./steps { drag }
 
@@ -8,6 +10,7 @@ data Listener {
   beats: List<Text> = [],
   cues: List<Cue> = [],
   seconds: F64 = 0.0,
+  last_note_ends: Map<Text, F64> = Map(),
   is_hushed: Bool = true,
   hushes: Int = 0,
 }
@@ -18,6 +21,10 @@ Listener is Speaker {
     for player in Set.of(cues.map(cue => cue.player)) { initials.add(player.name().first_bytes(1)) }
     @beats.push(initials)
     @cues.extend(cues)
+    for cue in cues {
+      @last_note_ends[cue.player.name()] = @seconds + cue.delay + cue.seconds
+    }
+
     @seconds += beat_seconds
     @is_hushed = false
   }
@@ -69,6 +76,41 @@ test "the first piece of track starts the band, and the fiddler is heard only wh
   wait(40s)
   expect Speaker.beats.find_where(beat => beat.contains("N")) == 16
   expect (Speaker.beats.find_last_where(beat => beat.contains("N")) else 0) / 4 == 15
+}
+
+const cut_line: List<Text> = ["", "", "", "", "..a", "...A==.="]
+const no_cottage: List<Text> = ["", "", "", "", "", "...A===="]
+const drummer_elsewhere: List<Text> = ["", "", "......a", "", "", "...A===="]
+
+// In the fastest tune, Nell plays from beat 12 and boards her train on beat 64.
+test "however a musician leaves, they're on the stage for as long as they can be heard"
+    with test_tabs, Speaker = Listener {} {
+  set_time_limit(120s)
+  plan = each(plans.one_village, cut_line, no_cottage, drummer_elsewhere, [])
+  changed_on = each(21, 64)
+  is_stranded = plan == cut_line and changed_on < 64
+  stays_for_train = plan == plans.one_village or changed_on == 64
+  leaves_on = if is_stranded { 240 } else if stays_for_train { 64 } else { 24 }
+
+  tab = open_tab("/")
+  tab.set_frame_rate(1)
+  steps.load_plan(tab, plans.one_village)
+  for _ in 0..3 { tab.click("Next evening") }
+  tab.click("Play")
+  beat = 1m / 140
+  wait(beat * changed_on + 20ms)
+  steps.save_from_another_tab(tab, plan)
+  wait(beat * (leaves_on - changed_on))
+
+  // The sound runs a tenth of a second behind the picture.
+  tab.set_frame_rate(60)
+  last_note_ends = Speaker.last_note_ends.get("Nell") else panic("Nell never played")
+  heard_for = last_note_ends + 0.1 + synth.echo_seconds - (beat * leaves_on).float_seconds()
+  expect 0.0 < heard_for < 0.66
+  wait(Duration.from_float_seconds(heard_for) else panic("that's a number"))
+  expect tab.texts(css(".performer")) == ["Walter", "Nell"]
+  wait(beat * 2)
+  expect tab.texts(css(".performer")) == ["Walter"]
 }
 
 test "skipping to the next evening cuts off the old band" with test_tabs, Speaker = Listener {} {

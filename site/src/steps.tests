@@ -2,8 +2,12 @@
 import json
 import test_tabs { BrowserTab, css }
 
-pub fn load_plan(tab: BrowserTab, plan: List<Text>) {
+pub fn save_from_another_tab(tab: BrowserTab, plan: List<Text>) {
   tab.store(:local, "railway", "\{\"plan\":{json.encode(plan)}}")
+}
+
+pub fn load_plan(tab: BrowserTab, plan: List<Text>) {
+  save_from_another_tab(tab, plan)
   tab.reload()
 }
 
