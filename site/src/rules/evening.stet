@@ -196,6 +196,12 @@ fn guests(service: Service, now: Int) -> List<Guest> {
   ready
 }
 
+// Those who left the band as this bar began.
+pub fn Evening.leavers(self) -> List<Musician> {
+  previous = @bars.get(@bars.size - 2) else return []
+  previous.players.filter(player => not @band.has(player))
+}
+
 pub fn Evening.is_last_beat(self) -> Bool {
   @is_last_bar and @now % beats_per_bar == beats_per_bar - 1
 }

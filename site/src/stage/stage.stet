@@ -2,8 +2,8 @@
 import math { pi }
 import ../music/score { notes_of_bar }
 import ../rules/band { beats_per_bar }
+import ../rules/evening { Evening }
 import ../rules/musician { Musician, bassist }
-import ../rules/service { Villager }
 import ../state/session
 import ./arrivals { Arrivals }
 import ./backdrop { Platform, Sky, StationClock, height, width }
@@ -20,7 +20,8 @@ live notes = notes_of_bar(session.tonight, session.tune)
 live width_in_use = 2.0 * spacing * (F64(furthest_spot()) + 0.7)
 
 fn furthest_spot() -> Int {
-  spots = session.tonight.service.villagers.map(villager => villager.musician.spot().abs())
+  villagers = session.tonight.service.villagers.map(villager => villager.musician)
+  spots = (villagers + session.tonight.leavers()).map(musician => musician.spot().abs())
   max(spots.max() else 0, 3)
 }
 
@@ -32,24 +33,32 @@ pub view Stage() {
       <Platform/>
       <StationClock minutes_past_seven={session.tonight.now}/>
       <Performer musician={bassist} away={0.0}/>
-      for i, villager in session.tonight.service.villagers key i {
-        away = distance_from_spot(villager, session.time) else continue
-        <Performer musician={villager.musician} away={away}/>
+      for visitor in visitors(session.tonight, session.time) {
+        <Performer musician={visitor.musician} away={visitor.away}/>
       }
     </svg>
     <Invitation/>
   </div>
 }
 
-// This goes from 1 to 0 as a musician walks on, and back as they leave. It's none once they've
-// gone.
-fn distance_from_spot(villager: Villager, time: F64) -> F64? {
-  walked = (time - F64(villager.since)) / beats_to_walk
-  match villager.place {
-    :at_session => max(1.0 - walked, 0.0)
-    :riding_home(_) if walked < 1.0 => walked
-    else => none
+// `away` goes from 1 to 0 as a musician walks on, and back as they leave.
+data Visitor { key musician: Musician, away: F64 }
+
+fn visitors(evening: Evening, time: F64) -> List<Visitor> {
+  var found = List<Visitor>()
+  for villager in evening.service.villagers {
+    if villager.place != :at_session { continue }
+    walked_on = (time - F64(villager.since)) / beats_to_walk
+    found.push(Visitor { musician: villager.musician, away: max(1.0 - walked_on, 0.0) })
   }
+
+  // However they leave, they walk off while their last note dies away.
+  walked_off = time.floor_mod(F64(beats_per_bar)) / beats_to_walk
+  if walked_off < 1.0 {
+    for musician in evening.leavers() { found.push(Visitor { musician, away: walked_off }) }
+  }
+
+  found
 }
 
 view Performer(musician: Musician, away: F64) {
