@@ -92,6 +92,17 @@ test "a village that's joined after the last train still gets one visit" {
   expect visits(evening.forecast(), "Nell") == ["11:04-11:44"]
 }
 
+// Nell arrives on the bar line at 11:04, and the train from her new halt comes in at 11:06.
+test "a musician whose cottage is moved while she travels isn't taken home before she's played" {
+  var evening = evening_at([], 231)
+  evening.rebuild(network_of(["", "", "", "", ".a", "..A=====...======B", "................b"]))
+  for _ in 0..4 { evening.advance() }
+  evening.rebuild(network_of([
+    "", "", "", "", "...............a", "..A=====...======B", "................b",
+  ]))
+  expect visits(evening.forecast(), "Nell").map(visit => visit[..5]) == ["11:08"]
+}
+
 // Drags a tool about at random. Track starts from a platform, so that most halts get a line.
 fn scribble(edit layout: Layout, edit rng: random.Rng, tool: Tool, length: Int) {
   var cell = grid.cells[rng.below(grid.cells.size)]
