@@ -80,7 +80,12 @@ pub spec fn has_just_left(after: Service, band: Band, musician: Musician, now: I
     it.musician == musician and has_just_boarded(after, it, now)
   }
 
-  has_lost_cottage or has_walked_home or (has_boarded and not band.is_in_mid_solo(musician, now))
+  has_lost_cottage or has_walked_home or (has_boarded and is_free_to_go(band, musician, now))
+}
+
+// No train takes someone home before they've played, or in the middle of their solo.
+spec fn is_free_to_go(band: Band, musician: Musician, now: Int) -> Bool {
+  band.has(musician) and not band.is_in_mid_solo(musician, now)
 }
 
 spec fn has_just_boarded(service: Service, villager: Villager, now: Int) -> Bool {
@@ -285,7 +290,7 @@ spec fn only_boarded(before: [Villager], after: Service, band: Band, now: Int) -
       or (it.place == :at_session
         and after.villagers[i].musician == it.musician
         and has_just_boarded(after, after.villagers[i], now)
-        and not band.is_in_mid_solo(it.musician, now))
+        and is_free_to_go(band, it.musician, now))
   }
 }
 
