@@ -294,7 +294,7 @@ spec fn only_boarded(before: [Villager], after: Service, band: Band, now: Int) -
   }
 }
 
-// A train takes home those who were there before it came, and waits if one of them is soloing.
+// A train takes home players who were there before it came, and waits if one of them is soloing.
 fn Service.start_from_junction(edit self, index: Size, band: Band, now: Int) {
   claim new_arrivals_stay(old @railway, @railway, now)
   claim only_boarded(old @villagers, self, band, now)
@@ -302,7 +302,10 @@ fn Service.start_from_junction(edit self, index: Size, band: Band, now: Int) {
   train = @railway.trains[index]
   if train.leg != :at_junction or train.leg_began == now { return }
 
-  passengers = @queue(train.halt, it => it.place == :at_session and it.since < train.leg_began)
+  passengers = @queue(
+    train.halt,
+    it => it.place == :at_session and it.since < train.leg_began and band.has(it.musician),
+  )
   if passengers.any(musician => band.is_in_mid_solo(musician, now)) { return }
 
   for edit villager in @villagers {
