@@ -7,6 +7,7 @@ import { tmpdir } from "node:os";
 import { extname, join } from "node:path";
 
 const types = { ".html": "text/html", ".css": "text/css", ".js": "text/javascript" };
+const screen = { width: 1280, height: 800, deviceScaleFactor: 1, mobile: false };
 
 async function serve(site) {
   const server = createServer(async (request, response) => {
@@ -56,19 +57,26 @@ export async function openBrowser(site) {
   const send = connect(chromium);
 
   return {
-    // Runs `setup` in a new tab before the page loads, and then gives the value of `expression`.
-    async evaluate(setup, expression) {
+    // Opens the page in a new tab, where `setup` runs before it loads.
+    async openTab(setup) {
       const { targetId } = await send("Target.createTarget", { url: "about:blank" });
       const { sessionId } = await send("Target.attachToTarget", { targetId, flatten: true });
-      const tab = (method, params) => send(method, params, sessionId);
-      await tab("Page.enable");
-      await tab("Page.addScriptToEvaluateOnNewDocument", { source: setup });
-      await tab("Page.navigate", { url: `http://127.0.0.1:${server.address().port}/` });
-      const { result, exceptionDetails } =
-        await tab("Runtime.evaluate", { expression, awaitPromise: true, returnByValue: true });
-      await send("Target.closeTarget", { targetId });
-      if (exceptionDetails) throw new Error(result.description);
-      return result.value;
+      const tell = (method, params) => send(method, params, sessionId);
+      await tell("Page.enable");
+      await tell("Emulation.setDeviceMetricsOverride", screen);
+      await tell("Page.addScriptToEvaluateOnNewDocument", { source: setup });
+      await tell("Page.navigate", { url: `http://127.0.0.1:${server.address().port}/` });
+
+      return {
+        tell,
+        async evaluate(expression) {
+          const { result, exceptionDetails } =
+            await tell("Runtime.evaluate", { expression, awaitPromise: true, returnByValue: true });
+          if (exceptionDetails) throw new Error(result.description);
+          return result.value;
+        },
+        close: () => send("Target.closeTarget", { targetId }),
+      };
     },
 
     async close() {

@@ -17,8 +17,9 @@ const drummersVillage = ["", "", "", "", ".....a", "...A===="];
 
 async function record(seconds, { plan = [], events = [] } = {}) {
   const setup = `localStorage.railway = ${JSON.stringify(JSON.stringify({ plan }))}; ${recorder}`;
+  const tab = await browser.openTab(setup);
   const { rate, notes, samples } =
-    await browser.evaluate(setup, `record(${seconds}, ${JSON.stringify(events)})`);
+    await tab.evaluate(`record(${seconds}, ${JSON.stringify(events)})`).finally(tab.close);
   assertNothingPilesUp(notes);
   const sound = new Float32Array(Uint8Array.from(Buffer.from(samples, "base64")).buffer);
   const between = (wave, from, to) => wave.subarray(from * rate, to * rate);
