@@ -32,6 +32,11 @@ async function openBoard(context, tool) {
     release: mouse("mouseReleased", "left", 0),
     hover: mouse("mouseMoved", "none", 0),
     names: () => onceDrawn(`[...document.querySelectorAll("#board text")].map(it => it.textContent)`),
+    state: () => onceDrawn(`({
+      drawn: document.querySelector("#board svg").innerHTML,
+      saved: localStorage.railway,
+      canUndo: !document.querySelector("[aria-label=Undo]").disabled,
+    })`),
   };
 }
 
@@ -42,3 +47,22 @@ test("a mouse that has been let go lifts nothing more", async context => {
   await board.hover(1, 4);
   assert.deepEqual(await board.names(), ["Bowfield", "Nell"]);
 });
+
+for (const tool of ["Track", "Halt", "Cottage", "Lift"]) {
+  test(`a drag with ${tool} ends the same way, whether or not its release is heard`, async context => {
+    const endings = [];
+    for (const isHeard of [true, false]) {
+      const board = await openBoard(context, tool);
+      await board.press(4, 5);
+      await board.drag(4, 4);
+      if (isHeard) await board.release(4, 4);
+      await board.hover(1, 4);
+      endings.push(await board.state());
+    }
+
+    const [heard, unheard] = endings;
+    assert.ok(heard.canUndo, "the drag did nothing");
+    assert.equal(unheard.saved, heard.saved);
+    assert.deepEqual(unheard, heard);
+  });
+}
