@@ -28,6 +28,8 @@ pub view Board() {
         session.start_once()
       }
       on.pointercancel={workshop.cancel(event.id)}
+      // A release goes unheard if a menu or another window takes the mouse, but this still comes.
+      on.lostpointercapture={workshop.release(event.id)}
       on.pointerleave={workshop.leave()}
     >
       <svg viewBox="0 0 {width} {height}" aria-hidden="true">
