@@ -21,6 +21,15 @@ test "the cursor stops at the edge of the board" {
   expect tab.attribute(css(".cursor"), "transform") == "translate(570 30)"
 }
 
+test "in a narrow window, the keyboard can bring the east of the valley into view" {
+  tab = open_tab("/")
+  tab.resize(500, 800)
+  tab.focus(css("#board"))
+  for _ in 0..8 { tab.press("right") }
+  cursor = tab.bounding_box(css(".cursor"))
+  expect cursor.x + cursor.width < 500.0
+}
+
 test "the help opens and closes" {
   tab = open_tab("/")
   tab.click("Help")
