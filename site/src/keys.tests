@@ -1,4 +1,6 @@
 import test_tabs { css, open_tab, role }
+import ./board/geometry { on_square }
+import ./rules/grid { Cell, Side }
 import ./steps { halts }
 
 with test_tabs
@@ -28,6 +30,35 @@ test "in a narrow window, the keyboard can bring the east of the valley into vie
   for _ in 0..8 { tab.press("right") }
   cursor = tab.bounding_box(css(".cursor"))
   expect cursor.x + cursor.width < 500.0
+}
+
+test "wherever the arrows take the cursor it can be seen, in any window" {
+  set_time_limit(120s)
+  (width, height) = each((390, 800), (640, 360), (844, 390), (1280, 500))
+  tab = open_tab("/")
+  tab.resize(width, height)
+  tab.focus(css("#board"))
+
+  // A mouse that's been left on the board mustn't take the cursor as the board scrolls under it.
+  steps.point(tab, 1, 1)
+  var square = Cell(1, 1)
+  for (key, side, presses) in [
+    ("right", Side.east, 17),
+    ("down", Side.south, 9),
+    ("left", Side.west, 18),
+    ("up", Side.north, 10),
+  ] {
+    for _ in 0..presses {
+      tab.press(key)
+      square = square.beside(side)
+      expect tab.attribute(css(".cursor"), "transform") == on_square(square)
+
+      // Scrolling stops on a whole pixel.
+      (cursor, frame) = (tab.bounding_box(css(".cursor")), tab.bounding_box(css(".baseboard")))
+      expect frame.x < cursor.x and cursor.x + cursor.width < frame.x + frame.width
+      expect -1.0 < cursor.y and cursor.y + cursor.height < F64(height) + 1.0
+    }
+  }
 }
 
 test "the help opens and closes" {
