@@ -16,7 +16,7 @@ pub view Cursor() {
   is_allowed = workshop.built.refusal(workshop.tool, cell) is none
 
   if is_allowed and workshop.tool == :halt { <Catchment cell={cell}/> }
-  <g class="cursor" class.refused={not is_allowed} transform={on_square(cell)}>
+  <g id="cursor" class="cursor" class.refused={not is_allowed} transform={on_square(cell)}>
     <rect x="-29" y="-29" width="58" height="58" rx="9"/>
     if is_allowed { <Preview cell={cell}/> }
   </g>

@@ -1,6 +1,6 @@
 // The keyboard, which can do all that the pointer can.
 import widgets/shortcuts { Command }
-import ../rules/grid { Side }
+import ../rules/grid { Cell, Side }
 import ../rules/layout { Tool }
 import ../rules/valley
 import ./session
@@ -51,10 +51,16 @@ pub fn press_on_board(event: KeyEvent) {
 
 // If there's no cursor, the first arrow key brings one out beside the junction.
 fn step(side: Side, is_building: Bool) {
-  here = workshop.cursor else return workshop.point(keyboard, valley.approach(side))
+  here = workshop.cursor else return move_cursor(valley.approach(side))
   if not here.beside(side).is_on_board() { return }
-  workshop.point(keyboard, here.beside(side))
+  move_cursor(here.beside(side))
   if is_building { use_tool() }
+}
+
+// The arrows don't scroll the board, so it has to follow the cursor.
+fn move_cursor(cell: Cell) {
+  workshop.point(keyboard, cell)
+  Window.scroll_into_view("cursor")
 }
 
 fn use_tool() {
