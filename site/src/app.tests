@@ -1,4 +1,4 @@
-import test_tabs { css, open_tab }
+import test_tabs { css, open_blank_tab, open_tab }
 import ./steps
 
 with test_tabs
@@ -32,6 +32,14 @@ test "the page fits a phone, where a finger can slide the board without building
   tab.click("Track")
   steps.drag(tab, [(4, 5), (7, 5)])
   expect steps.halts(tab) == ["Bowfield"]
+}
+
+test "a phone that's turned on its side still has Slide" {
+  tab = open_blank_tab()
+  tab.add_touch_screen()
+  tab.visit("/")
+  tab.resize(844, 390)
+  expect tab.bounding_box(css("#board")).height > 390.0 and tab.is_visible("Slide")
 }
 
 test "nothing that's done at random to a running railway breaks the page" {
