@@ -42,6 +42,37 @@ test "a phone that's turned on its side still has Slide" {
   expect tab.bounding_box(css("#board")).height > 390.0 and tab.is_visible("Slide")
 }
 
+test "on any touch screen, a finger can slide to the board's far corner without building" {
+  (width, height) = each((390, 500), (667, 375), (844, 390), (1180, 500))
+  tab = open_blank_tab()
+  tab.add_touch_screen()
+  tab.visit("/")
+  tab.resize(width, height)
+  tab.tap("Slide")
+  for (across, up) in [(0.0, 300.0), (320.0, 0.0), (0.0, 300.0)] {
+    seen = tab.bounding_box(css("#board"))
+    (x, y) = (350.0 - seen.x, (F64(height) - seen.y).clamp(20.0, seen.height) - 10.0)
+    tab.finger_down(css("#board"), x, y)
+    top_of_screen = -tab.bounding_box(css("#board")).y
+    tab.finger_move(css("#board"), x - across, max(y - up, top_of_screen + 10.0))
+    tab.finger_up()
+  }
+
+  board = tab.bounding_box(css("#board"))
+  expect board.x + board.width <= F64(width) and board.y + board.height <= F64(height)
+  expect tab.is_disabled("Undo")
+}
+
+test "Slide can be turned off again after the window is widened" {
+  tab = open_tab("/")
+  tab.resize(390, 800)
+  tab.click("Slide")
+  tab.resize(1280, 800)
+  tab.click("Slide")
+  expect tab.attribute(css("button", text: "Track"), "aria-pressed") == "true"
+  expect not tab.is_visible("Slide")
+}
+
 test "nothing that's done at random to a running railway breaks the page" {
   set_time_limit(120s)
   tab = open_tab("/")
