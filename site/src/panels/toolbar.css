@@ -3,11 +3,12 @@
 .tools button[aria-pressed="true"] { background: var(--cream); color: var(--night); }
 .advice { flex: 1; margin: 0 8px; font-size: 0.82rem; line-height: 1.2; color: var(--faint); }
 
-@media (min-width: 701px) {
-  .slide { display: none; }
+/* A finger on the board builds, so it needs Slide to scroll, however wide the screen is. */
+@media (min-width: 701px) and (not (pointer: coarse)) {
+  .slide[aria-pressed="false"] { display: none; }
 }
 
-@media (max-width: 700px) {
+@media (max-width: 700px), (pointer: coarse) {
   .toolbar { flex-wrap: wrap; }
   .tools { width: 100%; }
   .tools button { flex: 1; gap: 4px; padding-inline: 4px; font-size: 0.8rem; }

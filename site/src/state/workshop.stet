@@ -28,7 +28,7 @@ pub var tool = Tool.track
 pub var cursor: Cell? = none
 var stroke: Stroke? = none
 
-// On a narrow screen, a finger can slide the board along instead of building on it.
+// A finger can slide the board along instead of building on it.
 pub var is_sliding = false
 
 pub fn choose(chosen: Tool) {
