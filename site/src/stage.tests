@@ -1,4 +1,5 @@
-import test_tabs { css, wait }
+import test_tabs { BrowserTab, css, wait }
+import ./rules/plans
 import ./steps { drag }
 
 with test_tabs
@@ -34,4 +35,22 @@ test "a musician whose cottage is lifted finishes the bar, and then walks off" {
   expect tab.texts(css(".performer")) == ["Walter", "Nell"]
   wait(700ms)
   expect tab.texts(css(".performer")) == ["Walter"]
+}
+
+// How far the nose of a train from the west has come onto the stage. Its platform is at 290.
+fn pulled_in(tab: BrowserTab, halt: Int) -> F64 {
+  train = css(".arrival.livery-{halt}")
+  if tab.count(train) == 0 { return 0.0 }
+  transform = tab.attribute(train, "transform") else panic("the train has no position")
+  transform.replace("translate(", "").cut(' ').0.to_float() else panic("that's another form")
+}
+
+// It's a square and a half from the platform at 7:07.
+test "a train with a line to itself pulls in from the side of the stage" {
+  tab = test_tabs.open_tab("/")
+  tab.set_frame_rate(4)
+  steps.load_plan(tab, plans.one_village)
+  tab.click("Play")
+  wait(3600ms)
+  expect 0.0 < pulled_in(tab, 0) < 200.0
 }
