@@ -54,3 +54,28 @@ test "a train with a line to itself pulls in from the side of the stage" {
   wait(3600ms)
   expect 0.0 < pulled_in(tab, 0) < 200.0
 }
+
+const shortest_line: List<Text> = ["", "", "", "", ".....a", "......A="]
+
+const points_at_the_platform: List<Text> = [
+  "", "", "", "", "..a", "...A====", ".......=", ".......=B", "......b",
+]
+
+test "on the stage, trains neither jump nor share a platform's track" {
+  set_time_limit(120s)
+  tab = test_tabs.open_tab("/")
+  tab.set_frame_rate(8)
+  steps.load_plan(tab, each(points_at_the_platform, shortest_line, plans.one_village))
+  tab.click("Play")
+  var before = [0.0, 0.0], furthest = 0.0
+  for _ in 0..100 {
+    wait(125ms)
+    now = [pulled_in(tab, 0), pulled_in(tab, 1)]
+    expect tab.count(css(".arrival")) <= 1
+    for halt in 0..2 { expect (now[halt] - before[halt]).abs() < 40.0 }
+    before = now
+    furthest = max(furthest, now[0])
+  }
+
+  expect furthest == 290.0
+}
