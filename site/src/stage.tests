@@ -66,6 +66,9 @@ test "on the stage, trains neither jump nor share a platform's track" {
   tab = test_tabs.open_tab("/")
   tab.set_frame_rate(8)
   steps.load_plan(tab, each(points_at_the_platform, shortest_line, plans.one_village))
+
+  // With no sound, the test can stay in the simulated browser, which is much faster.
+  tab.click("Mute")
   tab.click("Play")
   var before = [0.0, 0.0], furthest = 0.0
   for _ in 0..100 {

@@ -6,8 +6,9 @@ import ../rules/valley
 import ../state/session
 import ./backdrop { width }
 
-// A train comes into view this many sections from its platform.
-const sections_in_view = 2.5
+// A train comes into view this many sections from its platform, as it enters the approach. Every
+// line to that platform runs over the approach, so no other train can be there.
+const sections_in_view = 2.0
 
 // The north and south platforms are the further pair, so they're drawn first.
 const far_to_near: List<Side> = [:north, :south, :west, :east]
@@ -17,7 +18,6 @@ pub view Arrivals(service: Service) {
     for train in service.railway.trains {
       to_go = F64(train.route.size - 1) - train.position(session.time)
       if train.route.last() != valley.platform(side) or to_go >= sections_in_view { continue }
-      if train.reach < train.route.size - 1 and train.leg != :homebound { continue }
       <g class="arrival livery-{train.halt}" transform={placement(side, to_go / sections_in_view)}>
         <SideView service={service} train={train}/>
       </g>
