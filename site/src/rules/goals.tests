@@ -1,6 +1,9 @@
 import ./evening { Evening }
+import ./layout { Layout }
+import ./network { Network }
 import ./plans { network_of, one_village, shared_line }
 import ./samples
+import ./grid
 
 fn progress_of(plan: [Text]) -> List<Int> {
   bars = Evening(network_of(plan)).forecast()
@@ -58,4 +61,39 @@ test "a solo that begins in the middle of a phrase counts toward the run" {
   evening.rebuild(network_of(["", "", "", "", ".b", "...A===="]))
   for _ in 0..15 { evening.advance() }
   expect Goal.traded_solos.progress(evening.bars) == 3
+}
+
+// The most solos in a row among which nobody has two.
+fn longest_run(soloists: [Musician]) -> Int {
+  var longest = 0
+  for end in 0..=soloists.size {
+    for start in 0..end {
+      if Set.of(soloists[start..end]).size == end - start { longest = max(longest, end - start) }
+    }
+  }
+
+  longest
+}
+
+test "the goals agree with someone who watches every beat, whenever a piece is laid or lifted" {
+  (tool, square) = each((layout.Tool.track, grid.Cell(6, 6)), (layout.Tool.lift, grid.Cell(2, 4)))
+  changed_on = each(0..40)
+  var built = Layout.from_plan(shared_line)
+  if tool == :track { built.apply(:lift, square) }
+
+  var evening = Evening(Network(built)), was_held = false
+  var soloists: List<Musician> = [musician.bassist]
+  for beat in 0..59 {
+    if beat == changed_on {
+      built.apply(tool, square)
+      evening.rebuild(Network(built))
+    }
+
+    solo_before = evening.band.solo
+    evening.advance()
+    if evening.band.solo is some(solo) and solo != solo_before { soloists.push(solo.musician) }
+    if evening.service.railway.trains.any(train => train.is_held_at_signal()) { was_held = true }
+    expect (Goal.shared_line.progress(evening.bars) == 1) == was_held
+    expect Goal.traded_solos.progress(evening.bars) == longest_run(soloists)
+  }
 }
