@@ -5,7 +5,7 @@ import ./network { Network }
 import ./railway { beats_per_section }
 import ./service { Service, has_just_arrived, has_just_left }
 
-// What happened in one bar.
+// What happened in one bar. `held_trains` is the most that stood at signals at once.
 pub data Bar { players: List<Musician>, soloist: Musician?, held_trains: Int = 0 }
 
 pub type Evening {
@@ -159,7 +159,12 @@ fn Evening.begin_beat(edit self, beat: Int) {
   @now = beat
   if @is_last_bar { return }
   if @now % beats_per_section == 0 { @service.run_trains(@now) }
-  if @now % beats_per_bar != 0 { return }
+  held_trains = @service.railway.trains.count(train => train.is_held_at_signal())
+  if @now % beats_per_bar != 0 {
+    edit bar = @bars[@bars.size - 1]
+    bar.held_trains = max(bar.held_trains, held_trains)
+    return
+  }
 
   @service.see_people_off(@band, @now)
   @band.begin_bar(@now, guests(@service, @now))
@@ -167,7 +172,7 @@ fn Evening.begin_beat(edit self, beat: Int) {
   @bars.push(Bar {
     players: @band.players.map(player => player.musician),
     soloist: @band.solo?.musician,
-    held_trains: @service.railway.trains.count(train => train.is_held_at_signal()),
+    held_trains,
   })
 }
 

@@ -48,7 +48,7 @@ test "a longer line means a later and longer visit" {
 test "a train that shares a line comes once the other has cleared it" {
   bars = evening_at(shared_line, 0).forecast()
   expect visits(bars, "Otis")[0].starts_with("7:28-")
-  expect bars[..6].map(bar => bar.held_trains) == [0, 0, 1, 1, 1, 0]
+  expect bars[..6].map(bar => bar.held_trains) == [0, 1, 1, 1, 1, 0]
 }
 
 test "a fourth villager waits for the next train, and takes over from the other three" {

@@ -33,8 +33,10 @@ fn instrument_count(bar: Bar) -> Int { Set.of(bar.players.map(player => player.i
 // For each solo, how many have gone by up to then without anyone's taking two.
 fn runs_of_soloists(bars: [Bar]) -> List<Int> {
   var run = List<Musician>(), lengths = List<Int>()
-  for index in 0..bars.size by bars_per_phrase {
-    soloist = bars[index].soloist else continue
+  for index, bar in bars {
+    soloist = bar.soloist else continue
+    is_new_solo = index % bars_per_phrase == 0 or bar.soloist != bars[index - 1].soloist
+    if not is_new_solo { continue }
     if run.find(soloist) is some(earlier) { run.remove_range(0, earlier + 1) }
     run.push(soloist)
     lengths.push(run.size)
