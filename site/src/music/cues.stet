@@ -2,7 +2,7 @@
 import ../rules/band { beats_per_bar }
 import ../rules/evening { Evening, is_present }
 import ../rules/musician { Musician }
-import ./score { Sound, beats_at, notes_of_bar }
+import ./score { Sound, beats_at, is_played_on, notes_of_bar }
 import ./tunes { Tune }
 
 // `delay` is counted from the start of the beat.
@@ -12,6 +12,8 @@ pub fn cues_of_beat(evening: Evening, tune: Tune) -> List<Cue> {
   claim every cue in result {
     is_present(evening.service, cue.player) and evening.band.has(cue.player)
   }
+
+  claim every cue in result { is_played_on(cue.sound, cue.player.instrument) }
 
   beat = evening.now % beats_per_bar
   var cues = List<Cue>()

@@ -1,7 +1,7 @@
 // Turns a bar of the evening into the notes that are heard.
 import ../rules/band { bars_per_phrase }
 import ../rules/evening { Evening, is_present }
-import ../rules/musician { Musician }
+import ../rules/musician { Instrument, Musician }
 import ./figures
 import ./tunes { Chord, Tune }
 
@@ -20,6 +20,17 @@ pub type Note {
 }
   // A note never crosses a bar line, where its player might leave.
   claim 0 <= @start < @end <= quavers_per_bar
+  claim is_played_on(@sound, @player.instrument)
+
+// Without this, an instrument could be heard under someone else's name while its player was away.
+pub spec fn is_played_on(sound: Sound, instrument: Instrument) -> Bool {
+  match sound {
+    :bass(_) => instrument == :bass
+    :fiddle(_) => instrument == :fiddle
+    :horn(_) => instrument == :horn
+    :drum(_) => instrument == :drums
+  }
+}
 
 // What one player has to go on in a bar.
 data Part { player: Musician, figure: Text, is_solo: Bool, chord: Chord, next_chord: Chord }

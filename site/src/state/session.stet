@@ -77,9 +77,11 @@ fn begin_beat() {
 }
 
 fn sound_beat() {
-  // The speaker gets nothing but an evening's cues, which belong to those who are present.
+  // The speaker gets nothing but the cues of the evening as it is now.
   claim before Speaker.play_beat(sent, _) {
-    last cues_of_beat returned cued and identical(sent, cued)
+    last cues_of_beat(played, _) returned cued
+      and identical(played, @tonight)
+      and identical(sent, cued)
   }
 
   if @has_sounded_beat { return }
