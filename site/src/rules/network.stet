@@ -24,6 +24,8 @@ pub type Network {
   // Each route follows the rails from its halt to a platform.
   claim every halt in @halts { is_well_routed(@layout, halt) }
   claim every cottage in @cottages { cottage.tenant != bassist }
+  // The landscape beside each cottage decides what its tenant plays.
+  claim every it in @cottages { valley.instrument_at(it.cell) == it.tenant.instrument }
 
 spec fn is_well_routed(layout: Layout, halt: Halt) -> Bool {
   route = halt.route else return true
@@ -52,7 +54,24 @@ spec fn is_on_rails(layout: Layout, cell: Cell, distance: Int) -> Bool {
   if distance == 0 { is_platform(cell) } else { distance > 0 and layout.has_track(cell) }
 }
 
+// Of the halts within a walk, one with a line beats one without, and after that the nearest wins.
+spec fn is_best_halt(halts: [Halt], cottage: Cell, chosen: HaltNumber?) -> Bool {
+  number = chosen else return every it in halts { it.cell.steps_to(cottage) > longest_walk }
+  any halt in halts {
+    halt.number == number and halt.cell.steps_to(cottage) <= longest_walk and every other in halts {
+      other.cell.steps_to(cottage) > longest_walk or is_no_worse(halt, other, cottage)
+    }
+  }
+}
+
+spec fn is_no_worse(halt: Halt, other: Halt, cottage: Cell) -> Bool {
+  if (halt.route is none) != (other.route is none) { return other.route is none }
+  halt.cell.steps_to(cottage) <= other.cell.steps_to(cottage)
+}
+
 pub fn Network.new(layout: Layout) -> Network {
+  claim every it in result.cottages { is_best_halt(result.halts, it.cell, it.halt) }
+
   distances = distances_to_junction(layout)
   var halts = List<Halt>(), cottages = List<Cottage>()
   for cell, piece in layout.pieces {
@@ -129,6 +148,8 @@ fn route_from(distances: Map<Cell, Int>, halt: Cell, exit: Side?) -> Route? {
 
 // A musician would rather walk further than wait at a halt that has no trains.
 fn nearest_halt(halts: [Halt], cottage: Cell) -> HaltNumber? {
+  claim is_best_halt(halts, cottage, result)
+
   in_reach = halts.filter(halt => halt.cell.steps_to(cottage) <= longest_walk)
   in_reach.min_by(halt => (halt.route is none, halt.cell.steps_to(cottage)))?.number
 }

@@ -45,15 +45,19 @@ fn count_around(cell: Cell, ground: Ground) -> Int {
 
 // What the tenant of a cottage here would play. Nobody settles in open meadow.
 pub fn instrument_at(cell: Cell) -> Instrument? {
+  spec trees = count_around(cell, :woods)
+  spec pools = count_around(cell, :water)
+  spec peaks = count_around(cell, :hills)
+
+  // The commonest landscape wins. In a tie, woods come before water, and water before hills.
+  claim (result == some(:fiddle)) == (trees > 0 and trees >= pools and trees >= peaks)
+  claim (result == some(:horn)) == (pools > 0 and pools > trees and pools >= peaks)
+  claim (result == some(:drums)) == (peaks > 0 and peaks > trees and peaks > pools)
+
   inspired_by(count_around(cell, :woods), count_around(cell, :water), count_around(cell, :hills))
 }
 
 fn inspired_by(woods: Int, water: Int, hills: Int) -> Instrument? {
-  // The commonest landscape wins. In a tie, woods come before water, and water before hills.
-  claim (result == some(:fiddle)) == (woods > 0 and woods >= water and woods >= hills)
-  claim (result == some(:horn)) == (water > 0 and water > woods and water >= hills)
-  claim (result == some(:drums)) == (hills > 0 and hills > woods and hills > water)
-
   most = max(woods, max(water, hills))
   if most <= 0 { return none }
   if woods == most { :fiddle } else if water == most { :horn } else { :drums }
