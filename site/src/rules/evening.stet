@@ -2,7 +2,7 @@
 import ./band { Band, Guest, beats_per_bar, beats_per_phrase }
 import ./musician { Musician, bassist }
 import ./network { Network }
-import ./railway { beats_per_section }
+import ./railway { beats_per_section, trains_carry_on }
 import ./service { Service, has_just_arrived, has_just_left }
 
 // What happened in one bar. `held_trains` is the most that stood at signals at once.
@@ -78,6 +78,14 @@ pub fn Evening.rebuild(edit self, network: Network) {
 
   claim every it in old @service.villagers { it.place != :at_session or @service.villagers.has(it) }
 
+  // A train that's out stays just where it is, unless some of its track or its halt has been
+  // lifted.
+  claim every train in old @service.railway.trains {
+    train.leg == :at_halt
+      or not network.is_intact(train.halt, train.route)
+      or @service.railway.trains.has(train)
+  }
+
   // Nobody's journey is cut short while their train's track and halt are still there.
   claim every train in old @service.railway.trains {
     not network.is_intact(train.halt, train.route) or every it in old @service.villagers {
@@ -90,6 +98,9 @@ pub fn Evening.rebuild(edit self, network: Network) {
 
 pub fn Evening.advance(edit self) {
   claim @now == old @now + 1 and identical(@service.network, old @service.network)
+
+  // No train jumps along its line, or vanishes from it.
+  claim trains_carry_on(old @service.railway, @service.railway)
 
   // People come to the session only as their train reaches the platform.
   claim every it in @service.villagers {

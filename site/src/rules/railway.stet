@@ -111,6 +111,17 @@ spec fn has_moved_on(before: Train, after: Train, now: Int) -> Bool {
     }
 }
 
+// A train that's clear of its halt is still on its route, and has made one move at most.
+pub spec fn trains_carry_on(before: Railway, after: Railway) -> Bool {
+  every train in before.trains {
+    train.to == 0 or any it in after.trains {
+      it.halt == train.halt
+        and it.route == train.route
+        and (it.from == train.to or (it.from == train.from and it.to == train.to))
+    }
+  }
+}
+
 // Moves each train once.
 pub fn Railway.move_trains(edit self, now: Int) {
   claim @trains.size == old @trains.size

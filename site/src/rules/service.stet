@@ -7,7 +7,7 @@ import ./band { Band }
 import ./layout { HaltNumber }
 import ./musician { Musician, bassist }
 import ./network { Network, is_laid }
-import ./railway { Railway, Train, stands_at_platform }
+import ./railway { Railway, Train, stands_at_platform, trains_carry_on }
 
 pub const seats = 3
 pub const rest_at_halt = 16
@@ -173,6 +173,8 @@ pub fn Service.run_trains(edit self, now: Int) {
     it.place != :at_session or (old @villagers).has(it) or has_just_arrived(old self, self, it, now)
   }
 
+  claim trains_carry_on(old @railway, @railway)
+
   // Whoever is on the way stays aboard until they're at the session.
   claim every i, it in old @villagers {
     it.place is not :riding_out(_) or @villagers[i] == it or @villagers[i].place == :at_session
@@ -182,6 +184,8 @@ pub fn Service.run_trains(edit self, now: Int) {
     invariant every i, it in @villagers {
       it == (old @villagers)[i] or is_setting_out(@railway, it)
     }
+
+    invariant every i, it in old @villagers { it.place == :home or @villagers[i] == it }
 
     @start_from_halt(index, now)
   }
