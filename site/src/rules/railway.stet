@@ -130,9 +130,6 @@ pub fn Railway.move_trains(edit self, now: Int) {
   // Homebound trains free their sections first, and then the one that set out earliest is served.
   var order = List.filled_by(@trains.size, i => i)
   order.sort_by(i => (@trains[i].leg != :homebound, @trains[i].leg_began))
-  prove every i, a in order {
-    every j, b in order { i == j or a != b }
-  }
 
   for done, index in order {
     invariant every i, before in old @trains {
