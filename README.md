@@ -8,8 +8,23 @@ It's written in Stet, whose pages are experimental, and it has been tried only i
     stet run --watch     # serves the page, and needs Node 22.15 or later
     stet prove           # proves the claims
     stet test            # runs the tests, some of them in Chromium
-    stet test --scripts  # also listens to the built page, using `chromium` or CHROME_PATH
+    stet test --scripts  # also runs the built page, using `chromium` or CHROME_PATH
     stet release         # writes the site to site/dist
+
+## Open questions
+
+- **May someone leave in the middle of their solo?** They do if their cottage is lifted. They could
+  finish the solo first, and so be heard for up to four bars with no cottage.
+- **Should lifting track behind a train take it off?** It does, even one square from the platform.
+  The train could deliver its passengers first.
+- **Is a cottage that's lifted and put down again the same cottage?** It is if that happens within
+  one bar, or while paused, and its tenant plays the same instrument. She then stays at the session,
+  even after Clear the board. That lets Undo keep her there, but she could always be sent home.
+- **Should Clear the board and Lay the sample railway ask first?** Undo brings the old railway back,
+  but only until the page is reloaded, or another tab builds something.
+- **Should the picture wait for the sound?** It doesn't, so each arrival and departure is heard 0.1
+  to 0.3 seconds after it's seen. With a slow device such as wireless headphones, someone's echo can
+  outlast their walk off the stage.
 
 ## How to play
 
@@ -35,27 +50,33 @@ indexes and sums, and that a route can always find its next square, are checked 
   stops at a platform, and nobody is left aboard.
 - Proved, of leaving: it happens only on a bar line, and in one of three ways. They board their own
   halt's train at the platform, or their cottage is gone, or it's 11:00 or later and they have no
-  line. Building brings nobody to the session, and takes nobody from it in the middle of a bar.
-- Proved, of playing: the speaker is sent only an evening's cues, each cue belongs to a member of
-  its band, and every member is Walter or is at the session. The band changes only on a bar line,
-  where it takes in everyone who arrived before that beat. No note is written across a bar line.
-- Only tested: which halt is someone's own and whether it has a line, that trains set out at all,
-  that every member has notes to play, the timing of notes in seconds, and that the canopy's
-  0.55-second echo is over before a train pulls out.
+  line. No train takes home someone who hasn't yet joined the band. Building brings nobody to the
+  session, and takes nobody from it in the middle of a bar.
+- Proved, of playing: the speaker is sent only the cues of the evening as it is now. Each cue belongs
+  to a member of the band and is for their own instrument, and every member is Walter or is at the
+  session. The band changes only on a bar line, where it takes in everyone who arrived before that
+  beat. No note is written across a bar line.
+- Only tested: looking up someone's own halt, that a line is found wherever there is one, that trains
+  set out at all, that every member has notes to play, and the timing of notes in seconds. So is that
+  the canopy's 0.55-second echo is over before a train pulls out, and at the usual lag, before anyone
+  who leaves has walked off the stage.
 - Also only tested: what comes out. site/test/listen.mjs records the built page's Web Audio in
   Chromium, on a simulated clock. It checks the bass's pitch and timing, that a drummer is heard only
-  during her visit, and that Pause, Mute and Next evening cut the sound. No test uses a sound card.
+  during her visit, that Pause, Mute and Next evening cut the sound, and that beats don't pile up
+  while the audio clock is stopped. No test uses a sound card.
 - Sound runs about 0.1 seconds behind the picture, and up to 0.3 after a hiccup, besides any delay
   in the device.
 
 **Two trains never occupy one section of track.** A section is a square.
 - Proved, counting both squares that a moving train is on.
 - Also proved: every route runs square by square over laid track, from a halt to a platform. Each
-  move starts where the last one ended and goes one square at most, so no train jumps past another.
+  move starts where the last one ended and goes one square at most. Once a train is clear of its
+  halt, each beat leaves it on its route and one move further at most, so none jumps past another.
   Building never takes off a train that's out while its halt and its track are still there.
 - Only tested: that trains are drawn on the squares that they occupy, going out and coming home, and
   on rails that are drawn as joined. So is that they carry three at most, and never jam, so everyone
   with a line plays and gets home. That includes layouts that are changed at random under the trains.
+  It's also only tested that the stage shows one train at a time at each platform.
 
 **The next solo goes to whoever present has waited longest.** A wait begins on arriving, and again
 when one's solo ends.
@@ -67,9 +88,10 @@ when one's solo ends.
   takes someone home in the middle of their solo.
 - Only tested: that Walter opens the evening, and who wins a tie.
 
-It's also proved that the commonest landscape decides a tenant's instrument (counting the squares is
-only tested), and that a tool never removes a piece, except for Lift on its own square. The music,
-the bill, the goals, saving and the controls are only tested.
+It's also proved that the commonest landscape decides each tenant's instrument, and that each cottage
+is given the nearest halt within a walk, preferring one with a line. Counting the squares for those
+is only tested. And it's proved that a tool never removes a piece, except for Lift on its own square.
+The music, the bill, the goals, saving and the controls are only tested.
 
 ## What the brief left open
 
@@ -97,5 +119,5 @@ the bill, the goals, saving and the controls are only tested.
 | board/, stage/, panels/ | The views |
 
 The page uses Stet's look, icons, dialog, menus, toasts, tooltips, shortcuts and undo. It leaves out
-extra/zoomable, which pans by the same drag that lays track, so a phone gets a Slide tool instead.
+extra/zoomable, which pans by the same drag that lays track, so a touch screen gets a Slide tool.
 It leaves out extra/data_table, since the bill is a chart on one time axis, with nothing to sort.
