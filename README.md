@@ -11,21 +11,6 @@ It's written in Stet, whose pages are experimental, and it has been tried only i
     stet test --scripts  # also runs the built page, using `chromium` or CHROME_PATH
     stet release         # writes the site to site/dist
 
-## Open questions
-
-- **May someone leave in the middle of their solo?** They do if their cottage is lifted. They could
-  finish the solo first, and so be heard for up to four bars with no cottage.
-- **Should lifting track behind a train take it off?** It does, even one square from the platform.
-  The train could deliver its passengers first.
-- **Is a cottage that's lifted and put down again the same cottage?** It is if that happens within
-  one bar, or while paused, and its tenant plays the same instrument. She then stays at the session,
-  even after Clear the board. That lets Undo keep her there, but she could always be sent home.
-- **Should Clear the board and Lay the sample railway ask first?** Undo brings the old railway back,
-  but only until the page is reloaded, or another tab builds something.
-- **Should the picture wait for the sound?** It doesn't, so each arrival and departure is heard 0.1
-  to 0.3 seconds after it's seen. With a slow device such as wireless headphones, someone's echo can
-  outlast their walk off the stage.
-
 ## How to play
 
 - **Drag to lay track.** It makes its own curves, points, bridges and cuttings.
@@ -64,8 +49,9 @@ indexes and sums, and that a route can always find its next square, are checked 
   Chromium, on a simulated clock. It checks the bass's pitch and timing, that a drummer is heard only
   during her visit, that Pause, Mute and Next evening cut the sound, and that beats don't pile up
   while the audio clock is stopped. No test uses a sound card.
-- Sound runs about 0.1 seconds behind the picture, and up to 0.3 after a hiccup, besides any delay
-  in the device.
+- The picture doesn't wait for the sound, which runs about 0.1 seconds behind it, and up to 0.3 after
+  a hiccup, besides any delay in the device. With a slow one such as wireless headphones, someone's
+  echo can outlast their walk off the stage.
 
 **Two trains never occupy one section of track.** A section is a square.
 - Proved, counting both squares that a moving train is on.
@@ -105,9 +91,12 @@ The music, the bill, the goals, saving and the controls are only tested.
   not before 11:00.
 - Laying track never takes a train off. One that's out keeps its route, and its halt turns to face a
   shorter line only once it's home.
-- If you lift a train's halt or any of its route, the train is taken off and its passengers go home.
-  Anyone stranded at the session plays on until the line is mended, or from 11:00 walks home. Someone
-  whose cottage is lifted finishes the bar. Those two can leave in the middle of a solo.
+- If you lift a train's halt or any of its route, even behind it, the train is taken off and its
+  passengers go home. Anyone stranded at the session plays on until the line is mended, or from 11:00
+  walks home, even in the middle of a solo.
+- Someone whose cottage is lifted leaves at the end of the bar, even in the middle of a solo.
+- A cottage that's lifted and put down again within a bar, or while paused, keeps a tenant who plays
+  the same instrument. She has moved house.
 
 ## The code
 
