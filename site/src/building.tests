@@ -56,3 +56,14 @@ test "a second finger doesn't join in a stroke, and an interrupted stroke is tak
   tab.cancel_touch()
   expect halts(tab) == ["Bowfield", "no line"]
 }
+
+test "a right click neither builds nor starts the band, and a left click does both" {
+  tab = open_tab("/")
+  point(tab, 6, 2)
+  tab.right_click(css("#board"))
+  expect tab.is_disabled("Undo") and tab.is_visible("Play")
+  expect tab.is_visible("Hear a full railway")
+  drag(tab, [(6, 2)])
+  expect tab.is_enabled("Undo") and tab.is_visible("Pause")
+  expect not tab.is_visible("Hear a full railway")
+}
