@@ -1,6 +1,7 @@
 #!/usr/bin/env node
-// Works the built page with a mouse whose release can go missing, as it does when a menu or another
-// window comes up in the middle of a drag. A page test has no step for that.
+// Works the built page with a mouse that has three buttons, and whose release can go missing, as it
+// does when a menu or another window comes up in the middle of a drag. A page test has no steps for
+// those.
 import assert from "node:assert/strict";
 import { after, test } from "node:test";
 import { openBrowser } from "./chromium.mjs";
@@ -9,6 +10,10 @@ const browser = await openBrowser(process.env.SITE);
 after(() => browser.close());
 
 const oneVillage = ["", "", "", "", "..a", "...A===="];
+const tools = ["Track", "Halt", "Cottage", "Lift"];
+
+// Each has its bit in an event's `buttons`.
+const otherButtons = [["right", 2], ["middle", 4]];
 
 async function openBoard(context, tool) {
   const saved = JSON.stringify(JSON.stringify({ plan: oneVillage }));
@@ -27,6 +32,7 @@ async function openBoard(context, tool) {
   const onceDrawn = value => tab.evaluate(`new Promise(requestAnimationFrame).then(() => ${value})`);
 
   return {
+    mouse,
     press: mouse("mousePressed", "left", 1),
     drag: mouse("mouseMoved", "left", 1),
     release: mouse("mouseReleased", "left", 0),
@@ -36,6 +42,7 @@ async function openBoard(context, tool) {
       drawn: document.querySelector("#board svg").innerHTML,
       saved: localStorage.railway,
       canUndo: !document.querySelector("[aria-label=Undo]").disabled,
+      hasStarted: !document.querySelector(".invitation"),
     })`),
   };
 }
@@ -48,7 +55,7 @@ test("a mouse that has been let go lifts nothing more", async context => {
   assert.deepEqual(await board.names(), ["Bowfield", "Nell"]);
 });
 
-for (const tool of ["Track", "Halt", "Cottage", "Lift"]) {
+for (const tool of tools) {
   test(`a drag with ${tool} ends the same way, whether or not its release is heard`, async context => {
     const endings = [];
     for (const isHeard of [true, false]) {
@@ -64,5 +71,30 @@ for (const tool of ["Track", "Halt", "Cottage", "Lift"]) {
     assert.ok(heard.canUndo, "the drag did nothing");
     assert.equal(unheard.saved, heard.saved);
     assert.deepEqual(unheard, heard);
+  });
+}
+
+for (const [button, bit] of otherButtons) {
+  for (const tool of tools) {
+    test(`with ${tool}, the ${button} button does nothing to the board or the band`, async context => {
+      const board = await openBoard(context, tool);
+      const before = await board.state();
+      for (const [from, to] of [[[1, 4], [1, 4]], [[2, 4], [2, 4]], [[4, 5], [4, 4]]]) {
+        await board.mouse("mousePressed", button, bit)(...from);
+        await board.mouse("mouseMoved", button, bit)(...to);
+        await board.mouse("mouseReleased", button, 0)(...to);
+        assert.deepEqual(await board.state(), before);
+      }
+    });
+  }
+
+  test(`a drag builds and starts the band, even if the ${button} button is let go last`, async context => {
+    const board = await openBoard(context, "Cottage");
+    await board.press(1, 4);
+    await board.mouse("mousePressed", button, 1 + bit)(1, 4);
+    await board.mouse("mouseReleased", "left", bit)(1, 4);
+    await board.mouse("mouseReleased", button, 0)(1, 4);
+    assert.deepEqual(await board.names(), ["Bowfield", "Nell", "Otis"]);
+    assert.ok((await board.state()).hasStarted);
   });
 }
