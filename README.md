@@ -81,6 +81,7 @@ The music, the bill, the goals, saving and the controls are only tested.
 
 ## What the brief left open
 
+- The first stroke on the board starts the band. A right or middle click does nothing to either.
 - The eight squares round a cottage count. In a tie, woods beat water and water beats hills. Nobody
   settles in open meadow. The box holds eight halts and twelve cottages.
 - A halt is a dead end, and its train runs to the nearest platform. A train waits at a signal until

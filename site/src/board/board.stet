@@ -24,12 +24,15 @@ pub view Board() {
       on.pointerdown={if event.button == 0 { workshop.press(event.id, cell_under(event)) }}
       on.pointermove={workshop.point(event.id, cell_under(event))}
       on.pointerup={
-        workshop.release(event.id)
-        session.start_once()
+        if event.button == 0 {
+          workshop.release(event.id)
+          session.start_once()
+        }
       }
       on.pointercancel={workshop.cancel(event.id)}
-      // A release goes unheard if a menu or another window takes the mouse, but this still comes.
-      on.lostpointercapture={workshop.release(event.id)}
+      // A release goes unheard if a menu or another window takes the mouse, or another button is
+      // still down, but this still comes.
+      on.lostpointercapture={if workshop.release(event.id) { session.start_once() }}
       on.pointerleave={workshop.leave()}
     >
       <svg viewBox="0 0 {width} {height}" aria-hidden="true">

@@ -65,8 +65,9 @@ pub fn point(pointer: Int, cell: Cell) {
   @cursor = if cell.is_on_board() { cell } else { none }
 }
 
-pub fn release(pointer: Int) {
-  ended = end_stroke(pointer) else return
+// Returns false if this pointer had no stroke to finish.
+pub fn release(pointer: Int) -> ignorable Bool {
+  ended = end_stroke(pointer) else return false
   refusal = @built.refusal(ended.tool, ended.last)
   apply_if_allowed(ended.tool, ended.last)
 
@@ -74,6 +75,7 @@ pub fn release(pointer: Int) {
   // refused.
   if @built == ended.before and refusal is some(why) { toasts.show(why.reason, kind: :warning) }
   finish_change(ended.before)
+  true
 }
 
 // Takes back a stroke that was interrupted.
