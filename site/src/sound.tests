@@ -6,7 +6,7 @@ import ./state/speaker { Speaker }
 import ./steps { drag }
 
 // Writes down the initials of those who start a note in each beat.
-data Listener {
+pub data Listener {
   beats: List<Text> = [],
   cues: List<Cue> = [],
   seconds: F64 = 0.0,
@@ -15,7 +15,7 @@ data Listener {
   hushes: Int = 0,
 }
 
-Listener is Speaker {
+pub Listener is Speaker {
   fn play_beat(edit self, cues: [Cue], beat_seconds: F64) {
     var initials = ""
     for player in Set.of(cues.map(cue => cue.player)) { initials.add(player.name().first_bytes(1)) }

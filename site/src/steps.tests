@@ -30,6 +30,12 @@ pub fn use_tool(tab: BrowserTab, tool: Str, column: Int, row: Int) {
   drag(tab, [(column, row)])
 }
 
+// Two steps, which give Nell a line and bring Otis to live beside her.
+pub fn make_my_railway(tab: BrowserTab) {
+  drag(tab, [(4, 5), (7, 5)])
+  use_tool(tab, "Cottage", 1, 4)
+}
+
 pub fn halts(tab: BrowserTab) -> List<Text> { tab.texts(css(".halt-name text")) }
 
 pub fn tenants(tab: BrowserTab) -> List<Text> { tab.texts(css(".tenant-name text")) }
