@@ -1,5 +1,8 @@
 // Clear the board, Lay the sample railway and Hear a full railway start the evening again.
 import test_tabs { BrowserTab, css, open_tab, wait }
+import ./music/cues { Cue }
+import ./rules/plans
+import ./rules/samples
 import ./sound { Listener }
 import ./state/speaker { Speaker }
 import ./steps { choose, drag, use_tool }
@@ -78,4 +81,69 @@ test "Hear a full railway gives the sample's evening from its start" {
   tab = open_tab("/")
   tab.click("Hear a full railway")
   expect_the_samples_opening(tab)
+}
+
+// The clock, the stage and the bill.
+fn evening_shown(tab: BrowserTab) -> List<Text> {
+  billings = List.filled_by(tab.count(css(".bill li")), row => billing(tab, row))
+  tab.texts(css("#tune-title, .lineup, .performer, .activity")) + billings
+}
+
+// What's shown and heard from the start of an evening, until the sample's first players are in.
+fn watch_opening(tab: BrowserTab, is_paused: Bool, already_heard: Int) -> (List<Text>, List<Cue>) {
+  var shown = evening_shown(tab)
+  wait(1s)
+  shown.append(evening_shown(tab))
+  if is_paused { tab.click("Play") }
+  for _ in 0..24 {
+    wait(300ms)
+    shown.append(evening_shown(tab))
+  }
+
+  (shown, copy Speaker.cues[already_heard..])
+}
+
+test "whatever was going on, a new board's evening looks and sounds as it would after a reload" {
+  set_time_limit(120s)
+  command = each("Clear the board", "Lay the sample railway")
+  plan = each([], plans.one_village, samples.whole_valley)
+  (played_for, is_paused) = each((200ms, false), (13400ms, false), (13400ms, true))
+
+  // The second tune shows that the tune is neither moved on nor put back.
+  tab = open_tab("/")
+  tab.set_frame_rate(1)
+  steps.load_plan(tab, plan)
+  tab.click("Next evening")
+  tab.click("Play")
+  wait(played_for)
+  if is_paused { tab.click("Pause") }
+  (hushes, heard, scores) = (Speaker.hushes, Speaker.cues.size, tab.texts(css(".score")))
+  choose(tab, command)
+  expect Speaker.hushes == hushes + 1 and tab.texts(css(".score")) == scores
+  afresh = watch_opening(tab, is_paused, heard)
+
+  tab.reload()
+  tab.click("Next evening")
+  heard_before_reload = Speaker.cues.size
+  if not is_paused { tab.click("Play") }
+  expect afresh == watch_opening(tab, is_paused, heard_before_reload)
+}
+
+test "a muted band stays muted on a new board, and one that hasn't started stays still" {
+  tab = open_tab("/")
+  tab.click("Mute")
+  choose(tab, each("Clear the board", "Lay the sample railway"))
+  expect tab.is_visible("Listen in")
+  tab.click("Play")
+  wait(1200ms)
+  expect clock(tab) == "7:02" and Speaker.beats == []
+}
+
+test "clearing the board in another tab leaves this tab's evening going" {
+  tab = open_tab("/")
+  tab.set_frame_rate(1)
+  tab.click("Hear a full railway")
+  wait(10200ms)
+  choose(open_tab("/"), "Clear the board")
+  expect steps.tenants(tab) == [] and clock(tab) == "7:20"
 }

@@ -54,6 +54,7 @@ spec fn solo_goes_on(band: Band, service: Service, now: Int) -> Bool {
 
 pub fn Evening.new(network: Network) -> Evening {
   claim result.now == 0 and every it in result.service.villagers { it.place != :at_session }
+  claim every player in result.band.players { player.musician == bassist }
 
   var evening = Evening {
     now: 0,
