@@ -98,6 +98,10 @@ The music, the bill, the goals, saving and the controls are only tested.
 - Someone whose cottage is lifted leaves at the end of the bar, even in the middle of a solo.
 - A cottage that's lifted and put down again within a bar, or while paused, keeps a tenant who plays
   the same instrument. She has moved house.
+- Only Clear the board, Lay the sample railway and Hear a full railway send her home. They cut the
+  sound and start the evening again at 7:00, even if the board was already like that. The tune, Mute
+  and the goals stay as they were, and so does Pause, except that Hear a full railway starts the band.
+- Undo, Redo and a change in another tab only change the railway under the evening.
 
 ## The code
 

@@ -92,11 +92,14 @@ fn evening_shown(tab: BrowserTab) -> List<Text> {
 // What's shown and heard from the start of an evening, until the sample's first players are in.
 fn watch_opening(tab: BrowserTab, is_paused: Bool, already_heard: Int) -> (List<Text>, List<Cue>) {
   var shown = evening_shown(tab)
-  wait(1s)
-  shown.append(evening_shown(tab))
-  if is_paused { tab.click("Play") }
-  for _ in 0..24 {
-    wait(300ms)
+  if is_paused {
+    wait(1s)
+    tab.click("Play")
+  }
+
+  // The first two looks are either side of the end of the first beat, which lasts 455 ms.
+  for gap in [440ms, 30ms, 7s] {
+    wait(gap)
     shown.append(evening_shown(tab))
   }
 

@@ -10,11 +10,15 @@ import ./stage/stage { Stage }
 import ./state/keys
 import ./state/session
 import ./state/speaker { Speaker, WebAudio }
+import ./state/workshop
 
 with Speaker = WebAudio {}
 
 // Only the evening's own beat makes any sound.
 claim never uses Speaker.play_beat except [session.sound_beat]
+
+// A board that's replaced whole never inherits the old evening.
+claim never uses workshop.replace_with except [session.start_afresh]
 
 view Page() {
   <main class="dark" on.keydown={keys.press_anywhere(event)}>

@@ -4,6 +4,7 @@ import widgets/menus
 import ../rules/layout { Tool }
 import ../rules/samples
 import ../rules/valley
+import ../state/session
 import ../state/workshop
 
 table title(tool: Tool) -> Str {
@@ -75,10 +76,10 @@ pub view Toolbar() {
     </button>
     <menus.Menu class="icon ghost" aria-label="More">
       view label() { <Icon name={icons.ellipsis}/> }
-      <menus.MenuItem on.click={workshop.replace_with(samples.whole_valley)}>
+      <menus.MenuItem on.click={session.start_afresh(samples.whole_valley)}>
         "Lay the sample railway"
       </menus.MenuItem>
-      <menus.MenuItem on.click={workshop.replace_with([])}>"Clear the board"</menus.MenuItem>
+      <menus.MenuItem on.click={session.start_afresh([])}>"Clear the board"</menus.MenuItem>
     </menus.Menu>
   </div>
 }

@@ -3,7 +3,6 @@ import icons { Icon }
 import ../board/guide
 import ../rules/samples
 import ../state/session
-import ../state/workshop
 
 pub view Invitation() {
   if session.has_started { return }
@@ -14,7 +13,7 @@ pub view Invitation() {
     if guide.is_untouched {
       <button
         on.click={
-          workshop.replace_with(samples.whole_valley)
+          session.start_afresh(samples.whole_valley)
           session.play()
         }
       >

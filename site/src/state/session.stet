@@ -2,6 +2,7 @@
 import ../music/cues { cues_of_beat }
 import ../music/tunes
 import ../rules/evening { Evening }
+import ../rules/musician { bassist }
 import ./progress
 import ./speaker { Speaker }
 import ./workshop
@@ -58,14 +59,35 @@ pub fn toggle_mute() {
 }
 
 pub fn skip_to_next_evening() {
+  @evenings_played += 1
+  cut_to_new_evening()
+}
+
+// Replaces the whole board, and starts this evening again on it.
+pub fn start_afresh(plan: [Text]) {
+  claim after workshop.replace_with(_) returned _ { Speaker.hush called and begin_evening called }
+  claim before Speaker.play_beat(_, _) { begin_evening returned _ }
+
+  workshop.replace_with(plan)
+  cut_to_new_evening()
+}
+
+fn cut_to_new_evening() {
   Speaker.hush()
-  begin_next_evening()
+  begin_evening()
   @beat_began = Clock.monotonic()
   begin_beat()
 }
 
 fn begin_next_evening() {
   @evenings_played += 1
+  begin_evening()
+}
+
+fn begin_evening() {
+  claim @tonight.now == 0 and every it in @tonight.band.players { it.musician == bassist }
+  claim every it in @tonight.service.villagers { it.place != :at_session }
+
   @tonight = Evening(workshop.joined)
   @forecast = @tonight.forecast()
 }
@@ -94,7 +116,7 @@ fn sound_beat() {
 // A timer keeps the beat, since a hidden tab gets no frames, and the band should play on there.
 task keep_time {
   run while @is_playing
-  restart on @evenings_played
+  restart on @beat_began, @beat_length
 
   loop {
     await sleep(@beat_began + @beat_length - Clock.monotonic())
