@@ -1,0 +1,92 @@
+// Undo and Redo, across reloads and tabs.
+import test_tabs { BrowserTab, css, open_tab }
+import ./rules/plans
+import ./sound { Listener }
+import ./state/speaker { Speaker }
+import ./steps { choose, drag, halts, make_my_railway, tenants }
+
+with test_tabs, Speaker = Listener {}
+
+const the_seven: List<Text> = ["Nell", "Otis", "Ida", "Joss", "Mabel", "Kofi", "Rosa"]
+
+test "my railway comes back after the sample and a reload" {
+  tab = open_tab("/")
+  make_my_railway(tab)
+  choose(tab, "Lay the sample railway")
+  expect tenants(tab) == the_seven
+  tab.reload()
+  expect tab.is_enabled("Undo")
+  tab.click("Undo")
+  expect tenants(tab) == ["Nell", "Otis"] and halts(tab) == ["Bowfield"]
+  tab.reload()
+  tab.click("Redo")
+  expect tenants(tab) == the_seven
+}
+
+test "Undo goes back in order after a reload, and new track ends Redo for good" {
+  tab = open_tab("/")
+  make_my_railway(tab)
+  choose(tab, "Lay the sample railway")
+  choose(tab, "Clear the board")
+  tab.reload()
+  tab.click("Undo")
+  expect tenants(tab) == the_seven
+  tab.click("Undo")
+  expect tenants(tab) == ["Nell", "Otis"] and halts(tab) == ["Bowfield"]
+  tab.click("Undo")
+  expect tenants(tab) == ["Nell"] and halts(tab) == ["Bowfield"]
+  tab.click("Undo")
+  expect tenants(tab) == ["Nell"] and halts(tab) == ["Bowfield", "no line"]
+  expect tab.is_disabled("Undo")
+
+  tab.reload()
+  expect tab.is_enabled("Redo")
+  drag(tab, [(0, 3)])
+  expect tab.is_disabled("Redo")
+  tab.reload()
+  expect tab.is_disabled("Redo")
+}
+
+// The rails as they're drawn, whatever order they were laid in.
+fn rails(tab: BrowserTab) -> List<Text> {
+  (tab.attribute(css(".ballast"), "d") else "").split('M').map(part => Text(part)).sorted()
+}
+
+test "after sixty squares and a reload, fifty Undos leave the first ten" {
+  set_time_limit(120s)
+  tab = open_tab("/")
+  tab.set_frame_rate(1)
+  var first_ten = List<Text>()
+  for square in 0..60 {
+    drag(tab, [(square % 19, square / 19)])
+    if square == 9 { first_ten = rails(tab) }
+  }
+
+  expect rails(tab) != first_ten
+  tab.reload()
+  for _ in 0..50 { tab.click("Undo") }
+  expect rails(tab) == first_ten
+}
+
+test "Undo takes back what a closed tab did" {
+  tab = open_tab("/")
+  make_my_railway(tab)
+  other = open_tab("/")
+  choose(other, "Clear the board")
+  other.close()
+  expect tenants(tab) == [] and halts(tab) == []
+  tab.click("Undo")
+  expect tenants(tab) == ["Nell", "Otis"]
+}
+
+test "a railway that was saved with no history opens as it is, and Undo comes back to it" {
+  tab = open_tab("/")
+  steps.load_plan(tab, plans.shared_line)
+  expect tenants(tab) == ["Nell", "Otis"] and tab.is_disabled("Undo")
+  opened = rails(tab)
+  drag(tab, [(0, 3)])
+  tab.reload()
+  expect rails(tab) != opened
+  tab.click("Undo")
+  expect rails(tab) == opened and tenants(tab) == ["Nell", "Otis"] and tab.is_disabled("Undo")
+}
