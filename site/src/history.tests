@@ -1,5 +1,6 @@
 // Undo and Redo, across reloads and tabs.
 import test_tabs { BrowserTab, css, open_tab }
+import ./rules/grid { Side }
 import ./rules/plans
 import ./sound { Listener }
 import ./state/speaker { Speaker }
@@ -89,4 +90,65 @@ test "a railway that was saved with no history opens as it is, and Undo comes ba
   expect rails(tab) != opened
   tab.click("Undo")
   expect rails(tab) == opened and tenants(tab) == ["Nell", "Otis"] and tab.is_disabled("Undo")
+}
+
+type Move = lay(Side) | lift(Side) | sample | clear | undo | redo | reload | close_and_reopen
+data Turn { is_in_second_tab: Bool, move: Move }
+type Turns = List<Turn> where it.size <= 14
+
+table arrow_toward(side: Side) -> Str {
+  :north => "up"
+  :east  => "right"
+  :south => "down"
+  :west  => "left"
+}
+
+// With no cursor, an arrow key brings one out on that side of the junction.
+fn use_beside_junction(tab: BrowserTab, tool_key: Str, side: Side) {
+  tab.fire_event(css("#board"), "pointerleave")
+  for key in [tool_key, arrow_toward(side), "enter"] { tab.press_in(css("#board"), key) }
+}
+
+fn railway_shown(tab: BrowserTab) -> List<Text> { rails(tab) + halts(tab) + tenants(tab) }
+
+// The model is a list of the railways that have been shown, and knows nothing of tabs or reloads.
+test "two tabs go back and forth through one list of railways, whenever they reload" (
+  turns: Turns,
+) {
+  set_time_limit(120s)
+  var tabs = [open_tab("/"), open_tab("/")]
+  var railways: List<List<Text>> = [railway_shown(tabs[0])], at = 0
+  for turn in turns {
+    edit tab = tabs[if turn.is_in_second_tab { 1 } else { 0 }]
+    match turn.move {
+      :lay(side) => use_beside_junction(tab, "1", side)
+      :lift(side) => use_beside_junction(tab, "4", side)
+      :sample => choose(tab, "Lay the sample railway")
+      :clear => choose(tab, "Clear the board")
+      :undo => tab.press_in(css("#board"), "ctrl+z")
+      :redo => tab.press_in(css("#board"), "ctrl+shift+z")
+      :reload => tab.reload()
+      :close_and_reopen => {
+        tab.close()
+        tab = open_tab("/")
+      }
+    }
+
+    match turn.move {
+      :undo => at = max(at - 1, 0)
+      :redo => at = min(at + 1, railways.size - 1)
+      :reload | :close_and_reopen => {}
+      else => if railway_shown(tab) != railways[at] {
+        at += 1
+        railways.truncate(at)
+        railways.push(railway_shown(tab))
+      }
+    }
+
+    for either in tabs {
+      expect railway_shown(either) == railways[at]
+      expect either.is_enabled("Undo") == (at > 0)
+      expect either.is_enabled("Redo") == (at < railways.size - 1)
+    }
+  }
 }
