@@ -22,7 +22,7 @@ It's written in Stet, whose pages are experimental, and it has been tried only i
 Musicians play while their train goes home, rests and comes back, so a longer line makes a later
 and longer visit. *Tonight's bill* charts who will overlap, and changes as you build. A beat is a
 minute on the station clock, and an evening usually takes two or three real minutes. Four tunes
-take turns. The layout and your goals are saved in the browser, and Help lists the keys.
+take turns. The layout, its Undo and your goals are saved in the browser, and Help lists the keys.
 
 ## The rules, and how they're checked
 
@@ -74,6 +74,21 @@ when one's solo ends.
   takes someone home in the middle of their solo.
 - Only tested: that Walter opens the evening, and who wins a tie.
 
+**After a reload, Undo and Redo give the same railways, in the same order.**
+- Proved, of the history alone: Undo and Redo each move one step, and lose or reorder no railway. A
+  change forgets only what could be redone, and steps more than 1,000 back. A history reads back
+  from its JSON, and one that's cut short to save room keeps the nearest steps each way.
+- Only tested: that a layout reads back from its plan, that the page records and saves each step, and
+  that tabs follow each other. site/test/storage.mjs tries 1,000 steps, and nearly full storage.
+
+**Once you clear the board or lay the sample, nobody but Walter is heard until a train has brought
+them.**
+- Proved: whatever replaces the whole board, other than Undo, Redo or another tab, tells the speaker
+  to hush, and sends it nothing before a new evening has begun. That begins at 7:00, with nobody but
+  Walter in the band or at the session. From there the first rule takes over.
+- Only tested: that the three commands do this, and that the evening then looks and sounds as it
+  would after a reload.
+
 It's also proved that the commonest landscape decides each tenant's instrument, and that each cottage
 is given the nearest halt within a walk, preferring one with a line. Counting the squares for those
 is only tested. And it's proved that a tool never removes a piece, except for Lift on its own square.
@@ -82,6 +97,11 @@ The music, the bill, the goals, saving and the controls are only tested.
 ## What the brief left open
 
 - The first stroke on the board starts the band. A right or middle click does nothing to either.
+- A stroke is one step of Undo, and so is a board that's replaced. All tabs share the last 1,000 steps,
+  which outlast a reload. A change in another tab ends a stroke that's in progress.
+- If storage is short, 50 steps each way are saved, or failing that just the railway. The open tab
+  still has them all, until another tab changes something. A railway with no history, or with one that
+  can't be read, opens with nothing to undo.
 - The eight squares round a cottage count. In a tie, woods beat water and water beats hills. Nobody
   settles in open meadow. The box holds eight halts and twelve cottages.
 - A halt is a dead end, and its train runs to the nearest platform. A train waits at a signal until
@@ -107,11 +127,12 @@ The music, the bill, the goals, saving and the controls are only tested.
 
 | In site/src | What's there |
 |-|-|
-| rules/ | The valley, the railway, the band and the evening, with no vars or views |
+| rules/ | The valley, the railway, the band, the evening and Undo's history, with no vars or views |
 | music/ | The tunes, the players' parts and the synthesizer, also with none |
 | state/ | The tools, the clock, the keys, saving and Web Audio |
 | board/, stage/, panels/ | The views |
 
-The page uses Stet's look, icons, dialog, menus, toasts, tooltips, shortcuts and undo. It leaves out
+The page uses Stet's look, icons, dialog, menus, toasts, tooltips and shortcuts. It leaves out
 extra/zoomable, which pans by the same drag that lays track, so a touch screen gets a Slide tool.
 It leaves out extra/data_table, since the bill is a chart on one time axis, with nothing to sort.
+It leaves out extra/undo, whose history can't be saved or read from storage.

@@ -1,4 +1,5 @@
 // Undo and Redo, across reloads and tabs.
+import random
 import test_tabs { BrowserTab, css, open_tab }
 import ./rules/grid { Side }
 import ./rules/plans
@@ -92,9 +93,10 @@ test "a railway that was saved with no history opens as it is, and Undo comes ba
   expect rails(tab) == opened and tenants(tab) == ["Nell", "Otis"] and tab.is_disabled("Undo")
 }
 
-type Move = lay(Side) | lift(Side) | sample | clear | undo | redo | reload | close_and_reopen
-data Turn { is_in_second_tab: Bool, move: Move }
-type Turns = List<Turn> where it.size <= 14
+type Move = lay | lift | sample | clear | undo | redo | reload | close_and_reopen
+
+// Undo and Redo come up more often, so that they go several steps deep.
+const moves: List<Move> = Move.all + [:lay, :undo, :undo, :undo, :redo]
 
 table arrow_toward(side: Side) -> Str {
   :north => "up"
@@ -112,17 +114,17 @@ fn use_beside_junction(tab: BrowserTab, tool_key: Str, side: Side) {
 fn railway_shown(tab: BrowserTab) -> List<Text> { rails(tab) + halts(tab) + tenants(tab) }
 
 // The model is a list of the railways that have been shown, and knows nothing of tabs or reloads.
-test "two tabs go back and forth through one list of railways, whenever they reload" (
-  turns: Turns,
-) {
+test "two tabs go back and forth through one list of railways, whenever they reload" {
   set_time_limit(120s)
+  var rng = random.new(each(1, 2, 3, 4))
   var tabs = [open_tab("/"), open_tab("/")]
   var railways: List<List<Text>> = [railway_shown(tabs[0])], at = 0
-  for turn in turns {
-    edit tab = tabs[if turn.is_in_second_tab { 1 } else { 0 }]
-    match turn.move {
-      :lay(side) => use_beside_junction(tab, "1", side)
-      :lift(side) => use_beside_junction(tab, "4", side)
+  for _ in 0..40 {
+    edit tab = tabs[rng.below(2)]
+    (move, side) = (moves[rng.below(moves.size)], Side.all[rng.below(4)])
+    match move {
+      :lay => use_beside_junction(tab, "1", side)
+      :lift => use_beside_junction(tab, "4", side)
       :sample => choose(tab, "Lay the sample railway")
       :clear => choose(tab, "Clear the board")
       :undo => tab.press_in(css("#board"), "ctrl+z")
@@ -134,7 +136,7 @@ test "two tabs go back and forth through one list of railways, whenever they rel
       }
     }
 
-    match turn.move {
+    match move {
       :undo => at = max(at - 1, 0)
       :redo => at = min(at + 1, railways.size - 1)
       :reload | :close_and_reopen => {}

@@ -50,6 +50,35 @@ test "a save that can't be read gives the first village" {
   expect tenants(tab) == ["Nell"]
 }
 
+test "a good railway whose history can't be read opens with nothing to undo" {
+  history = each("null", "7", `"leaves"`, "[]", `{"earlier":[[]]}`, `{"earlier":[7],"later":[]}`)
+  tab = open_tab("/")
+  tab.store(:local, "railway", "\{\"plan\":[\"\",\"\",\"\",\".b.A\"],\"history\":{history}}")
+  tab.reload()
+  expect tenants(tab) == ["Otis"] and tab.is_disabled("Undo") and tab.is_disabled("Redo")
+  steps.choose(tab, "Clear the board")
+  tab.reload()
+  tab.click("Undo")
+  expect tenants(tab) == ["Otis"] and tab.is_disabled("Undo")
+}
+
+test "when nothing can be saved, the page says so, and Undo still works" {
+  tab = open_tab("/")
+  tab.set_storage_full(true)
+  steps.choose(tab, "Lay the sample railway")
+  steps.choose(tab, "Clear the board")
+  expect tab.is_visible("Your changes couldn't be saved on this device.")
+  tab.click("Undo")
+  expect tenants(tab).size == 7
+
+  tab.set_storage_full(false)
+  tab.click("Undo")
+  tab.reload()
+  expect tenants(tab) == ["Nell"]
+  tab.click("Redo")
+  expect tenants(tab).size == 7
+}
+
 test "Undo in the middle of a stroke takes back just that stroke, and ends it" {
   tab = open_tab("/")
   use_tool(tab, "Cottage", 1, 4)

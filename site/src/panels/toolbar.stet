@@ -60,7 +60,7 @@ pub view Toolbar() {
       class="icon ghost"
       aria-label="Undo"
       data-tip="Undo"
-      disabled={not workshop.history.can_undo()}
+      disabled={workshop.history.earlier.is_empty()}
       on.click={workshop.undo_change()}
     >
       <Icon name={icons.undo_2}/>
@@ -69,7 +69,7 @@ pub view Toolbar() {
       class="icon ghost"
       aria-label="Redo"
       data-tip="Redo"
-      disabled={not workshop.history.can_redo()}
+      disabled={workshop.history.later.is_empty()}
       on.click={workshop.redo_change()}
     >
       <Icon name={icons.redo_2}/>

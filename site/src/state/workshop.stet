@@ -1,17 +1,22 @@
 // The layout, and the tool that the player is changing it with.
-import json { Json }
+import json { Json, RawJson }
 import storage
-import extra/undo { History }
 import widgets/toasts
 import ../rules/grid { Cell }
+import ../rules/history { History, max_steps }
 import ../rules/layout { Layout, Tool }
 import ../rules/network { Network }
 import ../rules/samples
 
+// How many steps of Undo and of Redo are saved if there's no room for them all.
+const steps_when_short = 50
+
 // One press of the pointer, until it's let go.
 data Stroke { pointer: Int, tool: Tool, last: Cell, before: Layout }
 
-data Saved { plan: List<Text> }
+// The history is saved in one piece with its railway, so that the two always match. It's decoded
+// separately, so that a damaged one doesn't cost the railway.
+data Saved { plan: List<Text>, history: RawJson? = none }
 Saved is Json
 
 live saved = storage.slot(
@@ -21,7 +26,7 @@ live saved = storage.slot(
 )
 
 pub var built = Layout.from_plan(@saved.value.plan)
-pub var history = History<Layout>.new()
+pub var history = saved_history()
 pub live joined = Network(@built)
 
 pub var tool = Tool.track
@@ -101,11 +106,16 @@ pub fn replace_with(plan: [Text]) {
 // In the middle of a stroke, Undo takes back just that stroke.
 pub fn undo_change() {
   if @stroke is not none { return drop_stroke() }
-  if @history.undo(edit @built) { save() }
+  if @history.undo(@built.plan()) is some(plan) { restore(plan) }
 }
 
 pub fn redo_change() {
-  if @stroke is none and @history.redo(edit @built) { save() }
+  if @stroke is none and @history.redo(@built.plan()) is some(plan) { restore(plan) }
+}
+
+fn restore(plan: [Text]) {
+  @built = Layout.from_plan(plan)
+  save()
 }
 
 fn drop_stroke() {
@@ -114,14 +124,27 @@ fn drop_stroke() {
 
 fn finish_change(before: Layout) {
   if @built == before { return }
-  @history.record(before)
+  @history.record(before.plan())
   save()
 }
 
-fn save() { @saved.set(Saved { plan: @built.plan() }) }
+// If storage is short, the history gives way to the railway. This tab still remembers all of it.
+fn save() {
+  for steps in [max_steps, steps_when_short] {
+    @saved.set(Saved { plan: @built.plan(), history: json.encode_raw(@history.within(steps)) })
+    if not @saved.has_failed { return }
+  }
+
+  @saved.set(Saved { plan: @built.plan() })
+}
+
+fn saved_history() -> History {
+  text = @saved.value.history?.text() else return History()
+  json.try_decode<History>(text) else History()
+}
 
 fn follow_other_tab() {
   @stroke = none
-  @history.clear()
+  @history = saved_history()
   @built = Layout.from_plan(@saved.value.plan)
 }
