@@ -154,3 +154,30 @@ test "two tabs go back and forth through one list of railways, whenever they rel
     }
   }
 }
+
+// News of a save takes a moment to reach the other tabs.
+test "nothing erases another tab's change, even before this tab has heard of it" {
+  attempt = each("stroke", "Undo", "Redo", "Clear the board")
+  tab = open_tab("/")
+  for item in ["Clear the board", "Lay the sample railway"] { choose(tab, item) }
+  tab.click("Undo")
+  if attempt == "stroke" {
+    steps.point(tab, 0, 3)
+    tab.pointer_down()
+  }
+
+  other = open_tab("/", browser: "elsewhere")
+  steps.load_plan(other, plans.shared_line)
+  choose(other, "Lay the sample railway")
+  other.click("Undo")
+  tab.store(:local, "railway", other.stored(:local, "railway"), is_heard: false)
+  match attempt {
+    "stroke" => tab.pointer_up()
+    "Clear the board" => choose(tab, attempt)
+    else => tab.click(attempt)
+  }
+
+  tab.reload()
+  if attempt is "Redo" | "Clear the board" { tab.click("Undo") }
+  expect tenants(tab) == ["Nell", "Otis"] and tab.is_disabled("Undo")
+}
