@@ -72,6 +72,7 @@ pub fn point(pointer: Int, cell: Cell) {
 
 // Returns false if this pointer had no stroke to finish.
 pub fn release(pointer: Int) -> ignorable Bool {
+  catch_up()
   ended = end_stroke(pointer) else return false
   refusal = @built.refusal(ended.tool, ended.last)
   apply_if_allowed(ended.tool, ended.last)
@@ -99,17 +100,20 @@ fn apply_if_allowed(used: Tool, cell: Cell) {
 }
 
 pub fn replace_with(plan: [Text]) {
+  catch_up()
   drop_stroke()
   finish_change(replace(edit @built, Layout.from_plan(plan)))
 }
 
 // In the middle of a stroke, Undo takes back just that stroke.
 pub fn undo_change() {
+  catch_up()
   if @stroke is not none { return drop_stroke() }
   if @history.undo(@built.plan()) is some(plan) { restore(plan) }
 }
 
 pub fn redo_change() {
+  catch_up()
   if @stroke is none and @history.redo(@built.plan()) is some(plan) { restore(plan) }
 }
 
@@ -142,6 +146,9 @@ fn saved_history() -> History {
   text = @saved.value.history?.text() else return History()
   json.try_decode<History>(text) else History()
 }
+
+// This comes before each change, since another tab may have saved one that hasn't been heard of yet.
+fn catch_up() { @saved.read_again() }
 
 fn follow_other_tab() {
   @stroke = none
