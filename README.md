@@ -99,6 +99,8 @@ The music, the bill, the goals, saving and the controls are only tested.
 - The first stroke on the board starts the band. A right or middle click does nothing to either.
 - A stroke is one step of Undo, and so is a board that's replaced. All tabs share the last 1,000 steps,
   which outlast a reload. A change in another tab ends a stroke that's in progress.
+- Clear the board and Lay the sample railway don't ask first. If they change the board, a passing
+  message says that Undo brings it back.
 - If storage is short, 50 steps each way are saved, or failing that just the railway. The open tab
   still has them all, until another tab changes something. A railway with no history, or with one that
   can't be read, opens with nothing to undo.

@@ -81,6 +81,19 @@ test "Hear a full railway gives the sample's evening from its start" {
   tab = open_tab("/")
   tab.click("Hear a full railway")
   expect_the_samples_opening(tab)
+  expect tab.count(css(".toast")) == 0
+}
+
+test "each menu item mentions Undo in passing, but only if it changed the board" {
+  item = each("Clear the board", "Lay the sample railway")
+  tab = open_tab("/")
+  choose(tab, item)
+  expect tab.is_visible("Undo brings your railway back.")
+  wait(6s)
+  choose(tab, item)
+  expect tab.count(css(".toast")) == 0
+  tab.click("Undo")
+  expect steps.tenants(tab) == ["Nell"] and tab.is_disabled("Undo")
 }
 
 // The clock, the stage and the bill.

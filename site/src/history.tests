@@ -15,7 +15,7 @@ test "my railway comes back after the sample and a reload" {
   tab = open_tab("/")
   make_my_railway(tab)
   choose(tab, "Lay the sample railway")
-  expect tenants(tab) == the_seven
+  expect tenants(tab) == the_seven and tab.is_visible("Undo brings your railway back.")
   tab.reload()
   expect tab.is_enabled("Undo")
   tab.click("Undo")

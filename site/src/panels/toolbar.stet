@@ -1,6 +1,7 @@
 // The tools, and a line about what the chosen one will do.
 import icons { Icon }
 import widgets/menus
+import widgets/toasts
 import ../rules/layout { Tool }
 import ../rules/samples
 import ../rules/valley
@@ -36,6 +37,10 @@ fn cottage_advice() -> Text? {
   cell = try workshop.cursor
   if workshop.built.refusal(:cottage, cell) is not none { return none }
   "A {(try valley.instrument_at(cell)).player} would live here."
+}
+
+fn replace_board(plan: [Text]) {
+  if session.start_afresh(plan) { toasts.show("Undo brings your railway back.") }
 }
 
 pub view Toolbar() {
@@ -76,10 +81,10 @@ pub view Toolbar() {
     </button>
     <menus.Menu class="icon ghost" aria-label="More">
       view label() { <Icon name={icons.ellipsis}/> }
-      <menus.MenuItem on.click={session.start_afresh(samples.whole_valley)}>
+      <menus.MenuItem on.click={replace_board(samples.whole_valley)}>
         "Lay the sample railway"
       </menus.MenuItem>
-      <menus.MenuItem on.click={session.start_afresh([])}>"Clear the board"</menus.MenuItem>
+      <menus.MenuItem on.click={replace_board([])}>"Clear the board"</menus.MenuItem>
     </menus.Menu>
   </div>
 }

@@ -63,13 +63,14 @@ pub fn skip_to_next_evening() {
   cut_to_new_evening()
 }
 
-// Replaces the whole board, and starts this evening again on it.
-pub fn start_afresh(plan: [Text]) {
+// Replaces the whole board, and starts this evening again on it. Returns whether the board changed.
+pub fn start_afresh(plan: [Text]) -> ignorable Bool {
   claim after workshop.replace_with(_) returned _ { Speaker.hush called and begin_evening called }
   claim before Speaker.play_beat(_, _) { begin_evening returned _ }
 
-  workshop.replace_with(plan)
+  has_changed = workshop.replace_with(plan)
   cut_to_new_evening()
+  has_changed
 }
 
 fn cut_to_new_evening() {

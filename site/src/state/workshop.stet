@@ -99,7 +99,8 @@ fn apply_if_allowed(used: Tool, cell: Cell) {
   @built.apply(used, cell) catch _ { return }
 }
 
-pub fn replace_with(plan: [Text]) {
+// Returns false if the board was already like that.
+pub fn replace_with(plan: [Text]) -> Bool {
   catch_up()
   drop_stroke()
   finish_change(replace(edit @built, Layout.from_plan(plan)))
@@ -126,10 +127,11 @@ fn drop_stroke() {
   if @stroke?.pointer is some(pointer) { cancel(pointer) }
 }
 
-fn finish_change(before: Layout) {
-  if @built == before { return }
+fn finish_change(before: Layout) -> ignorable Bool {
+  if @built == before { return false }
   @history.record(before.plan())
   save()
+  true
 }
 
 // If storage is short, the history gives way to the railway. This tab still remembers all of it.
