@@ -98,6 +98,16 @@ test("last evening's drummer isn't heard in the next", async () => {
   assertHeard(heard.level(6.7, 9));
 });
 
+for (const item of ["Clear the board", "Lay the sample railway"]) {
+  test(`${item} cuts the drummer off in the middle of her bar`, async () => {
+    const events = ["More", item].map(click => ({ at: 6.55, click }));
+    const heard = await record(9, { plan: drummersVillage, events });
+    assertHeard(heard.drums(6.1, 6.55));
+    assertSilent(heard.drums(6.7, 9));
+    assertHeard(heard.level(6.7, 9));
+  });
+}
+
 // A note starts at most 0.32 s into its beat, and a beat may be 0.3 s behind the picture.
 const stalls = [0.15, 0.25, 3].map(stalled => ({ stalled }));
 for (const trouble of [{ busy: 1.3 }, ...stalls, { suspended: 3 }]) {
