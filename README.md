@@ -83,20 +83,19 @@ when one's solo ends.
 
 **Once you clear the board or lay the sample, nobody but Walter is heard until a train has brought
 them.**
-- Proved: whatever replaces the whole board, other than Undo, Redo or another tab, tells the speaker
-  to hush, and sends it nothing before a new evening has begun. That begins at 7:00, with nobody but
+- Proved: starting afresh tells the speaker to hush, and begins a new evening at 7:00, with nobody but
   Walter in the band or at the session. From there the first rule takes over.
-- Only tested: that the three commands do this, and that the evening then looks and sounds as it
-  would after a reload.
+- Only tested: that the three commands start afresh, that the old sound really stops, and that the
+  new evening is on the new board, just as a reload would give it.
 
 It's also proved that the commonest landscape decides each tenant's instrument, and that each cottage
 is given the nearest halt within a walk, preferring one with a line. Counting the squares for those
 is only tested. And it's proved that a tool never removes a piece, except for Lift on its own square.
-The music, the bill, the goals, saving and the controls are only tested.
+The music, the bill, the goals, the rest of saving and the controls are only tested.
 
 ## What the brief left open
 
-- The first stroke on the board starts the band. A right or middle click does nothing to either.
+- The first stroke on the board starts the band. A right or middle click there does nothing.
 - A stroke is one step of Undo, and so is a board that's replaced. All tabs share the last 1,000 steps,
   which outlast a reload. A change in another tab ends a stroke that's in progress.
 - Clear the board and Lay the sample railway don't ask first. If they change the board, a passing
@@ -120,9 +119,9 @@ The music, the bill, the goals, saving and the controls are only tested.
 - Someone whose cottage is lifted leaves at the end of the bar, even in the middle of a solo.
 - A cottage that's lifted and put down again within a bar, or while paused, keeps a tenant who plays
   the same instrument. She has moved house.
-- Only Clear the board, Lay the sample railway and Hear a full railway send her home. They cut the
-  sound and start the evening again at 7:00, even if the board was already like that. The tune, Mute
-  and the goals stay as they were, and so does Pause, except that Hear a full railway starts the band.
+- Clear the board, Lay the sample railway and Hear a full railway keep nobody. They cut the sound and
+  start the evening again at 7:00, even if the board was already like that. The tune, Mute and the
+  goals stay as they were, and so does Pause, except that Hear a full railway starts the band.
 - Undo, Redo and a change in another tab only change the railway under the evening.
 
 ## The code

@@ -65,8 +65,7 @@ pub fn skip_to_next_evening() {
 
 // Replaces the whole board, and starts this evening again on it. Returns whether the board changed.
 pub fn start_afresh(plan: [Text]) -> ignorable Bool {
-  claim after workshop.replace_with(_) returned _ { Speaker.hush called and begin_evening called }
-  claim before Speaker.play_beat(_, _) { begin_evening returned _ }
+  claim cut_to_new_evening called
 
   has_changed = workshop.replace_with(plan)
   cut_to_new_evening()
@@ -74,6 +73,9 @@ pub fn start_afresh(plan: [Text]) -> ignorable Bool {
 }
 
 fn cut_to_new_evening() {
+  claim Speaker.hush called and begin_evening called
+  claim before Speaker.play_beat(_, _) { begin_evening returned _ }
+
   Speaker.hush()
   begin_evening()
   @beat_began = Clock.monotonic()

@@ -149,7 +149,8 @@ fn saved_history() -> History {
   json.try_decode<History>(text) else History()
 }
 
-// This comes before each change, since another tab may have saved one that hasn't been heard of yet.
+// This comes before each change, since another tab may have saved one that hasn't been heard of
+// yet.
 fn catch_up() { @saved.read_again() }
 
 fn follow_other_tab() {
