@@ -149,8 +149,7 @@ fn saved_history() -> History {
   json.try_decode<History>(text) else History()
 }
 
-// This comes before each change, since another tab may have saved one that hasn't been heard of
-// yet.
+// Before each change, this takes in any save by another tab that hasn't been heard of yet.
 fn catch_up() { @saved.read_again() }
 
 fn follow_other_tab() {
