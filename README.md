@@ -24,6 +24,29 @@ and longer visit. *Tonight's bill* charts who will overlap, and changes as you b
 minute on the station clock, and an evening usually takes two or three real minutes. Four tunes
 take turns. The layout, its Undo and your goals are saved in the browser, and Help lists the keys.
 
+## Timetables
+
+Choose the Timetable tool (key 5), and then a halt, to open its card. The bill follows each change.
+
+| Setting | Usual | Choices | What it does |
+|-|-|-|-|
+| First train | 7:00 | To 10:00, by four minutes | The train never sets out before then, to bring or to fetch |
+| Layover | 16 minutes | To 64, by four | How long the train rests at its halt while anyone who uses the halt is at the session. Otherwise it rests for 16 |
+| Wait for solos | Off | On | The train stands at the platform, and keeps its track, until everyone it would take home has finished a solo on this visit |
+
+- A rest counts from the train's coming home, and a newly supplied train has already rested.
+- A solo counts even if it came before Wait for solos was switched on. Those whom the train has just
+  brought, or has no seat for, don't hold it, and nobody jumps the queue for a solo.
+- A train obeys its timetable as it stands whenever it could set out or leave the platform. A change
+  never moves a train, turns it back or takes it off. But one that's made while the clock says 7:00,
+  even by Undo, Redo or another tab, counts as set before the evening began.
+- **Start again** takes this evening back to 7:00 on the same railway. It isn't a step of Undo.
+- A halt with an unusual timetable has a small clock on the board. Until its First train, the bill
+  gives that time for those who are at home there and have a line.
+- Timetables are part of the railway, so they're saved, tabs share them, and each change is a step of
+  Undo. Lifting a halt forgets its timetable. New halts, the sample and older saves have the usual
+  one, and so does a halt whose saved timetable can't be read or is out of range.
+
 ## The rules, and how they're checked
 
 The proofs cover every evening, whatever is built or lifted during it. They stop at the page: its
