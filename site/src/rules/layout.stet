@@ -1,6 +1,7 @@
 // What the player has built, and where each piece may go.
 import ./grid { Cell, Side }
 import ./musician { CottageNumber, max_cottages }
+import ./timetable { Timetable, usual }
 import ./valley
 
 pub const max_halts = 8
@@ -28,9 +29,17 @@ const halt_names: List<Text> = [
 
 pub fn halt_name(halt: HaltNumber) -> Text { halt_names[halt] }
 
-pub type Layout { pub readonly pieces: Map<Cell, Piece> }
+// The timetables are in the order of their halts' numbers.
+pub type Layout {
+  pub readonly pieces: Map<Cell, Piece>,
+  pub readonly timetables: [Timetable; max_halts],
+}
 
-pub fn Layout.new() -> Layout { Layout { pieces: Map() } }
+pub fn Layout.new() -> Layout { Layout { pieces: Map(), timetables: [usual; max_halts] } }
+
+pub fn Layout.halt_at(self, cell: Cell) -> HaltNumber? {
+  if @pieces.get(cell) is some(:halt(number)) { number } else { none }
+}
 
 pub fn Layout.has_track(self, cell: Cell) -> Bool { @pieces.get(cell) is some(:track) }
 
@@ -83,14 +92,20 @@ pub fn Layout.apply(edit self, tool: Tool, cell: Cell) {
 
   if @refusal(tool, cell) is some(refusal) { fail refusal }
   if tool == :lift {
-    _ = @pieces.swap_remove(cell)
+    if @pieces.swap_remove(cell) is some(:halt(number)) { @timetables[number] = usual }
   } else if @spare(tool) is some(piece) {
     @pieces[cell] = piece
   }
 }
 
+// Changes the timetable of the halt on this square, if there is one.
+pub fn Layout.set_timetable(edit self, cell: Cell, timetable: Timetable) {
+  if @halt_at(cell) is some(number) { @timetables[number] = timetable }
+}
+
 // A plan is a layout as text, with a string for each row. Track is '=', the halts are lettered from
-// 'A', and the cottages from 'a'.
+// 'A', and the cottages from 'a'. A timetable that isn't the usual one follows its halt's row, as
+// in " A:60,16,0", so whatever happens to its text, the squares can still be read.
 pub fn Layout.plan(self) -> List<Text> {
   var plan: List<Text> = List.filled(grid.rows, "")
   for cell in grid.cells {
@@ -102,8 +117,16 @@ pub fn Layout.plan(self) -> List<Text> {
     })
   }
 
+  for cell in grid.cells {
+    number = @halt_at(cell) else continue
+    if @timetables[number] == usual { continue }
+    plan[cell.row].add("{timetable_label(number)}{@timetables[number].code()}")
+  }
+
   plan
 }
+
+fn timetable_label(halt: HaltNumber) -> Text { " {Char('A' + u8(halt))}:" }
 
 // A saved plan may have been changed by hand, so this leaves out whatever couldn't have been built.
 pub fn Layout.from_plan(plan: [Text]) -> Layout {
@@ -114,9 +137,17 @@ pub fn Layout.from_plan(plan: [Text]) -> Layout {
     (tool, piece) = read_letter(letter) else continue
     is_repeat = piece != :track and layout.has(piece)
     if layout.refusal(tool, cell) is none and not is_repeat { layout.pieces[cell] = piece }
+    if layout.halt_at(cell) is some(number) {
+      layout.timetables[number] = read_timetable(row, number) else usual
+    }
   }
 
   layout
+}
+
+fn read_timetable(row: Str, halt: HaltNumber) -> Timetable? {
+  rest = try row.cut_text(timetable_label(halt)).1
+  Timetable.from_code(rest.cut(' ').0)
 }
 
 fn read_letter(letter: u8) -> (Tool, Piece)? {

@@ -47,3 +47,32 @@ test "a damaged plan keeps only what could have been built" {
   plan = Layout.from_plan(["A=?.BB.z.aZ........===="]).plan()
   expect plan[0] == ".=..B....a........."
 }
+
+const late = Timetable { first_train: 60, layover: 48, waits_for_solos: true }
+
+test "lifting a halt forgets its timetable, and leaves the others'" {
+  var layout = Layout.from_plan(["", "", "...AB"])
+  for column in 3..=5 { layout.set_timetable(Cell(column, 2), late) }
+  expect layout.timetables[..3] == [late, late, usual]
+  layout.apply(:lift, Cell(3, 2))
+  layout.apply(:halt, Cell(3, 2))
+  expect layout.timetables[..3] == [usual, late, usual]
+}
+
+test "timetables read back from a plan, however many halts share a row" (
+  changes: List<(u8, Timetable)>,
+) {
+  var layout = Layout.from_plan(["", "", ".HGFEDC", "", "", "...AB"])
+  for (at, timetable) in changes {
+    layout.set_timetable(Cell(at % 8, if at < 128 { 2 } else { 5 }), timetable)
+  }
+
+  expect Layout.from_plan(layout.plan()) == layout
+}
+
+test "a damaged timetable becomes the usual one, and costs nothing else" {
+  damaged = each("A:184,16,0", "A:60,16", "A:", "A", "A:leaves", "é:60,16,0", "C:60,16,0", "")
+  layout = Layout.from_plan(["", "", "...AB=............. {damaged} B:60,48,1"])
+  expect layout.timetables[..3] == [usual, late, usual]
+  expect layout.plan()[2] == "...AB=............. B:60,48,1"
+}
