@@ -1,7 +1,8 @@
 import random
 import ./grid { Side }
 import ./layout { Layout, Tool }
-import ./plans { long_way_round, network_of, one_village, shared_line, short_cut }
+import ./plans { long_way_round, network_of, one_village, shared_line, short_cut, with_timetable }
+import ./timetable { Timetable }
 import ./valley
 
 expect [0, 65, 300, 361].map(clock_time) == ["7:00", "8:05", "12:00", "1:01"]
@@ -101,6 +102,49 @@ test "a musician whose cottage is moved while she travels isn't taken home befor
     "", "", "", "", "...............a", "..A=====...======B", "................b",
   ]))
   expect visits(evening.forecast(), "Nell").map(visit => visit[..5]) == ["11:08"]
+}
+
+fn nells_line(timetable: Timetable) -> List<Text> {
+  with_timetable(one_village, "Bowfield", timetable)
+}
+
+test "a train stands at its halt until its First train" {
+  evening = evening_at(nells_line(Timetable { first_train: 60 }), 59)
+  expect evening.service.railway.trains[0].leg == :at_halt
+  expect visits(evening.forecast(), "Nell") == ["8:12-8:52", "9:32-10:12"]
+}
+
+test "a First train that's put back lets a train finish its trip, but not set out to fetch" {
+  var evening = evening_at(one_village, 6)
+  trains = copy evening.service.railway.trains
+  evening.rebuild(network_of(nells_line(Timetable { first_train: 120 })))
+  expect evening.service.railway.trains == trains
+  expect visits(evening.forecast(), "Nell") == ["7:12-9:12", "9:52-10:44"]
+}
+
+test "a layover lengthens each visit, and not the time between them" {
+  bars = evening_at(nells_line(Timetable { layover: 48 }), 0).forecast()
+  expect visits(bars, "Nell") == ["7:12-8:36", "9:16-10:28"]
+}
+
+test "a layover that's cut short sends the train out at its next chance" {
+  var evening = evening_at(nells_line(Timetable { layover: 64 }), 60)
+  evening.rebuild(network_of(one_village))
+  for _ in 0..2 { evening.advance() }
+  expect evening.service.villagers[0].place == :at_session
+  expect evening.service.railway.trains[0].leg_began == 62
+  expect visits(evening.forecast(), "Nell")[..2] == ["7:12-8:16", "8:56-9:36"]
+}
+
+test "a new train has already rested, even if its layover is lengthened before it goes" {
+  long_rest = Timetable { layover: 64 }
+  var evening = evening_at(nells_line(long_rest), 30)
+  evening.rebuild(network_of(broken_line))
+  if each(false, true) { evening.rebuild(network_of(one_village)) }
+  evening.rebuild(network_of(nells_line(long_rest)))
+  for _ in 0..2 { evening.advance() }
+  expect evening.service.railway.trains[0].leg_began == 32
+  expect visits(evening.forecast(), "Nell")[..2] == ["7:12-7:44", "8:24-9:56"]
 }
 
 // Drags a tool about at random. Track starts from a platform, so that most halts get a line.

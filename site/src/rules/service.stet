@@ -8,9 +8,9 @@ import ./layout { HaltNumber }
 import ./musician { Musician, bassist }
 import ./network { Network, is_laid }
 import ./railway { Railway, Train, stands_at_platform, trains_carry_on }
+import ./timetable { Timetable, longest_rest, usual_rest }
 
 pub const seats = 3
-pub const rest_at_halt = 16
 
 // After this, only those who haven't been yet may set out for the session.
 pub const last_train = 180
@@ -110,6 +110,8 @@ pub fn Service.villager(self, musician: Musician) -> Villager? {
   @villagers.first_where(villager => villager.musician == musician)
 }
 
+pub fn Service.timetable(self, halt: HaltNumber) -> Timetable { @network.layout.timetables[halt] }
+
 pub spec fn nobody_left(before: [Villager], after: [Villager]) -> Bool {
   after.size >= before.size
     and every i, villager in before { villager.place != :at_session or after[i] == villager }
@@ -146,7 +148,8 @@ pub fn Service.rebuild(edit self, network: Network, now: Int) {
   supply_trains(edit @railway, network, now)
 }
 
-// Gives each joined halt a train. One that's out keeps its old route until it's home again.
+// Gives each joined halt a train, which has already rested for as long as any layover could ask.
+// One that's out keeps its old route until it's home again.
 fn supply_trains(edit railway: Railway, network: Network, now: Int) {
   claim every train in old railway.trains { train.leg == :at_halt or railway.trains.has(train) }
   claim every train in railway.trains {
@@ -156,7 +159,7 @@ fn supply_trains(edit railway: Railway, network: Network, now: Int) {
   for halt in network.halts {
     route = halt.route else continue
     match railway.train(halt.number) {
-      none => railway.add(halt.number, route, now - rest_at_halt)
+      none => railway.add(halt.number, route, now - longest_rest)
       some(train) if train.leg == :at_halt and train.route != route => {
         railway.retain(other => other.halt != halt.number)
         railway.add(halt.number, route, train.leg_began)
@@ -216,17 +219,21 @@ fn set_down(edit villagers: List<Villager>, railway: Railway, now: Int) {
   }
 }
 
-// A rested train sets out if it has anyone to bring or to fetch.
+// Once its timetable allows, a train sets out if it has anyone to bring or to fetch.
 fn Service.start_from_halt(edit self, index: Size, now: Int) {
   claim nobody_left(old @villagers, @villagers)
   claim @villagers.size == old @villagers.size
   claim every i, it in @villagers { it == (old @villagers)[i] or is_setting_out(@railway, it) }
 
   train = @railway.trains[index]
-  if train.leg != :at_halt or now < train.leg_began + rest_at_halt { return }
+  timetable = @timetable(train.halt)
+  if train.leg != :at_halt or now < timetable.first_train { return }
+
+  to_fetch = @queue(train.halt, it => it.place == :at_session)
+  rest = if to_fetch.is_empty() { usual_rest } else { timetable.layover }
+  if now < train.leg_began + rest { return }
 
   passengers = @queue(train.halt, it => it.place == :home and it.may_set_out(now))
-  to_fetch = @queue(train.halt, it => it.place == :at_session)
   if passengers.is_empty() and to_fetch.is_empty() { return }
 
   for edit villager in @villagers {
