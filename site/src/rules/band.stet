@@ -40,6 +40,12 @@ pub fn Band.is_in_mid_solo(self, musician: Musician, now: Int) -> Bool {
   @solo is some(solo) and solo.musician == musician and solo.ends > now
 }
 
+// Whether the musician has been given a solo on this visit. Until then, their wait dates from their
+// arrival, which was before they joined.
+pub fn Band.has_had_solo(self, musician: Musician) -> Bool {
+  @players.any(player => player.musician == musician and player.waiting_since > player.joined)
+}
+
 // Whether the musician's wait for a solo had begun by `time`.
 spec fn was_waiting_by(band: Band, guests: [Guest], musician: Musician, time: Int) -> Bool {
   if band.has(musician) {

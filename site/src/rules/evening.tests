@@ -1,7 +1,9 @@
 import random
+import ./bill
 import ./grid { Side }
 import ./layout { Layout, Tool }
 import ./plans { long_way_round, network_of, one_village, shared_line, short_cut, with_timetable }
+import ./samples { whole_valley }
 import ./timetable { Timetable }
 import ./valley
 
@@ -145,6 +147,50 @@ test "a new train has already rested, even if its layover is lengthened before i
   for _ in 0..2 { evening.advance() }
   expect evening.service.railway.trains[0].leg_began == 32
   expect visits(evening.forecast(), "Nell")[..2] == ["7:12-7:44", "8:24-9:56"]
+}
+
+const waiting = Timetable { waits_for_solos: true }
+
+// The times at which a musician's solos begin.
+fn solos(bars: [Bar], name: Str) -> List<Text> {
+  spells = bill.spells(bars, bar => bar.soloist?.name() == name)
+  spells.map(spell => clock_time(spell.start * 4))
+}
+
+test "a train that waits for solos gets Kofi his, and keeps Nell's train at its signal" {
+  expect solos(evening_at(whole_valley, 0).forecast(), "Kofi") == []
+  bars = evening_at(with_timetable(whole_valley, "Uptempo", waiting), 0).forecast()
+  for name in ["Otis", "Kofi"] { expect visits(bars, name) == ["7:28-8:52", "10:04-11:16"] }
+  expect solos(bars, "Otis") == ["8:20", "10:44"] and solos(bars, "Kofi") == ["8:36", "11:00"]
+  expect visits(bars, "Nell") == ["7:12-7:52", "9:08-9:48"]
+}
+
+test "a train that's told to stop waiting leaves when the solo ends" {
+  var evening = evening_at(with_timetable(whole_valley, "Uptempo", waiting), 88)
+  evening.rebuild(network_of(whole_valley))
+  expect visits(evening.forecast(), "Otis")[0] == "7:28-8:36"
+  expect evening.forecast() == evening_at(whole_valley, 0).forecast()
+}
+
+// Nell's solo is over at 7:32, and her train is back at 7:50.
+test "a solo counts even if it came before the train was told to wait" {
+  var evening = evening_at(whole_valley, 40)
+  evening.rebuild(network_of(with_timetable(whole_valley, "Bowfield", waiting)))
+  expect visits(evening.forecast(), "Nell")[0] == "7:12-7:52"
+}
+
+test "the latest, slowest timetable still gets Nell a visit and a train home" {
+  slowest = Timetable { first_train: 180, layover: 64, waits_for_solos: true }
+  bars = evening_at(nells_line(slowest), 0).forecast()
+  expect visits(bars, "Nell") == ["10:12-11:40"] and clock_time(bars.size * 4) == "12:08"
+}
+
+// The first train brings three, and the second brings Joss and takes those three home.
+test "someone whom the train has just brought doesn't hold it" {
+  plan = with_timetable(["", "", "", ".b", ".ca", "..dA===="], "Bowfield", waiting)
+  bars = evening_at(plan, 0).forecast()
+  expect solos(bars, "Ida")[0] == "7:48" and visits(bars, "Ida")[0] == "7:12-8:04"
+  expect solos(bars, "Joss")[0] == "8:20"
 }
 
 // Drags a tool about at random. Track starts from a platform, so that most halts get a line.
