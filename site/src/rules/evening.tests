@@ -1,8 +1,9 @@
 import random
 import ./bill
 import ./grid { Side }
-import ./layout { Layout, Tool }
+import ./layout { HaltNumber, Layout, Tool }
 import ./plans { long_way_round, network_of, one_village, shared_line, short_cut, with_timetable }
+import ./railway { Train }
 import ./samples { whole_valley }
 import ./timetable { Timetable }
 import ./valley
@@ -150,6 +151,7 @@ test "a new train has already rested, even if its layover is lengthened before i
 }
 
 const waiting = Timetable { waits_for_solos: true }
+const slowest = Timetable { first_train: 180, layover: 64, waits_for_solos: true }
 
 // The times at which a musician's solos begin.
 fn solos(bars: [Bar], name: Str) -> List<Text> {
@@ -180,7 +182,6 @@ test "a solo counts even if it came before the train was told to wait" {
 }
 
 test "the latest, slowest timetable still gets Nell a visit and a train home" {
-  slowest = Timetable { first_train: 180, layover: 64, waits_for_solos: true }
   bars = evening_at(nells_line(slowest), 0).forecast()
   expect visits(bars, "Nell") == ["10:12-11:40"] and clock_time(bars.size * 4) == "12:08"
 }
@@ -201,6 +202,16 @@ fn scribble(edit layout: Layout, edit rng: random.Rng, tool: Tool, length: Int) 
     if layout.refusal(tool, cell) is none { layout.apply(tool, cell) }
     cell = cell.beside(Side.all[rng.below(4)])
   }
+}
+
+fn random_layout(edit rng: random.Rng) -> Layout {
+  var layout = Layout()
+  for _ in 0..4 { scribble(edit layout, edit rng, :track, 60) }
+  for _ in 0..30 {
+    scribble(edit layout, edit rng, if rng.chance(0.4) { :halt } else { :cottage }, 3)
+  }
+
+  layout
 }
 
 // Checks the brief's rules from the log alone, without the band's own record of who has waited.
@@ -235,12 +246,8 @@ fn expect_safe_trains(evening: Evening) {
 }
 
 test "however the layout is changed under the trains, everyone plays and gets home" {
-  var rng = random.new(each(0..60)), layout = Layout()
-  for _ in 0..4 { scribble(edit layout, edit rng, :track, 60) }
-  for _ in 0..30 {
-    scribble(edit layout, edit rng, if rng.chance(0.4) { :halt } else { :cottage }, 3)
-  }
-
+  var rng = random.new(each(0..60))
+  var layout = random_layout(edit rng)
   var evening = Evening(Network(layout))
   while not evening.is_last_bar {
     evening.advance()
@@ -254,10 +261,98 @@ test "however the layout is changed under the trains, everyone plays and gets ho
   }
 
   expect_fair_solos(evening.bars)
+  expect_everyone_has_played(evening)
+}
+
+fn expect_everyone_has_played(evening: Evening) {
+  expect evening.service.villagers.all(villager => villager.place == :home)
   for cottage in evening.service.network.cottages {
     has_played = evening.bars.any(bar => bar.players.has(cottage.tenant))
     expect has_played or evening.service.network.route_for(cottage) is none
   }
+}
+
+// The next two work out from the ticket's words, and from the log, whether a train should go on the
+// beat after this one.
+fn should_set_out(evening: Evening, halt: HaltNumber, came_home: Int?) -> Bool {
+  (now, timetable) = (evening.now + 1, evening.service.network.layout.timetables[halt])
+  users = evening.service.villagers.filter(it => evening.service.halt_of(it.musician) == halt)
+  is_anyone_away = users.any(it => it.place == :at_session)
+  rest = if is_anyone_away { timetable.layover } else { 16 }
+  now % 2 == 0
+    and now >= timetable.first_train
+    and (came_home.map(time => now - time >= rest) else true)
+    and (is_anyone_away or users.any(it => it.place == :home and (now <= 180 or not it.has_been)))
+}
+
+fn should_leave_platform(evening: Evening, train: Train) -> Bool {
+  (now, bars, service) = (evening.now + 1, evening.bars, evening.service)
+  bar = bars[bars.size - 1]
+  queue = service.villagers
+    .filter(it => service.halt_of(it.musician) == train.halt and bar.players.has(it.musician))
+    .filter(it => it.since < train.leg_began)
+    .sorted_by(it => it.since)
+  now % 4 == 0 and queue[..min(3, queue.size)].all(it => {
+    if bar.soloist == it.musician { return now % 16 == 0 }
+    visit = bars[(bars.find_last_where(past => not past.players.has(it.musician)) else 0)..]
+    not service.network.layout.timetables[train.halt].waits_for_solos
+      or visit.any(past => past.soloist == it.musician)
+  })
+}
+
+fn change_a_timetable(edit layout: Layout, edit rng: random.Rng) {
+  halts = Network(layout).halts
+  if halts.is_empty() { return }
+  layout.set_timetable(halts[rng.below(halts.size)].cell, Timetable {
+    first_train: if rng.chance(0.5) { 0 } else { 4 * rng.below(46) },
+    layover: 16 + 4 * rng.below(13),
+    waits_for_solos: rng.chance(0.6),
+  })
+}
+
+test "however the timetables change, trains go just when they say, and everyone plays and gets home" {
+  var rng = random.new(each(0..40))
+  (restlessness, is_building) = each((0.0, false), (0.2, false), (0.2, true))
+  var layout = random_layout(edit rng), came_home = Map<HaltNumber, Int>()
+  for _ in 0..12 { change_a_timetable(edit layout, edit rng) }
+  var evening = Evening(Network(layout))
+  while not evening.is_last_bar {
+    before = copy evening
+    evening.advance()
+    expect evening.now < 3000
+    for train in before.service.railway.trains {
+      leg = evening.service.railway.train(train.halt)?.leg
+      match train.leg {
+        :at_halt => expect (leg == some(:outbound))
+          == should_set_out(before, train.halt, came_home.get(train.halt))
+        :at_junction => expect (leg == some(:homebound)) == should_leave_platform(before, train)
+        :homebound => came_home[train.halt] = evening.now
+        :outbound => {}
+      }
+    }
+
+    if rng.chance(restlessness) {
+      (trains, villagers) = (copy evening.service.railway.trains, copy evening.service.villagers)
+      change_a_timetable(edit layout, edit rng)
+      evening.rebuild(Network(layout))
+      expect evening.service.railway.trains == trains and evening.service.villagers == villagers
+    }
+
+    if is_building and evening.now < 200 and rng.chance(0.1) {
+      scribble(edit layout, edit rng, Tool.all[rng.below(4)], 8)
+      network = Network(layout)
+      for train in evening.service.railway.trains {
+        if not network.is_intact(train.halt, train.route) { _ = came_home.swap_remove(train.halt) }
+      }
+
+      evening.rebuild(network)
+    }
+
+    expect_safe_trains(evening)
+  }
+
+  expect_fair_solos(evening.bars)
+  expect_everyone_has_played(evening)
 }
 
 test "on one long, crowded line everyone gets their turn, however late it gets" {
@@ -277,4 +372,9 @@ test "on one long, crowded line everyone gets their turn, however late it gets" 
   evening = evening_at(plan, 0)
   expect evening.service.railway.trains.size == 8 and evening.service.villagers.size == 7
   expect Set.of(evening.forecast().flat_map(bar => bar.players)).size == 8
+
+  var layout = Layout.from_plan(plan)
+  for cell in grid.cells { layout.set_timetable(cell, slowest) }
+  bars = Evening(Network(layout)).forecast()
+  expect Set.of(bars.filter_map(bar => bar.soloist)).size == 8
 }
