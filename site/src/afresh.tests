@@ -1,4 +1,4 @@
-// Clear the board, Lay the sample railway and Hear a full railway start the evening again.
+// Start again, Clear the board, Lay the sample railway and Hear a full railway all go back to 7:00.
 import test_tabs { BrowserTab, css, open_tab, wait }
 import ./music/cues { Cue }
 import ./rules/plans
@@ -119,9 +119,13 @@ fn watch_opening(tab: BrowserTab, is_paused: Bool, already_heard: Int) -> (List<
   (shown, copy Speaker.cues[already_heard..])
 }
 
-test "whatever was going on, a new board's evening looks and sounds as it would after a reload" {
+fn give(tab: BrowserTab, command: Str) {
+  if command == "Start again" { tab.click(command) } else { choose(tab, command) }
+}
+
+test "whatever was going on, an evening that starts afresh looks and sounds as it would after a reload" {
   set_time_limit(120s)
-  command = each("Clear the board", "Lay the sample railway")
+  command = each("Clear the board", "Lay the sample railway", "Start again")
   plan = each([], plans.one_village, samples.whole_valley)
   (played_for, is_paused) = each((200ms, false), (13400ms, false), (13400ms, true))
 
@@ -134,7 +138,7 @@ test "whatever was going on, a new board's evening looks and sounds as it would 
   wait(played_for)
   if is_paused { tab.click("Pause") }
   (hushes, heard, scores) = (Speaker.hushes, Speaker.cues.size, tab.texts(css(".score")))
-  choose(tab, command)
+  give(tab, command)
   expect Speaker.hushes == hushes + 1 and tab.texts(css(".score")) == scores
   afresh = watch_opening(tab, is_paused, heard)
 
@@ -145,10 +149,20 @@ test "whatever was going on, a new board's evening looks and sounds as it would 
   expect afresh == watch_opening(tab, is_paused, heard_before_reload)
 }
 
-test "a muted band stays muted on a new board, and one that hasn't started stays still" {
+test "Start again keeps the railway, the tune and the pause, and isn't a step of Undo" {
+  tab = pause_while_nell_plays()
+  tab.click("Start again")
+  expect clock(tab) == "7:00" and tab.has_text(css("#tune-title"), "Branch Line Blues")
+  expect tab.is_visible("Play") and not tab.is_visible("Undo brings your railway back.")
+  expect billing(tab, 1) == "The fiddler plays 7:12 to 8:04, 8:44 to 9:24, 10:04 to 10:44"
+  tab.click("Undo")
+  expect steps.halts(tab) == ["Bowfield", "no line"] and tab.is_disabled("Undo")
+}
+
+test "a muted band stays muted when it starts afresh, and one that hasn't started stays still" {
   tab = open_tab("/")
   tab.click("Mute")
-  choose(tab, each("Clear the board", "Lay the sample railway"))
+  give(tab, each("Clear the board", "Lay the sample railway", "Start again"))
   expect tab.is_visible("Listen in")
   tab.click("Play")
   wait(1200ms)

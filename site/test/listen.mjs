@@ -98,9 +98,9 @@ test("last evening's drummer isn't heard in the next", async () => {
   assertHeard(heard.level(6.7, 9));
 });
 
-for (const item of ["Clear the board", "Lay the sample railway"]) {
-  test(`${item} cuts the drummer off in the middle of her bar`, async () => {
-    const events = ["More", item].map(click => ({ at: 6.55, click }));
+for (const clicks of [["More", "Clear the board"], ["More", "Lay the sample railway"], ["Start again"]]) {
+  test(`${clicks.at(-1)} cuts the drummer off in the middle of her bar`, async () => {
+    const events = clicks.map(click => ({ at: 6.55, click }));
     const heard = await record(9, { plan: drummersVillage, events });
     assertHeard(heard.drums(6.1, 6.55));
     assertSilent(heard.drums(6.7, 9));

@@ -13,9 +13,14 @@ pub view Masthead() {
         <Icon name={if session.is_playing { icons.pause } else { icons.play }}/>
         if session.is_playing { "Pause" } else { "Play" }
       </button>
+      <button on.click={session.start_again()}>
+        <Icon name={icons.skip_back}/>"Start again"
+      </button>
       <button on.click={session.skip_to_next_evening()}>
         <Icon name={icons.skip_forward}/>"Next evening"
       </button>
+    </div>
+    <div class="extras">
       <button
         class="icon"
         aria-label="Mute"

@@ -63,6 +63,8 @@ pub fn skip_to_next_evening() {
   cut_to_new_evening()
 }
 
+pub fn start_again() { cut_to_new_evening() }
+
 // Replaces the whole board, and starts this evening again on it. Returns whether the board changed.
 pub fn start_afresh(plan: [Text]) -> ignorable Bool {
   claim cut_to_new_evening called
