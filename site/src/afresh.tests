@@ -5,17 +5,9 @@ import ./rules/plans
 import ./rules/samples
 import ./sound { Listener }
 import ./state/speaker { Speaker }
-import ./steps { choose, drag, use_tool }
+import ./steps { activities, billing, choose, clock, drag, use_tool }
 
 with test_tabs, Speaker = Listener {}
-
-fn clock(tab: BrowserTab) -> Text { tab.texts(css(".time")).join("") }
-
-fn activities(tab: BrowserTab) -> List<Text> { tab.texts(css(".activity")) }
-
-fn billing(tab: BrowserTab, row: Int) -> Text {
-  tab.name_of(css(".bill li:nth-child({row + 1}) svg"))
-}
 
 fn pause_while_nell_plays() -> BrowserTab {
   tab = open_tab("/")

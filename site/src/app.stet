@@ -5,6 +5,7 @@ import ./panels/bill { Bill }
 import ./panels/goals { Goals }
 import ./panels/masthead { Masthead }
 import ./panels/now_playing { NowPlaying }
+import ./panels/timetable_card { TimetableCard }
 import ./panels/toolbar { Toolbar }
 import ./stage/stage { Stage }
 import ./state/keys
@@ -31,6 +32,7 @@ view Page() {
     <aside>
       <NowPlaying/>
       <Bill/>
+      if workshop.card is some(card) { <TimetableCard card={card}/> }
       <Goals/>
     </aside>
     <toasts.ToastList/>

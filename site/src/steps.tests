@@ -36,6 +36,14 @@ pub fn make_my_railway(tab: BrowserTab) {
   use_tool(tab, "Cottage", 1, 4)
 }
 
+pub fn clock(tab: BrowserTab) -> Text { tab.texts(css(".time")).join("") }
+
+pub fn activities(tab: BrowserTab) -> List<Text> { tab.texts(css(".activity")) }
+
+pub fn billing(tab: BrowserTab, row: Int) -> Text {
+  tab.name_of(css(".bill li:nth-child({row + 1}) svg"))
+}
+
 pub fn halts(tab: BrowserTab) -> List<Text> { tab.texts(css(".halt-name text")) }
 
 pub fn tenants(tab: BrowserTab) -> List<Text> { tab.texts(css(".tenant-name text")) }
@@ -43,4 +51,10 @@ pub fn tenants(tab: BrowserTab) -> List<Text> { tab.texts(css(".tenant-name text
 pub fn choose(tab: BrowserTab, menu_item: Str) {
   tab.click("More")
   tab.click(menu_item)
+}
+
+// What the open card says for First train, Layover and Wait for solos.
+pub fn settings(tab: BrowserTab) -> List<Text> {
+  tab.texts(css("#timetable option:checked"))
+    + [if tab.is_checked("Wait for solos") { "on" } else { "off" }]
 }

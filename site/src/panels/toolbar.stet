@@ -13,6 +13,7 @@ table title(tool: Tool) -> Str {
   :halt    => "Halt"
   :cottage => "Cottage"
   :lift    => "Lift"
+  :timetable => "Timetable"
 }
 
 fn icon(tool: Tool) -> icons.Drawing {
@@ -21,6 +22,7 @@ fn icon(tool: Tool) -> icons.Drawing {
     :halt => icons.signpost
     :cottage => icons.house
     :lift => icons.eraser
+    :timetable => icons.clock
   }
 }
 
@@ -31,6 +33,7 @@ live advice: Text = match workshop.tool {
   :cottage =>
     cottage_advice() else "Woods bring a fiddler, water a horn player, and hills a drummer."
   :lift => "Click or drag to lift pieces off the board."
+  :timetable => "Pick a halt, and say when its train runs."
 }
 
 fn cottage_advice() -> Text? {

@@ -8,7 +8,7 @@ pub const max_halts = 8
 
 pub type HaltNumber = Int where 0 <= it < max_halts
 pub type Piece = track | halt(HaltNumber) | cottage(CottageNumber)
-pub type Tool = track | halt | cottage | lift
+pub type Tool = track | halt | cottage | lift | timetable
 
 pub table Refusal | reason: Str {
   off_board       | "That's off the edge of the board."
@@ -20,6 +20,7 @@ pub table Refusal | reason: Str {
   no_landscape    | "Musicians only settle beside woods, water or hills."
   out_of_halts    | "All eight halts are in use. Lift one to move it."
   out_of_cottages | "All twelve cottages are in use. Lift one to move it."
+  not_a_halt      | "Choose a halt to see its timetable."
 }
 
 const halt_names: List<Text> = [
@@ -47,6 +48,8 @@ fn Layout.has(self, piece: Piece) -> Bool { @pieces.any((_, other) => other == p
 
 // Why the tool can't be used on this square, or none if it can.
 pub fn Layout.refusal(self, tool: Tool, cell: Cell) -> Refusal? {
+  if tool == :timetable { return if @halt_at(cell) is none { :not_a_halt } else { none } }
+
   ground = valley.ground_at(cell)
   if not cell.is_on_board() { return :off_board }
   if ground == :junction { return :junction }
@@ -76,7 +79,7 @@ pub fn Layout.spare(self, tool: Tool) -> Piece? {
         if not @has(:cottage(number)) { return :cottage(number) }
       }
     }
-    :lift => {}
+    :lift | :timetable => {}
   }
 
   none

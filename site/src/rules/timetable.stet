@@ -19,6 +19,9 @@ pub data Timetable {
 
 pub const usual = Timetable {}
 
+pub const first_trains = List.filled_by(latest_first_train + 1, i => i).filter_map(FirstTrain.of)
+pub const layovers = List.filled_by(longest_rest + 1, i => i).filter_map(Layover.of)
+
 // A timetable is saved as three numbers, such as "60,16,0".
 pub fn Timetable.code(self) -> Text {
   "{@first_train},{@layover},{if @waits_for_solos { 1 } else { 0 }}"

@@ -13,6 +13,7 @@ pub const commands: List<Command<Action>> = [
   Command { id: :choose(:halt), label: "Halt", keys: "2" },
   Command { id: :choose(:cottage), label: "Cottage", keys: "3" },
   Command { id: :choose(:lift), label: "Lift", keys: "4" },
+  Command { id: :choose(:timetable), label: "Timetable", keys: "5" },
   Command { id: :play_or_pause, label: "Play or pause", keys: "p" },
   Command { id: :mute, label: "Mute", keys: "m" },
   Command { id: :undo, label: "Undo", keys: "mod+z" },
@@ -25,6 +26,7 @@ const keyboard = -2
 var listener = shortcuts.Listener()
 
 pub fn press_anywhere(event: KeyEvent) {
+  if event.key == "Escape" { workshop.close_card() }
   chosen = @listener.press(event, commands) else return
   match chosen {
     :choose(tool) => workshop.choose(tool)
@@ -65,6 +67,5 @@ fn move_cursor(cell: Cell) {
 
 fn use_tool() {
   workshop.press(keyboard, workshop.cursor else return)
-  workshop.release(keyboard)
-  session.start_once()
+  session.start_once(workshop.release(keyboard) else workshop.tool)
 }

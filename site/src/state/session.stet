@@ -2,6 +2,7 @@
 import ../music/cues { cues_of_beat }
 import ../music/tunes
 import ../rules/evening { Evening }
+import ../rules/layout { Tool }
 import ../rules/musician { bassist }
 import ./progress
 import ./speaker { Speaker }
@@ -40,8 +41,9 @@ pub fn play() {
 }
 
 // The first thing that's built starts the band, but after that a pause is the player's own choice.
-pub fn start_once() {
-  if not @has_started { play() }
+// Looking at a timetable builds nothing.
+pub fn start_once(used: Tool) {
+  if not @has_started and used != :timetable { play() }
 }
 
 fn pause() {

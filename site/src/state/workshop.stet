@@ -4,15 +4,19 @@ import storage
 import widgets/toasts
 import ../rules/grid { Cell }
 import ../rules/history { History, max_steps }
-import ../rules/layout { Layout, Tool }
+import ../rules/layout { HaltNumber, Layout, Tool }
 import ../rules/network { Network }
 import ../rules/samples
+import ../rules/timetable { Timetable }
 
 // How many steps of Undo and of Redo are saved if there's no room for them all.
 const steps_when_short = 50
 
 // One press of the pointer, until it's let go.
 data Stroke { pointer: Int, tool: Tool, last: Cell, before: Layout }
+
+// The halt whose timetable is open.
+pub data Card { halt: HaltNumber, cell: Cell }
 
 // The history is saved in one piece with its railway, so that the two always match. It's decoded
 // separately, so that a damaged one doesn't cost the railway.
@@ -32,6 +36,7 @@ pub live joined = Network(@built)
 pub var tool = Tool.track
 pub var cursor: Cell? = none
 var stroke: Stroke? = none
+pub var card: Card? = none
 
 // A finger can slide the board along instead of building on it.
 pub var is_sliding = false
@@ -43,7 +48,7 @@ pub fn choose(chosen: Tool) {
 
 pub fn toggle_sliding() { @is_sliding = not @is_sliding }
 
-// A building goes down where the pointer is let go, while the other tools work all along a drag.
+// Track and Lift work all along a drag, and the other tools where the pointer is let go.
 fn is_dragged(used: Tool) -> Bool { used is :track | :lift }
 
 pub fn press(pointer: Int, cell: Cell) {
@@ -70,10 +75,10 @@ pub fn point(pointer: Int, cell: Cell) {
   @cursor = if cell.is_on_board() { cell } else { none }
 }
 
-// Returns false if this pointer had no stroke to finish.
-pub fn release(pointer: Int) -> ignorable Bool {
+// Returns the stroke's tool, or none if this pointer had no stroke to finish.
+pub fn release(pointer: Int) -> Tool? {
   catch_up()
-  ended = end_stroke(pointer) else return false
+  ended = try end_stroke(pointer)
   refusal = @built.refusal(ended.tool, ended.last)
   apply_if_allowed(ended.tool, ended.last)
 
@@ -81,7 +86,8 @@ pub fn release(pointer: Int) -> ignorable Bool {
   // refused.
   if @built == ended.before and refusal is some(why) { toasts.show(why.reason, kind: :warning) }
   finish_change(ended.before)
-  true
+  if ended.tool == :timetable { open_card(ended.last) }
+  ended.tool
 }
 
 // Takes back a stroke that was interrupted.
@@ -97,6 +103,39 @@ fn end_stroke(pointer: Int) -> Stroke? {
 
 fn apply_if_allowed(used: Tool, cell: Cell) {
   @built.apply(used, cell) catch _ { return }
+}
+
+fn open_card(cell: Cell) {
+  @card = Card { halt: @built.halt_at(cell) else return, cell }
+  Window.focus("timetable")
+  Window.scroll_into_view("timetable")
+}
+
+pub fn close_card() {
+  if @card.take() is not none { Window.focus("board") }
+}
+
+fn is_standing(shown: Card) -> Bool { @built.halt_at(shown.cell) == shown.halt }
+
+task close_card_of_lost_halt {
+  restart on @built
+
+  if is_standing(@card else return) { return }
+  has_focus = not Window.find("#timetable:focus-within", "id").is_empty()
+  if has_focus { close_card() } else { @card = none }
+}
+
+// Only the one setting is changed, so that another tab's change to the rest is kept.
+pub fn change_timetable(shown: Card, change: fn(edit Timetable)) {
+  catch_up()
+  drop_stroke()
+  if not is_standing(shown) { return }
+
+  before = copy @built
+  var timetable = copy before.timetables[shown.halt]
+  change(edit timetable)
+  @built.set_timetable(shown.cell, timetable)
+  finish_change(before)
 }
 
 // Returns false if the board was already like that.
