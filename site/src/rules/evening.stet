@@ -97,6 +97,13 @@ pub fn Evening.rebuild(edit self, network: Network) {
   @service.rebuild(network, @now)
 }
 
+// Takes in a change to the railway. The first trains have already set out when the clock says 7:00,
+// so if a timetable changes then, the evening is worked out again from its beginning.
+pub fn Evening.follow(edit self, network: Network) {
+  is_retimed = network.layout.timetables != @service.network.layout.timetables
+  if @now == 0 and is_retimed { self = Evening(network) } else { @rebuild(network) }
+}
+
 pub fn Evening.advance(edit self) {
   claim @now == old @now + 1 and identical(@service.network, old @service.network)
 

@@ -125,6 +125,24 @@ test "a First train that's put back lets a train finish its trip, but not set ou
   expect visits(evening.forecast(), "Nell") == ["7:12-9:12", "9:52-10:44"]
 }
 
+test "a timetable that changes at 7:00 was set before the evening began, but not at 7:01" {
+  late = nells_line(Timetable { first_train: 60 })
+  (from, to) = each((one_village, late), (late, one_village))
+  var evening = evening_at(from, 0)
+  evening.follow(network_of(to))
+  expect evening == evening_at(to, 0)
+
+  evening = evening_at(from, 1)
+  evening.follow(network_of(to))
+  expect evening.service.railway == evening_at(from, 1).service.railway
+}
+
+test "track that's laid at 7:00 still gets its train on the next half bar" {
+  var evening = evening_at(broken_line, 0)
+  evening.follow(network_of(one_village))
+  expect visits(evening.forecast(), "Nell")[0] == "7:16-8:04"
+}
+
 test "a layover lengthens each visit, and not the time between them" {
   bars = evening_at(nells_line(Timetable { layover: 48 }), 0).forecast()
   expect visits(bars, "Nell") == ["7:12-8:36", "9:16-10:28"]
@@ -334,7 +352,7 @@ test "however the timetables change, trains go just when they say, and everyone 
     if rng.chance(restlessness) {
       (trains, villagers) = (copy evening.service.railway.trains, copy evening.service.villagers)
       change_a_timetable(edit layout, edit rng)
-      evening.rebuild(Network(layout))
+      evening.follow(Network(layout))
       expect evening.service.railway.trains == trains and evening.service.villagers == villagers
     }
 

@@ -147,7 +147,7 @@ task animate {
 task follow_layout {
   restart on workshop.joined
 
-  @tonight.rebuild(workshop.joined)
+  @tonight.follow(workshop.joined)
   @forecast = @tonight.forecast()
 }
 

@@ -1,0 +1,151 @@
+// What a timetable does to the evening that's shown and heard.
+import test_tabs { BrowserTab, css, open_tab, wait }
+import ./sound { Listener }
+import ./state/speaker { Speaker }
+import ./steps { activities, billing, choose, clock, drag, use_tool }
+
+with test_tabs, Speaker = Listener {}
+
+const usual_bill = "The fiddler plays 7:12 to 8:04, 8:44 to 9:24, 10:04 to 10:44"
+const late_bill = "The fiddler plays 8:12 to 8:52, 9:32 to 10:12"
+
+// Leaves the band paused at 7:00, with Bowfield's card open.
+pub fn make_nells_line() -> BrowserTab {
+  tab = open_tab("/")
+  tab.set_frame_rate(1)
+  drag(tab, [(4, 5), (7, 5)])
+  tab.click("Pause")
+  tab.click("Start again")
+  use_tool(tab, "Timetable", 3, 5)
+  expect clock(tab) == "7:00" and billing(tab, 1) == usual_bill
+  tab
+}
+
+// In the first tune, a minute on the station clock takes half a second.
+fn play_until(tab: BrowserTab, time: Str) {
+  tab.click("Play")
+  wait(500ms * (minutes_in(time) - minutes_in(clock(tab))) + 20ms)
+  tab.click("Pause")
+  expect clock(tab) == time
+}
+
+fn minutes_in(time: Str) -> Int {
+  digits = time.replace(":", "").to_int() else panic("that isn't a time")
+  digits / 100 * 60 + digits % 100
+}
+
+fn first_heard(initial: Str, since_beat: Int) -> Int? {
+  Speaker.beats[since_beat..].find_where(beat => beat.contains(initial))
+}
+
+test "a First train of 8:00 can be undone and redone, and leaves the bass alone until 8:12" {
+  set_time_limit(120s)
+  tab = make_nells_line()
+  tab.type("First train", "8:00")
+  expect billing(tab, 1) == late_bill
+  tab.click("Undo")
+  expect billing(tab, 1) == usual_bill
+  tab.click("Redo")
+  expect billing(tab, 1) == late_bill
+
+  standing = tab.attribute(css(".engine"), "transform")
+  play_until(tab, "7:59")
+  expect tab.attribute(css(".engine"), "transform") == standing
+  play_until(tab, "8:02")
+  expect tab.attribute(css(".engine"), "transform") != standing
+  play_until(tab, "8:11")
+  expect Speaker.cues.all(cue => cue.player.name() == "Walter")
+  play_until(tab, "8:15")
+  expect Speaker.cues.any(cue => cue.player.name() == "Nell")
+}
+
+test "the bill follows each of the three settings" {
+  tab = make_nells_line()
+  tab.type("Layover", "48 min")
+  expect billing(tab, 1) == "The fiddler plays 7:12 to 8:36, 9:16 to 10:28"
+  tab.type("First train", "10:00")
+  tab.type("Layover", "64 min")
+  tab.click("Wait for solos")
+  expect billing(tab, 1) == "The fiddler plays 10:12 to 11:40"
+  expect billing(tab, 0) == "The bassist plays 7:00 to 12:08"
+}
+
+fn whole_bill(tab: BrowserTab) -> List<Text> { List.filled_by(8, row => billing(tab, row)) }
+
+test "Wait for solos gets Kofi his, until it's switched off" {
+  set_time_limit(120s)
+  tab = open_tab("/")
+  tab.set_frame_rate(1)
+  choose(tab, "Lay the sample railway")
+  (samples_bill, kofis_solos) = (whole_bill(tab), css(".bill li:nth-child(7) .solo"))
+  expect tab.count(kofis_solos) == 0
+  use_tool(tab, "Timetable", 4, 9)
+  tab.click("Wait for solos")
+  for row in [2, 6] {
+    expect billing(tab, row) == "The horn player plays 7:28 to 8:52, 10:04 to 11:16"
+  }
+
+  expect tab.count(kofis_solos) == 2
+  expect billing(tab, 1) == "The fiddler plays 7:12 to 7:52, 9:08 to 9:48"
+  play_until(tab, "8:28")
+  tab.click("Wait for solos")
+  expect whole_bill(tab) == samples_bill and clock(tab) == "8:28"
+}
+
+test "a change while she's on the way moves nothing, and Start again goes by it" {
+  set_time_limit(120s)
+  tab = make_nells_line()
+  play_until(tab, "7:06")
+  engine = tab.attribute(css(".engine"), "transform")
+  tab.type("First train", "9:00")
+  expect clock(tab) == "7:06" and tab.attribute(css(".engine"), "transform") == engine
+  expect activities(tab)[1] == "On the way"
+  expect billing(tab, 1) == "The fiddler plays 7:12 to 9:12, 9:52 to 10:44"
+
+  tab.click("Start again")
+  already_heard = Speaker.beats.size
+  tab.click("Play")
+  wait(68s)
+  expect first_heard("N", already_heard) == 132
+}
+
+test "a Layover that's cut at 8:00 lets the train go at 8:02" {
+  set_time_limit(120s)
+  tab = make_nells_line()
+  tab.type("Layover", "64 min")
+  play_until(tab, "8:00")
+  tab.type("Layover", "16 min")
+  expect billing(tab, 1).starts_with("The fiddler plays 7:12 to 8:16, 8:56 to 9:36")
+}
+
+test "the train of a line that's mended has already had its Layover" {
+  tab = make_nells_line()
+  tab.type("Layover", "64 min")
+  play_until(tab, "7:30")
+  use_tool(tab, "Lift", 5, 5)
+  tab.click("Undo")
+  expect billing(tab, 1).starts_with("The fiddler plays 7:12 to 7:44, 8:24 to 9:56")
+}
+
+test "another tab's change counts as set before the evening, but only at 7:00" {
+  tab = make_nells_line()
+  is_under_way = each(false, true)
+  if is_under_way { play_until(tab, "7:01") }
+  other = open_tab("/")
+  use_tool(other, "Timetable", 3, 5)
+  other.type("First train", "8:00")
+  expect billing(other, 1) == late_bill
+  expect billing(tab, 1)
+    .starts_with("The fiddler plays {if is_under_way { "7:12" } else { "8:12" }}")
+}
+
+test "a change in the first beat neither cuts the sound nor plays the beat again" {
+  tab = make_nells_line()
+  tab.click("Play")
+  wait(200ms)
+  (hushes, beats) = (Speaker.hushes, Speaker.beats.size)
+  tab.type("First train", "8:00")
+  wait(400ms)
+  expect billing(tab, 1) == late_bill and clock(tab) == "7:01"
+  expect Speaker.hushes == hushes and Speaker.beats.size == beats + 1
+}
