@@ -44,6 +44,8 @@ pub fn billing(tab: BrowserTab, row: Int) -> Text {
   tab.name_of(css(".bill li:nth-child({row + 1}) svg"))
 }
 
+pub fn marks(tab: BrowserTab) -> Int { tab.count(css(".timetable-mark")) }
+
 pub fn halts(tab: BrowserTab) -> List<Text> { tab.texts(css(".halt-name text")) }
 
 pub fn tenants(tab: BrowserTab) -> List<Text> { tab.texts(css(".tenant-name text")) }

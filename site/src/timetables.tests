@@ -2,7 +2,7 @@
 import test_tabs { BrowserTab, css, open_tab, wait }
 import ./sound { Listener }
 import ./state/speaker { Speaker }
-import ./steps { activities, billing, choose, clock, drag, use_tool }
+import ./steps { activities, billing, choose, clock, drag, marks, use_tool }
 
 with test_tabs, Speaker = Listener {}
 
@@ -42,11 +42,11 @@ test "a First train of 8:00 can be undone and redone, and leaves the bass alone 
   set_time_limit(120s)
   tab = make_nells_line()
   tab.type("First train", "8:00")
-  expect billing(tab, 1) == late_bill
+  expect billing(tab, 1) == late_bill and activities(tab)[1] == "Train at 8:00" and marks(tab) == 1
   tab.click("Undo")
-  expect billing(tab, 1) == usual_bill
+  expect billing(tab, 1) == usual_bill and activities(tab)[1] == "On the way" and marks(tab) == 0
   tab.click("Redo")
-  expect billing(tab, 1) == late_bill
+  expect billing(tab, 1) == late_bill and activities(tab)[1] == "Train at 8:00" and marks(tab) == 1
 
   standing = tab.attribute(css(".engine"), "transform")
   play_until(tab, "7:59")
@@ -68,6 +68,56 @@ test "the bill follows each of the three settings" {
   tab.click("Wait for solos")
   expect billing(tab, 1) == "The fiddler plays 10:12 to 11:40"
   expect billing(tab, 0) == "The bassist plays 7:00 to 12:08"
+  expect not tab.overflows_horizontally(css(".fiddle .activity"))
+}
+
+test "any one unusual setting marks its halt, until it's set back" {
+  tab = make_nells_line()
+  for (field, unusual, usual) in [
+    ("First train", "7:04", "7:00"), ("Layover", "20 min", "16 min"),
+  ] {
+    tab.type(field, unusual)
+    expect marks(tab) == 1
+    tab.type(field, usual)
+    expect marks(tab) == 0
+  }
+
+  tab.click("Wait for solos")
+  expect marks(tab) == 1
+}
+
+// The longest names are side by side, both above and below their halts, and under cottages' names.
+const crowded: List<Text> = [
+  "",
+  "....a.bc",
+  "....GHFCD.......... G:4,16,0 H:4,16,0 F:4,16,0 C:4,16,0 D:4,16,0",
+  "....=..=E.......... E:4,16,0",
+  "...AB.............. A:4,16,0 B:4,16,0",
+]
+
+test "every mark is clear of every name, however the buildings are packed" {
+  tab = open_tab("/")
+  steps.load_plan(tab, crowded)
+  var (found, names) = (List<test_tabs.BoundingBox>(), List<test_tabs.BoundingBox>())
+  for i in 0..8 {
+    halt = ".halt-name:nth-child({i + 1} of .halt-name)"
+    found.push(tab.bounding_box(css("{halt} .timetable-mark")))
+    names.push(tab.bounding_box(css("{halt} > text")))
+  }
+
+  for i in 0..steps.tenants(tab).size {
+    names.push(tab.bounding_box(css(".tenant-name:nth-child({i + 1} of .tenant-name) > text")))
+  }
+
+  expect names.size == 11
+  for mark in found {
+    expect names.all(
+      name => mark.x + mark.width <= name.x
+        or name.x + name.width <= mark.x
+        or mark.y + mark.height <= name.y
+        or name.y + name.height <= mark.y
+    )
+  }
 }
 
 fn whole_bill(tab: BrowserTab) -> List<Text> { List.filled_by(8, row => billing(tab, row)) }
@@ -103,6 +153,7 @@ test "a change while she's on the way moves nothing, and Start again goes by it"
   expect billing(tab, 1) == "The fiddler plays 7:12 to 9:12, 9:52 to 10:44"
 
   tab.click("Start again")
+  expect activities(tab)[1] == "Train at 9:00"
   already_heard = Speaker.beats.size
   tab.click("Play")
   wait(68s)

@@ -30,3 +30,5 @@ text {
 }
 .problem rect { fill: #b3372a; }
 .problem text { stroke: none; font-size: 11.5px; }
+.timetable-mark circle { fill: #ffd966; stroke: #27352e; stroke-width: 1.4; }
+.timetable-mark path { fill: none; stroke: #27352e; stroke-width: 1.4; stroke-linecap: round; }

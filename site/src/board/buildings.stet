@@ -2,6 +2,7 @@
 import ../rules/grid { Side }
 import ../rules/layout { halt_name }
 import ../rules/network { Network }
+import ../rules/timetable { usual }
 import ../rules/valley
 import ./geometry { center, direction, on_square }
 
@@ -73,6 +74,9 @@ pub view Names(network: Network) {
         {halt_name(halt.number)}
       </text>
       if halt.route is none { <Problem words="no line"/> }
+      if network.layout.timetables[halt.number] != usual {
+        <TimetableMark y={if halt.exit == some(:south) { 19 } else { -21 }}/>
+      }
     </g>
   }
   for cottage in network.cottages key cottage.tenant.number {
@@ -81,6 +85,14 @@ pub view Names(network: Network) {
       if cottage.halt is none { <Problem words="no halt"/> }
     </g>
   }
+}
+
+// A little clock, across the square from the halt's name, and far enough in to miss its neighbors'.
+view TimetableMark(y: Int) {
+  <g class="timetable-mark" transform="translate(18 {y})">
+    <circle r="6.5"/>
+    <path d="M0 -4v4h3"/>
+  </g>
 }
 
 view Problem(words: Str) {

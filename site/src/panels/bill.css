@@ -1,8 +1,8 @@
-.hours { position: relative; height: 1.3em; margin-left: 10.2rem; font-size: 0.72rem; color: var(--faint); }
+.hours { position: relative; height: 1.3em; margin-left: 10.8rem; font-size: 0.72rem; color: var(--faint); }
 .hours span { position: absolute; translate: -50%; }
 
 ul { margin: 0; padding: 0; list-style: none; }
-li { display: grid; grid-template-columns: 2.9rem 4.3rem 3rem 1fr; align-items: center; height: 19px; margin: 0; font-size: 0.74rem; white-space: nowrap; }
+li { display: grid; grid-template-columns: 2.9rem 4.9rem 3rem 1fr; align-items: center; height: 19px; margin: 0; font-size: 0.74rem; white-space: nowrap; }
 b { color: var(--tint); font-size: 0.8rem; }
 .activity, .journey { color: var(--faint); }
 .journey { padding-right: 6px; text-align: right; }

@@ -38,7 +38,7 @@ view Row(entry: Entry) {
 
   <li class={@musician.instrument.name}>
     <b>{@musician.name()}</b>
-    <span class="activity is-{entry.activity.name}">{entry.activity.words}</span>
+    <span class="activity is-{entry.activity.name}">{entry.words()}</span>
     <span class="journey">
       if entry.journey is some(journey) { "{journey} min" }
     </span>

@@ -1,5 +1,5 @@
 // What the bill says about each musician.
-import ./evening { Bar, Evening }
+import ./evening { Bar, Evening, clock_time }
 import ./musician { Musician, bassist }
 import ./network { Cottage }
 import ./railway { beats_per_section }
@@ -31,12 +31,18 @@ pub table Activity | words: Str {
   held             | "At a signal"
   leaving          | "Going home"
   resting          | "At home"
+  awaiting_train   | "Train at"
   no_line          | "No line"
   no_halt          | "No halt"
 }
 
 // `journey` is in minutes, and leaves out any wait at a signal.
-pub data Entry { musician: Musician, activity: Activity, journey: Int? }
+pub data Entry { musician: Musician, activity: Activity, journey: Int?, first_train: Int = 0 }
+
+pub fn Entry.words(self) -> Text {
+  if @activity != :awaiting_train { return @activity.words }
+  "{@activity.words} {clock_time(@first_train)}"
+}
 
 pub fn entries(evening: Evening) -> List<Entry> {
   network = evening.service.network
@@ -44,10 +50,19 @@ pub fn entries(evening: Evening) -> List<Entry> {
   var found: List<Entry> = [Entry { musician: bassist, activity, journey: none }]
   for cottage in network.cottages {
     journey = network.route_for(cottage).map(route => (route.size - 1) * beats_per_section)
-    found.push(Entry { musician: cottage.tenant, activity: activity_of(evening, cottage), journey })
+    found.push(Entry {
+      musician: cottage.tenant,
+      activity: activity_of(evening, cottage),
+      journey,
+      first_train: first_train_for(evening, cottage),
+    })
   }
 
   found
+}
+
+fn first_train_for(evening: Evening, cottage: Cottage) -> Int {
+  evening.service.timetable(cottage.halt else return 0).first_train
 }
 
 fn activity_of(evening: Evening, cottage: Cottage) -> Activity {
@@ -61,6 +76,7 @@ fn activity_of(evening: Evening, cottage: Cottage) -> Activity {
     :riding_out(halt) if service.railway.train(halt)?.is_held_at_signal() == true => :held
     :riding_out(_) => :traveling
     :riding_home(_) => :leaving
+    :home if has_line and evening.now < first_train_for(evening, cottage) => :awaiting_train
     :home if has_line => :resting
     :home => if cottage.halt is none { :no_halt } else { :no_line }
   }

@@ -1,4 +1,5 @@
-import ./plans { network_of, shared_line }
+import ./plans { network_of, shared_line, with_timetable }
+import ./timetable { Timetable }
 
 test "the bill follows a musician from home to the session and back" {
   var evening = Evening(network_of(shared_line)), seen = List<Activity>()
@@ -18,4 +19,25 @@ test "the bill says what a musician lacks" {
   for _ in 0..12 { evening.advance() }
   evening.rebuild(network_of(["", "", ".c", "", ".ba", "...A"]))
   expect entries(evening).map(entry => entry.activity) == [:soloing, :stranded, :no_line, :no_halt]
+}
+
+fn words(evening: Evening) -> List<Text> { entries(evening)[1..].map(entry => entry.words()) }
+
+test "the bill gives a First train that's to come, for those at home who have a line" {
+  late = Timetable { first_train: 60 }
+  four_at_one_halt = with_timetable(["", "", "", ".b", ".ca", "..dA===="], "Bowfield", late)
+  var evening = Evening(network_of(four_at_one_halt))
+  for _ in 0..59 { evening.advance() }
+  expect words(evening) == List.filled(4, "Train at 8:00")
+  evening.advance()
+  expect words(evening) == ["On the way", "On the way", "On the way", "At home"]
+
+  evening.follow(network_of(with_timetable(four_at_one_halt, "Bowfield", Timetable {
+    first_train: 180,
+  })))
+
+  expect words(evening) == ["On the way", "On the way", "On the way", "Train at 10:00"]
+  expect words(
+    Evening(network_of(with_timetable(["", "", "", "", "..a", "...A"], "Bowfield", late)))
+  ) == ["No line"]
 }
