@@ -42,6 +42,7 @@ async function openBoard(context, tool) {
       drawn: document.querySelector("#board svg").innerHTML,
       saved: localStorage.railway,
       canUndo: !document.querySelector("[aria-label=Undo]").disabled,
+      hasCard: !!document.querySelector("#timetable"),
       hasStarted: !document.querySelector(".invitation"),
     })`),
   };
@@ -74,12 +75,21 @@ for (const tool of tools) {
   });
 }
 
+test("a card opens without starting the band, even if the release isn't heard", async context => {
+  const board = await openBoard(context, "Timetable");
+  const before = await board.state();
+  await board.press(3, 4);
+  await board.drag(3, 5);
+  await board.hover(1, 4);
+  assert.deepEqual(await board.state(), { ...before, hasCard: true });
+});
+
 for (const [button, bit] of otherButtons) {
-  for (const tool of tools) {
+  for (const tool of [...tools, "Timetable"]) {
     test(`with ${tool}, the ${button} button does nothing to the board or the band`, async context => {
       const board = await openBoard(context, tool);
       const before = await board.state();
-      for (const [from, to] of [[[1, 4], [1, 4]], [[2, 4], [2, 4]], [[4, 5], [4, 4]]]) {
+      for (const [from, to] of [[[1, 4], [1, 4]], [[2, 4], [2, 4]], [[3, 5], [3, 5]], [[4, 5], [4, 4]]]) {
         await board.mouse("mousePressed", button, bit)(...from);
         await board.mouse("mouseMoved", button, bit)(...to);
         await board.mouse("mouseReleased", button, 0)(...to);
