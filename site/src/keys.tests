@@ -65,6 +65,10 @@ test "the help opens and closes" {
   tab = open_tab("/")
   tab.click("Help")
   expect tab.has_text(role(:dialog), "Play or pause")
+  for words in ["First train", "Layover", "Wait for solos", "Start again"] {
+    expect tab.has_text(role(:dialog), words)
+  }
+
   tab.click("All aboard")
   expect tab.count(role(:dialog)) == 0
 }

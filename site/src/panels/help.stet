@@ -19,8 +19,16 @@ pub view Help(on.close) {
       "Newcomers join on the next bar. Each solo goes to whoever has waited longest, and a train will wait for it to end. After ten, only those who haven't been yet set out."
     </p>
     <p>
+      <b>"Timetables. "</b>
+      "Choose a halt with the Timetable tool. Its train won't set out before its First train. It rests for its Layover while anyone from there is at the session, and otherwise for 16 minutes. With Wait for solos, it stands at the platform until those it's taking home have each had one. A little clock marks an unusual timetable."
+    </p>
+    <p>
+      <b>"Changing the evening. "</b>
+      "A new timetable never turns a train back, unless the clock still says 7:00. Start again takes you back to 7:00 on the same railway."
+    </p>
+    <p>
       <b>"Keys. "</b>
-      "On the board, the arrows move and Enter uses the tool. Hold Shift to use it as you move."
+      "On the board, the arrows move and Enter uses the tool. Hold Shift to use it as you move. Escape closes a timetable."
     </p>
     <shortcuts.Sheet commands={keys.commands}/>
     <footer><button class="primary" on.click={on.close()}>"All aboard"</button></footer>
