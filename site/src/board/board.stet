@@ -24,13 +24,18 @@ pub view Board() {
       on.pointerdown={if event.button == 0 { workshop.press(event.id, cell_under(event)) }}
       on.pointermove={workshop.point(event.id, cell_under(event))}
       on.pointerup={
-        if event.button == 0 { session.start_once(workshop.release(event.id) else workshop.tool) }
+        if event.button == 0 {
+          session.start_once(workshop.release(event.id) else workshop.tool)
+        }
       }
       on.pointercancel={workshop.cancel(event.id)}
       // A release goes unheard if a menu or another window takes the mouse, or another button is
       // still down, but this still comes.
-      on.lostpointercapture={if workshop.release(event.id) is some(used) { session.start_once(used) }}
-      // Opening a card may scroll the page, and the tap mustn't go on to click what's there instead.
+      on.lostpointercapture={
+        if workshop.release(event.id) is some(used) { session.start_once(used) }
+      }
+      // Opening a card may scroll the page, and the tap mustn't go on to click what's there
+      // instead.
       on.touchend={
         if workshop.tool == :timetable and not workshop.is_sliding { event.prevent_default() }
       }

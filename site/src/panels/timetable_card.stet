@@ -10,10 +10,19 @@ pub view TimetableCard(card: Card) {
   live users = workshop.joined.cottages.filter(cottage => cottage.halt == card.halt)
   live names = @users.map(cottage => cottage.tenant.name()).join(", ")
 
-  <section id="timetable" class="livery-{card.halt}" aria-labelledby="timetable-title" tabindex="-1">
+  <section
+    id="timetable"
+    class="livery-{card.halt}"
+    aria-labelledby="timetable-title"
+    tabindex="-1"
+  >
     <header>
       <h2 id="timetable-title">"{halt_name(card.halt)}'s timetable"</h2>
-      <button class="icon ghost small" aria-label="Close timetable" on.click={workshop.close_card()}>
+      <button
+        class="icon ghost small"
+        aria-label="Close timetable"
+        on.click={workshop.close_card()}
+      >
         <Icon name={icons.x}/>
       </button>
     </header>

@@ -9,10 +9,10 @@ import ../state/session
 import ../state/workshop
 
 table title(tool: Tool) -> Str {
-  :track   => "Track"
-  :halt    => "Halt"
-  :cottage => "Cottage"
-  :lift    => "Lift"
+  :track     => "Track"
+  :halt      => "Halt"
+  :cottage   => "Cottage"
+  :lift      => "Lift"
   :timetable => "Timetable"
 }
 

@@ -98,6 +98,13 @@ pub fn Band.begin_bar(edit self, now: Int, guests: [Guest]) {
       }
   }
 
+  // Only being given a solo makes someone count as having had one.
+  claim if guests.all(guest => guest.arrived <= now) {
+    every it in @players {
+      it.waiting_since <= it.joined or (old @players).has(it) or @solo?.musician == it.musician
+    }
+  }
+
   @admit(now, guests)
   is_solo_going_on = @solo is some(solo) and solo.ends > now
   if not is_solo_going_on { @pass_solo(now - now % beats_per_phrase + beats_per_phrase) }

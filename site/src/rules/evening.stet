@@ -3,7 +3,9 @@ import ./band { Band, Guest, beats_per_bar, beats_per_phrase }
 import ./musician { Musician, bassist }
 import ./network { Network }
 import ./railway { beats_per_section, trains_carry_on }
-import ./service { Service, has_just_arrived, has_just_left }
+import ./service {
+  Service, has_just_arrived, has_just_left, none_missed_a_solo, none_set_out_early,
+}
 
 // What happened in one bar. `held_trains` is the most that stood at signals at once.
 pub data Bar { players: List<Musician>, soloist: Musician?, held_trains: Int = 0 }
@@ -56,6 +58,11 @@ pub fn Evening.new(network: Network) -> Evening {
   claim result.now == 0 and every it in result.service.villagers { it.place != :at_session }
   claim every player in result.band.players { player.musician == bassist }
 
+  // Only a train whose First train is 7:00 has set out.
+  claim every it in result.service.railway.trains {
+    it.leg == :at_halt or network.layout.timetables[it.halt].first_train == 0
+  }
+
   var evening = Evening {
     now: 0,
     service: Service(network),
@@ -87,6 +94,11 @@ pub fn Evening.rebuild(edit self, network: Network) {
       or @service.railway.trains.has(train)
   }
 
+  // Nor does any set out, or turn back.
+  claim every it in @service.railway.trains {
+    it.leg == :at_halt or (old @service.railway.trains).has(it)
+  }
+
   // Nobody's journey is cut short while their train's track and halt are still there.
   claim every train in old @service.railway.trains {
     not network.is_intact(train.halt, train.route) or every it in old @service.villagers {
@@ -97,9 +109,21 @@ pub fn Evening.rebuild(edit self, network: Network) {
   @service.rebuild(network, @now)
 }
 
+spec fn rebuilt(evening: Evening, network: Network) -> Evening {
+  var after = evening
+  after.rebuild(network)
+  after
+}
+
 // Takes in a change to the railway. The first trains have already set out when the clock says 7:00,
 // so if a timetable changes then, the evening is worked out again from its beginning.
 pub fn Evening.follow(edit self, network: Network) {
+  claim if old @now == 0 and network.layout.timetables != old @service.network.layout.timetables {
+    identical(self, Evening(network))
+  } else {
+    identical(self, rebuilt(old self, network))
+  }
+
   is_retimed = network.layout.timetables != @service.network.layout.timetables
   if @now == 0 and is_retimed { self = Evening(network) } else { @rebuild(network) }
 }
@@ -109,6 +133,19 @@ pub fn Evening.advance(edit self) {
 
   // No train jumps along its line, or vanishes from it.
   claim trains_carry_on(old @service.railway, @service.railway)
+
+  // No train sets out earlier than its timetable allows.
+  claim none_set_out_early(old @service, @service.railway, @now)
+
+  // A train that waits for solos takes home only those who have finished one.
+  claim none_missed_a_solo(old @service.villagers, @service, old @band, @now)
+
+  // Only a solo makes someone count as having had one, and that ends when they leave the band.
+  claim every it in @band.players {
+    not @band.has_had_solo(it.musician)
+      or (old @band).has_had_solo(it.musician)
+      or @band.solo?.musician == it.musician
+  }
 
   // People come to the session only as their train reaches the platform.
   claim every it in @service.villagers {
@@ -174,6 +211,7 @@ pub fn Evening.advance(edit self) {
 
 fn Evening.begin_beat(edit self, beat: Int) {
   proved require @now <= beat <= @now + 1
+  claim none_set_out_early(old @service, @service.railway, beat)
 
   @now = beat
   if @is_last_bar { return }

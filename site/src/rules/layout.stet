@@ -48,7 +48,9 @@ fn Layout.has(self, piece: Piece) -> Bool { @pieces.any((_, other) => other == p
 
 // Why the tool can't be used on this square, or none if it can.
 pub fn Layout.refusal(self, tool: Tool, cell: Cell) -> Refusal? {
-  if tool == :timetable { return if @halt_at(cell) is none { :not_a_halt } else { none } }
+  if tool == :timetable {
+    return if @halt_at(cell) is none { :not_a_halt } else { none }
+  }
 
   ground = valley.ground_at(cell)
   if not cell.is_on_board() { return :off_board }
@@ -93,6 +95,12 @@ pub fn Layout.apply(edit self, tool: Tool, cell: Cell) {
     (tool == :lift and at == cell) or @pieces.get(at) == piece
   }
 
+  // A halt that's lifted forgets its timetable, and no tool touches any other.
+  claim every number in 0..max_halts {
+    is_lifted = succeeds and tool == :lift and (old self).halt_at(cell) == number
+    @timetables[number] == if is_lifted { usual } else { (old @timetables)[number] }
+  }
+
   if @refusal(tool, cell) is some(refusal) { fail refusal }
   if tool == :lift {
     if @pieces.swap_remove(cell) is some(:halt(number)) { @timetables[number] = usual }
@@ -103,6 +111,12 @@ pub fn Layout.apply(edit self, tool: Tool, cell: Cell) {
 
 // Changes the timetable of the halt on this square, if there is one.
 pub fn Layout.set_timetable(edit self, cell: Cell, timetable: Timetable) {
+  claim identical(@pieces, old @pieces)
+  claim every number in 0..max_halts {
+    @timetables[number]
+      == if @halt_at(cell) == number { timetable } else { (old @timetables)[number] }
+  }
+
   if @halt_at(cell) is some(number) { @timetables[number] = timetable }
 }
 

@@ -98,7 +98,38 @@ spec fn has_just_boarded(service: Service, villager: Villager, now: Int) -> Bool
   }
 }
 
+// Whether the timetable lets a train that's at its halt set out.
+spec fn is_due_out(service: Service, train: Train, now: Int) -> Bool {
+  timetable = service.network.layout.timetables[train.halt]
+  is_anyone_away = any it in service.villagers {
+    it.place == :at_session and service.halt_of(it.musician) == train.halt
+  }
+
+  now >= timetable.first_train
+    and now >= train.leg_began + if is_anyone_away { timetable.layover } else { 16 }
+}
+
+// Each train that's out either was already, or has been let go by its timetable.
+pub spec fn none_set_out_early(before: Service, after: Railway, now: Int) -> Bool {
+  every train in after.trains {
+    train.leg == :at_halt or any it in before.railway.trains {
+      it.halt == train.halt and (it.leg != :at_halt or is_due_out(before, it, now))
+    }
+  }
+}
+
+// Whoever has boarded a train that waits for solos has had one, and it's over.
+pub spec fn none_missed_a_solo(before: [Villager], after: Service, band: Band, now: Int) -> Bool {
+  every it in after.villagers {
+    if it.place is :riding_home(halt) and after.network.layout.timetables[halt].waits_for_solos {
+      before.has(it)
+        or (band.has_had_solo(it.musician) and not band.is_in_mid_solo(it.musician, now))
+    }
+  }
+}
+
 pub fn Service.new(network: Network) -> Service {
+  claim every train in result.railway.trains { train.leg == :at_halt }
   claim every villager in result.villagers { villager.place == :home }
 
   var service = Service { network, railway: Railway(), villagers: [] }
@@ -130,6 +161,8 @@ pub fn Service.rebuild(edit self, network: Network, now: Int) {
       or @railway.trains.has(train)
   }
 
+  claim every it in @railway.trains { it.leg == :at_halt or (old @railway.trains).has(it) }
+
   @network = network
   @railway.retain(train => network.is_intact(train.halt, train.route))
   for edit villager in @villagers {
@@ -153,7 +186,8 @@ pub fn Service.rebuild(edit self, network: Network, now: Int) {
 fn supply_trains(edit railway: Railway, network: Network, now: Int) {
   claim every train in old railway.trains { train.leg == :at_halt or railway.trains.has(train) }
   claim every train in railway.trains {
-    (old railway.trains).has(train) or is_laid(network.layout, train.route)
+    (old railway.trains).has(train)
+      or (train.leg == :at_halt and is_laid(network.layout, train.route))
   }
 
   for halt in network.halts {
@@ -177,6 +211,8 @@ pub fn Service.run_trains(edit self, now: Int) {
   }
 
   claim trains_carry_on(old @railway, @railway)
+  claim none_set_out_early(old self, @railway, now)
+  claim every it in @villagers { it.place is not :riding_home(_) or (old @villagers).has(it) }
 
   // Whoever is on the way stays aboard until they're at the session.
   claim every i, it in old @villagers {
@@ -189,6 +225,7 @@ pub fn Service.run_trains(edit self, now: Int) {
     }
 
     invariant every i, it in old @villagers { it.place == :home or @villagers[i] == it }
+    invariant none_set_out_early(old self, @railway, now)
 
     @start_from_halt(index, now)
   }
@@ -224,6 +261,7 @@ fn Service.start_from_halt(edit self, index: Size, now: Int) {
   claim nobody_left(old @villagers, @villagers)
   claim @villagers.size == old @villagers.size
   claim every i, it in @villagers { it == (old @villagers)[i] or is_setting_out(@railway, it) }
+  claim identical(@railway, old @railway) or is_due_out(old self, (old @railway.trains)[index], now)
 
   train = @railway.trains[index]
   timetable = @timetable(train.halt)
@@ -275,6 +313,8 @@ pub fn Service.see_people_off(edit self, band: Band, now: Int) {
   }
 
   claim new_arrivals_stay(old @railway, @railway, now)
+  claim none_missed_a_solo(old @villagers, self, band, now)
+  claim none_left_a_halt(old @railway, @railway)
 
   for index in 0..@railway.trains.size {
     invariant only_boarded(old @villagers, self, band, now)
@@ -295,6 +335,12 @@ spec fn new_arrivals_stay(before: Railway, after: Railway, now: Int) -> Bool {
   every train in before.trains { train.leg_began != now or after.trains.has(train) }
 }
 
+spec fn none_left_a_halt(before: Railway, after: Railway) -> Bool {
+  after.trains.size == before.trains.size and every i, train in before.trains {
+    after.trains[i].halt == train.halt and (train.leg != :at_halt or after.trains[i] == train)
+  }
+}
+
 spec fn only_boarded(before: [Villager], after: Service, band: Band, now: Int) -> Bool {
   after.villagers.size == before.size and every i, it in before {
     after.villagers[i] == it
@@ -310,6 +356,8 @@ spec fn only_boarded(before: [Villager], after: Service, band: Band, now: Int) -
 fn Service.start_from_junction(edit self, index: Size, band: Band, now: Int) {
   claim new_arrivals_stay(old @railway, @railway, now)
   claim only_boarded(old @villagers, self, band, now)
+  claim none_left_a_halt(old @railway, @railway)
+  claim none_missed_a_solo(old @villagers, self, band, now)
 
   train = @railway.trains[index]
   if train.leg != :at_junction or train.leg_began == now { return }

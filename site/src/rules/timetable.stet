@@ -36,3 +36,7 @@ pub fn Timetable.from_code(code: Str) -> Timetable? {
     waits_for_solos: waits == "1",
   }
 }
+
+pub proof fn reads_back(timetable: Timetable) {
+  claim Timetable.from_code(timetable.code()) == timetable
+}
