@@ -26,7 +26,8 @@ take turns. The layout, its Undo and your goals are saved in the browser, and He
 
 ## Timetables
 
-Choose the Timetable tool (key 5), and then a halt, to open its card. The bill follows each change.
+Choose the Timetable tool (key 5), and then a halt. Its card opens under the bill, which follows each
+change. The card closes by Escape or its button, or when its halt goes, and doesn't start the band.
 
 | Setting | Usual | Choices | What it does |
 |-|-|-|-|
@@ -81,7 +82,8 @@ indexes and sums, and that a route can always find its next square, are checked 
 - Also proved: every route runs square by square over laid track, from a halt to a platform. Each
   move starts where the last one ended and goes one square at most. Once a train is clear of its
   halt, each beat leaves it on its route and one move further at most, so none jumps past another.
-  Building never takes off a train that's out while its halt and its track are still there.
+  Building never takes off a train that's out while its halt and its track are still there, except
+  that a change of timetable at 7:00 begins the evening again.
 - Only tested: that trains are drawn on the squares that they occupy, going out and coming home, and
   on rails that are drawn as joined. So is that they carry three at most, and never jam, so everyone
   with a line plays and gets home. That includes layouts that are changed at random under the trains.
@@ -97,28 +99,51 @@ when one's solo ends.
   takes someone home in the middle of their solo.
 - Only tested: that Walter opens the evening, and who wins a tie.
 
+**No train sets out from a halt earlier than its timetable then allows.**
+- Proved, of the first beat and each one after: a train sets out only once its First train has come,
+  and it has rested for 16 minutes, or for its Layover if anyone who uses its halt is at the session.
+- Proved, of a change to the railway: at 7:00, a new timetable gives just the evening that the new
+  railway would have begun with. Any other change sends no train out, and leaves each that's out just
+  as it was, unless its halt or its track has gone.
+- Only tested: looking up who uses a halt, that a rest counts from the train's coming home, that a new
+  train has already rested, and that a train does go as soon as it may.
+
+**While Wait for solos is on, that halt's train never leaves the platform with someone who hasn't
+finished a solo on this visit.**
+- Proved, of each beat: whoever boards such a train has been given a solo since they last joined the
+  band, and isn't in the middle of one.
+- Only tested: that nobody else holds the train, and that it leaves as soon as they've all finished.
+
+**Whatever the timetables, and however they change, everyone with a line plays and gets home.**
+- Only tested, on random layouts whose timetables and track change under the trains.
+  site/test/longest.mjs tries the slowest timetables on a very long line.
+
 **After a reload, Undo and Redo give the same railways, in the same order.**
 - Proved, of the history alone: Undo and Redo each move one step, and lose or reorder no railway. A
   change forgets only what could be redone, and steps more than 1,000 back. A history reads back
   from its JSON, and one that's cut short to save room keeps the nearest steps each way.
-- Only tested: that a layout reads back from its plan, that the page records and saves each step, and
-  that tabs follow each other. site/test/storage.mjs tries 1,000 steps, and nearly full storage.
+- Also proved: a timetable reads back from the text that it's saved as.
+- Only tested: that a layout and its timetables read back from its plan, that the page records and
+  saves each step, and that tabs follow each other. site/test/storage.mjs tries 1,000 steps, and
+  nearly full storage.
 
 **Once you clear the board or lay the sample, nobody but Walter is heard until a train has brought
 them.**
 - Proved: starting afresh tells the speaker to hush, and begins a new evening at 7:00, with nobody but
   Walter in the band or at the session. From there the first rule takes over.
-- Only tested: that the three commands start afresh, that the old sound really stops, and that the
-  new evening is on the new board, just as a reload would give it.
+- Only tested: that the three commands and Start again start afresh, that the old sound really stops,
+  and that the new evening is on the new board, just as a reload would give it.
 
 It's also proved that the commonest landscape decides each tenant's instrument, and that each cottage
 is given the nearest halt within a walk, preferring one with a line. Counting the squares for those
-is only tested. And it's proved that a tool never removes a piece, except for Lift on its own square.
+is only tested. And it's proved that a tool never removes a piece, except for Lift on its own square,
+and that a halt that's lifted forgets its timetable.
 The music, the bill, the goals, the rest of saving and the controls are only tested.
 
 ## What the brief left open
 
-- The first stroke on the board starts the band. A right or middle click there does nothing.
+- The first stroke on the board starts the band, unless it's with the Timetable tool. A right or
+  middle click there does nothing.
 - A stroke is one step of Undo, and so is a board that's replaced. All tabs share the last 1,000 steps,
   which outlast a reload. A change in another tab ends a stroke that's in progress.
 - Clear the board and Lay the sample railway don't ask first. If they change the board, a passing
@@ -145,13 +170,21 @@ The music, the bill, the goals, the rest of saving and the controls are only tes
 - Clear the board, Lay the sample railway and Hear a full railway keep nobody. They cut the sound and
   start the evening again at 7:00, even if the board was already like that. The tune, Mute and the
   goals stay as they were, and so does Pause, except that Hear a full railway starts the band.
-- Undo, Redo and a change in another tab only change the railway under the evening.
+- Start again treats the sound, the tune, Mute, Pause and the goals as Clear the board does.
+- Undo, Redo and a change in another tab only change the railway under the evening, unless they change
+  a timetable at 7:00. Lifting a halt that has an unusual timetable changes one, and so does bringing
+  it back.
+- A train has set out, or left the platform, once its passengers have boarded. So a new timetable
+  doesn't hold one that's already waiting at a signal, even a signal right outside its halt.
+- Each value that a setting takes is a step of Undo, including each that an arrow key steps to.
+- The card stays open while other tools are used. If the board is replaced, it stays only if the same
+  halt is on the same square.
 
 ## The code
 
 | In site/src | What's there |
 |-|-|
-| rules/ | The valley, the railway, the band, the evening and Undo's history, with no vars or views |
+| rules/ | The valley, the railway, its timetables, the band, the evening and Undo's history, with no vars or views |
 | music/ | The tunes, the players' parts and the synthesizer, also with none |
 | state/ | The tools, the clock, the keys, saving and Web Audio |
 | board/, stage/, panels/ | The views |
@@ -160,3 +193,5 @@ The page uses Stet's look, icons, dialog, menus, toasts, tooltips and shortcuts.
 extra/zoomable, which pans by the same drag that lays track, so a touch screen gets a Slide tool.
 It leaves out extra/data_table, since the bill is a chart on one time axis, with nothing to sort.
 It leaves out extra/undo, whose history can't be saved or read from storage.
+A halt's card isn't a dialog, which would shut off the board and Undo, or a floating panel, which
+would cover the board or the bill.

@@ -48,7 +48,7 @@ pub view TimetableCard(card: Card) {
           for minutes in layovers { <option value={minutes}>"{minutes} min"</option> }
         </select>
       </label>
-      <label class="wait">
+      <label>
         "Wait for solos"
         <input
           type="checkbox"
