@@ -48,6 +48,25 @@ change. The card closes by Escape or its button, or when its halt goes, and does
   Undo. Lifting a halt forgets its timetable. New halts, the sample and older saves have the usual
   one, and so does a halt whose saved timetable can't be read or is out of range.
 
+## Requests
+
+While a villager's row on the bill says "Playing", her name is a button. Press it to ask her for a
+solo, even if she has had one on this visit. Her row says "Asked" until the solo begins, and the chart
+follows at once. Until then, pressing her name again takes the request back.
+
+- She takes an ordinary solo when her turn comes. The next solo still goes to whoever has waited
+  longest, so a request keeps her at the session, and doesn't move her up the queue, even in a tie.
+- If her train would take her home first, it stands at the platform until that solo is over, whatever
+  its timetable says. It keeps its track, and those who'd ride with her play on. She doesn't hold a
+  train that has just brought her, or has no seat for her.
+- A train that was waiting only for a request that's taken back leaves on the next bar line.
+- You can ask several people, but not Walter. A paused band stays paused.
+- A request isn't saved, shared between tabs or a step of Undo, and it changes no timetable. It's
+  forgotten when she leaves the session, or an evening begins or starts again. It doesn't keep someone
+  whose cottage is lifted, or who walks home at closing time.
+- Someone who's stranded can't be asked. If she was asked before her line was cut, her row says
+  "Stranded", but the request stands, and her name still takes it back.
+
 ## The rules, and how they're checked
 
 The proofs cover every evening, whatever is built or lifted during it. They stop at the page: its
