@@ -10,8 +10,10 @@ pub const beats_per_phrase = bars_per_phrase * beats_per_bar
 // Someone who has stepped off a train, and hasn't left yet.
 pub data Guest { musician: Musician, arrived: Int }
 
-// The wait for a solo begins when a player arrives, and begins again when their solo ends.
-pub data Player { musician: Musician, joined: Int, waiting_since: Int }
+// The wait for a solo begins when a player arrives, and begins again when their solo ends. A
+// request from the audience stands until their next solo begins, and goes with them if they leave
+// the band.
+pub data Player { musician: Musician, joined: Int, waiting_since: Int, is_asked: Bool = false }
 
 pub data Solo { musician: Musician, ends: Int }
 
@@ -46,6 +48,17 @@ pub fn Band.has_had_solo(self, musician: Musician) -> Bool {
   @players.any(player => player.musician == musician and player.waiting_since > player.joined)
 }
 
+pub fn Band.is_asked(self, musician: Musician) -> Bool {
+  @players.any(player => player.musician == musician and player.is_asked)
+}
+
+// Asks the musician for a solo, or takes the request back.
+pub fn Band.toggle_request(edit self, musician: Musician) {
+  for edit player in @players {
+    if player.musician == musician { player.is_asked = not player.is_asked }
+  }
+}
+
 // Whether the musician's wait for a solo had begun by `time`.
 spec fn was_waiting_by(band: Band, guests: [Guest], musician: Musician, time: Int) -> Bool {
   if band.has(musician) {
@@ -55,7 +68,7 @@ spec fn was_waiting_by(band: Band, guests: [Guest], musician: Musician, time: In
   }
 }
 
-// This is the only way to change a band, and it can only be called on a bar line.
+// This is the only way to change who plays or solos, and it can only be called on a bar line.
 pub fn Band.begin_bar(edit self, now: Int, guests: [Guest]) {
   proved require now % beats_per_bar == 0
 
@@ -146,16 +159,20 @@ fn Band.pass_solo(edit self, ends: Int) {
     }
   }
 
-  // That player's wait starts over, and everyone else keeps their place in the queue.
+  // That player's wait starts over and any request is met. Everyone else keeps their place.
   claim @players.size == old @players.size
   claim every i, before in old @players {
     is_soloist = @solo?.musician == before.musician
-    @players[i] == if is_soloist { Player { ..before, waiting_since: ends } } else { before }
+    served = Player { ..before, waiting_since: ends, is_asked: false }
+    @players[i] == if is_soloist { served } else { before }
   }
 
   chosen = @players.min_by(player => player.waiting_since)?.musician
   @solo = chosen.map(musician => Solo { musician, ends })
   for edit player in @players {
-    if player.musician == chosen { player.waiting_since = ends }
+    if player.musician == chosen {
+      player.waiting_since = ends
+      player.is_asked = false
+    }
   }
 }

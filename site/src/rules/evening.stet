@@ -128,6 +128,19 @@ pub fn Evening.follow(edit self, network: Network) {
   if @now == 0 and is_retimed { self = Evening(network) } else { @rebuild(network) }
 }
 
+// Any villager in the band can be asked for a solo, unless they're taking one or are stranded.
+pub fn Evening.can_ask(self, musician: Musician) -> Bool {
+  musician != bassist
+    and @band.has(musician)
+    and @band.solo?.musician != musician
+    and @service.halt_of(musician) is not none
+}
+
+// Asks the musician for a solo, or takes back a request that stands.
+pub fn Evening.toggle_request(edit self, musician: Musician) {
+  if @can_ask(musician) or @band.is_asked(musician) { @band.toggle_request(musician) }
+}
+
 pub fn Evening.advance(edit self) {
   claim @now == old @now + 1 and identical(@service.network, old @service.network)
 

@@ -351,8 +351,8 @@ spec fn only_boarded(before: [Villager], after: Service, band: Band, now: Int) -
   }
 }
 
-// A train takes home players who were there before it came, and waits if one of them is soloing.
-// Its timetable may have it wait for those who are yet to solo, too.
+// A train takes home players who were there before it came, and waits if one of them is soloing or
+// has been asked to. Its timetable may have it wait for those who are yet to solo, too.
 fn Service.start_from_junction(edit self, index: Size, band: Band, now: Int) {
   claim new_arrivals_stay(old @railway, @railway, now)
   claim only_boarded(old @villagers, self, band, now)
@@ -366,7 +366,7 @@ fn Service.start_from_junction(edit self, index: Size, band: Band, now: Int) {
     train.halt,
     it => it.place == :at_session and it.since < train.leg_began and band.has(it.musician),
   )
-  if passengers.any(musician => band.is_in_mid_solo(musician, now)) { return }
+  if passengers.any(it => band.is_in_mid_solo(it, now) or band.is_asked(it)) { return }
   is_solo_owed = passengers.any(musician => not band.has_had_solo(musician))
   if is_solo_owed and @timetable(train.halt).waits_for_solos { return }
 
