@@ -425,7 +425,7 @@ fn should_set_out(evening: Evening, halt: HaltNumber, came_home: Int?) -> Bool {
     and (is_anyone_away or users.any(it => it.place == :home and (now <= 180 or not it.has_been)))
 }
 
-fn should_leave_platform(evening: Evening, train: Train) -> Bool {
+fn should_leave_platform(evening: Evening, train: Train, asked: [Musician]) -> Bool {
   (now, bars, service) = (evening.now + 1, evening.bars, evening.service)
   bar = bars[bars.size - 1]
   queue = service.villagers
@@ -433,6 +433,7 @@ fn should_leave_platform(evening: Evening, train: Train) -> Bool {
     .filter(it => it.since < train.leg_began)
     .sorted_by(it => it.since)
   now % 4 == 0 and queue[..min(3, queue.size)].all(it => {
+    if asked.has(it.musician) { return false }
     if bar.soloist == it.musician { return now % 16 == 0 }
     visit = bars[(bars.find_last_where(past => not past.players.has(it.musician)) else 0)..]
     not service.network.layout.timetables[train.halt].waits_for_solos
@@ -465,7 +466,7 @@ test "however the timetables change, trains go just when they say, and everyone 
       match train.leg {
         :at_halt => expect (leg == some(:outbound))
           == should_set_out(before, train.halt, came_home.get(train.halt))
-        :at_junction => expect (leg == some(:homebound)) == should_leave_platform(before, train)
+        :at_junction => expect (leg == some(:homebound)) == should_leave_platform(before, train, [])
         :homebound => came_home[train.halt] = evening.now
         :outbound => {}
       }
@@ -491,6 +492,55 @@ test "however the timetables change, trains go just when they say, and everyone 
     expect_safe_trains(evening)
   }
 
+  expect_fair_solos(evening.bars)
+  expect_everyone_has_played(evening)
+}
+
+// `asked` follows the ticket's words. The chart is worked out again only after a press or a change.
+test "whoever is asked, and whenever, trains wait just for them, and the chart comes true" {
+  var rng = random.new(each(0..60))
+  is_building = each(false, true)
+  var layout = random_layout(edit rng), asked = List<Musician>()
+  for _ in 0..rng.below(4) { change_a_timetable(edit layout, edit rng) }
+  var evening = Evening(Network(layout))
+  var chart = evening.forecast()
+  while not evening.is_last_bar {
+    before = copy evening
+    evening.advance()
+    expect evening.now < 3000
+    for train in before.service.railway.trains.filter(it => it.leg == :at_junction) {
+      has_left = evening.service.railway.train(train.halt)?.leg == some(:homebound)
+      expect has_left == should_leave_platform(before, train, asked)
+    }
+
+    bar = copy evening.bars[evening.bars.size - 1]
+    charted = chart[evening.bars.size - 1]
+    expect bar.players == charted.players and bar.soloist == charted.soloist
+    asked.retain(musician => bar.players.has(musician) and bar.soloist != musician)
+    if evening.now < 260 and rng.chance(0.15) {
+      entry = rng.choice(bill.entries(evening)) else panic("Walter is always on the bill")
+      if asked.has(entry.musician) {
+        asked.retain(musician => musician != entry.musician)
+      } else if entry.activity == :playing and entry.musician != bassist {
+        asked.push(entry.musician)
+      }
+
+      evening.toggle_request(entry.musician)
+      chart = evening.forecast()
+    }
+
+    if is_building and evening.now < 260 and rng.chance(0.05) {
+      scribble(edit layout, edit rng, Tool.all[rng.below(4)], 8)
+      change_a_timetable(edit layout, edit rng)
+      evening.follow(Network(layout))
+      chart = evening.forecast()
+    }
+
+    for it in bar.players { expect evening.band.is_asked(it) == asked.has(it) }
+    expect_safe_trains(evening)
+  }
+
+  expect evening.bars == chart
   expect_fair_solos(evening.bars)
   expect_everyone_has_played(evening)
 }
