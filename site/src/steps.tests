@@ -1,6 +1,6 @@
 // Steps that the page's tests share. A square is given by its column and row.
 import json
-import test_tabs { BrowserTab, css }
+import test_tabs { BrowserTab, css, wait }
 
 pub fn save_from_another_tab(tab: BrowserTab, plan: List<Text>) {
   tab.store(:local, "railway", "\{\"plan\":{json.encode(plan)}}")
@@ -37,6 +37,19 @@ pub fn make_my_railway(tab: BrowserTab) {
 }
 
 pub fn clock(tab: BrowserTab) -> Text { tab.texts(css(".time")).join("") }
+
+// In the first tune, a minute on the station clock takes half a second.
+pub fn play_until(tab: BrowserTab, time: Str) {
+  tab.click("Play")
+  wait(500ms * (minutes_in(time) - minutes_in(clock(tab))) + 20ms)
+  tab.click("Pause")
+  expect clock(tab) == time
+}
+
+fn minutes_in(time: Str) -> Int {
+  digits = time.replace(":", "").to_int() else panic("that isn't a time")
+  digits / 100 * 60 + digits % 100
+}
 
 pub fn activities(tab: BrowserTab) -> List<Text> { tab.texts(css(".activity")) }
 

@@ -2,7 +2,7 @@
 import test_tabs { BrowserTab, css, open_tab, wait }
 import ./sound { Listener }
 import ./state/speaker { Speaker }
-import ./steps { activities, billing, choose, clock, drag, marks, use_tool }
+import ./steps { activities, billing, choose, clock, drag, marks, play_until, use_tool }
 
 with test_tabs, Speaker = Listener {}
 
@@ -19,19 +19,6 @@ pub fn make_nells_line() -> BrowserTab {
   use_tool(tab, "Timetable", 3, 5)
   expect clock(tab) == "7:00" and billing(tab, 1) == usual_bill
   tab
-}
-
-// In the first tune, a minute on the station clock takes half a second.
-fn play_until(tab: BrowserTab, time: Str) {
-  tab.click("Play")
-  wait(500ms * (minutes_in(time) - minutes_in(clock(tab))) + 20ms)
-  tab.click("Pause")
-  expect clock(tab) == time
-}
-
-fn minutes_in(time: Str) -> Int {
-  digits = time.replace(":", "").to_int() else panic("that isn't a time")
-  digits / 100 * 60 + digits % 100
 }
 
 fn first_heard(initial: Str, since_beat: Int) -> Int? {

@@ -23,6 +23,7 @@ pub view Bill() {
       for entry in bill.entries(session.tonight) key entry.musician.number { <Row entry={entry}/> }
     </ul>
     <p class="key">
+      <i class="key-name"></i>"can be asked"
       <i class="key-visit"></i>"at the session" <i class="key-solo"></i>"taking a solo"
     </p>
   </section>
@@ -37,7 +38,7 @@ view Row(entry: Entry) {
   )
 
   <li class={@musician.instrument.name}>
-    <b>{@musician.name()}</b>
+    <Name entry={entry}/>
     <span class="activity is-{entry.activity.name}">{entry.words()}</span>
     <span class="journey">
       if entry.journey is some(journey) { "{journey} min" }
@@ -57,4 +58,28 @@ view Row(entry: Entry) {
       <path class="now" d="M{F64(session.tonight.now) / F64(beats_per_bar)} 0v10"/>
     </svg>
   </li>
+}
+
+// When the button goes, its focus falls to the name, so that the keyboard keeps its place.
+view Name(entry: Entry) {
+  live name = entry.musician.name()
+
+  <b tabindex="-1">
+    if entry.press is some(press) {
+      label = match press {
+        :ask => "Ask {@name} for a solo"
+        :take_back => "Take back the request for {@name}'s solo"
+      }
+      <button
+        class="plain"
+        class.is-standing={press == :take_back}
+        aria-label={label}
+        on.click={session.toggle_request(entry.musician)}
+      >
+        {@name}
+      </button>
+    } else {
+      {@name}
+    }
+  </b>
 }

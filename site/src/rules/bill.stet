@@ -25,6 +25,7 @@ pub fn spells(bars: [Bar], passes: fn(Bar) -> Bool) -> List<Spell> {
 pub table Activity | words: Str {
   soloing          | "Soloing"
   playing          | "Playing"
+  asked            | "Asked"
   stranded         | "Stranded"
   unpacking        | "Unpacking"
   traveling        | "On the way"
@@ -36,8 +37,17 @@ pub table Activity | words: Str {
   no_halt          | "No halt"
 }
 
+// What pressing a name does.
+pub type Press = ask | take_back
+
 // `journey` is in minutes, and leaves out any wait at a signal.
-pub data Entry { musician: Musician, activity: Activity, journey: Int?, first_train: Int = 0 }
+pub data Entry {
+  musician: Musician,
+  activity: Activity,
+  journey: Int?,
+  first_train: Int = 0,
+  press: Press? = none,
+}
 
 pub fn Entry.words(self) -> Text {
   if @activity != :awaiting_train { return @activity.words }
@@ -55,10 +65,16 @@ pub fn entries(evening: Evening) -> List<Entry> {
       activity: activity_of(evening, cottage),
       journey,
       first_train: first_train_for(evening, cottage),
+      press: press_for(evening, cottage.tenant),
     })
   }
 
   found
+}
+
+fn press_for(evening: Evening, musician: Musician) -> Press? {
+  if evening.band.is_asked(musician) { return :take_back }
+  if evening.can_ask(musician) { :ask } else { none }
 }
 
 fn first_train_for(evening: Evening, cottage: Cottage) -> Int {
@@ -72,6 +88,7 @@ fn activity_of(evening: Evening, cottage: Cottage) -> Activity {
   match villager.place {
     :at_session if evening.band.solo?.musician == cottage.tenant => :soloing
     :at_session if not has_line => :stranded
+    :at_session if evening.band.is_asked(cottage.tenant) => :asked
     :at_session => if evening.band.has(cottage.tenant) { :playing } else { :unpacking }
     :riding_out(halt) if service.railway.train(halt)?.is_held_at_signal() == true => :held
     :riding_out(_) => :traveling

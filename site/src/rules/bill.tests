@@ -21,6 +21,29 @@ test "the bill says what a musician lacks" {
   expect entries(evening).map(entry => entry.activity) == [:soloing, :stranded, :no_line, :no_halt]
 }
 
+test "a name can be pressed just while its row says Playing, and Walter's never can" {
+  var evening = Evening(network_of(shared_line))
+  while not evening.is_last_bar {
+    expect entries(evening)[0].press is none
+    for entry in entries(evening)[1..] {
+      expect entry.press == if entry.activity == :playing { some(Press.ask) } else { none }
+    }
+
+    evening.advance()
+  }
+}
+
+test "a request can be taken back until its solo begins, even from someone who's stranded" {
+  var evening = Evening(network_of(shared_line))
+  for _ in 0..12 { evening.advance() }
+  evening.toggle_request(entries(evening)[1].musician)
+  expect entries(evening)[1].words() == "Asked" and entries(evening)[1].press == some(:take_back)
+  evening.rebuild(network_of(["", "", "", "", "..a", "...A"]))
+  expect entries(evening)[1].words() == "Stranded" and entries(evening)[1].press == some(:take_back)
+  for _ in 0..4 { evening.advance() }
+  expect entries(evening)[1].words() == "Soloing" and entries(evening)[1].press is none
+}
+
 fn words(evening: Evening) -> List<Text> { entries(evening)[1..].map(entry => entry.words()) }
 
 test "the bill gives a First train that's to come, for those at home who have a line" {

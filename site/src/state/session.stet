@@ -3,7 +3,7 @@ import ../music/cues { cues_of_beat }
 import ../music/tunes
 import ../rules/evening { Evening }
 import ../rules/layout { Tool }
-import ../rules/musician { bassist }
+import ../rules/musician { Musician, bassist }
 import ./progress
 import ./speaker { Speaker }
 import ./workshop
@@ -58,6 +58,11 @@ pub fn toggle() {
 pub fn toggle_mute() {
   @is_muted = not @is_muted
   Speaker.hush()
+}
+
+pub fn toggle_request(musician: Musician) {
+  @tonight.toggle_request(musician)
+  @forecast = @tonight.forecast()
 }
 
 pub fn skip_to_next_evening() {

@@ -1,0 +1,159 @@
+// Asking someone for a solo, by her name on the bill.
+import test_tabs { BrowserTab, css, open_tab }
+import ./rules/evening
+import ./sound { Listener }
+import ./state/speaker { Speaker }
+import ./steps { activities, billing, choose, clock, drag, marks, play_until, settings, use_tool }
+
+with test_tabs, Speaker = Listener {}
+
+const usual_bill = "The fiddler plays 7:12 to 8:04, 8:44 to 9:24, 10:04 to 10:44"
+const asked_bill = "The fiddler plays 7:12 to 8:04, 8:44 to 9:40"
+
+const ask_nell = "Ask Nell for a solo"
+const take_back_nell = "Take back the request for Nell's solo"
+
+fn nells_line_at(time: Str) -> BrowserTab {
+  tab = open_tab("/")
+  tab.set_frame_rate(1)
+  drag(tab, [(4, 5), (7, 5)])
+  tab.click("Pause")
+  tab.click("Start again")
+  play_until(tab, time)
+  tab
+}
+
+fn sample_at(time: Str) -> BrowserTab {
+  tab = open_tab("/")
+  tab.set_frame_rate(1)
+  choose(tab, "Lay the sample railway")
+  play_until(tab, time)
+  tab
+}
+
+fn pressable_names(tab: BrowserTab) -> List<Text> { tab.texts(css(".bill button")) }
+
+// When each solo on a row of the chart begins.
+fn solos(tab: BrowserTab, row: Int) -> List<Text> {
+  found = ".bill li:nth-child({row + 1}) .solo"
+  List.filled_by(tab.count(css(found)), i => {
+    bar = tab.attribute(css("{found}:nth-child({i + 1} of .solo)"), "x")?.to_int()
+    evening.clock_time(4 * (bar else panic("a solo begins on a bar")))
+  })
+}
+
+test "Nell is asked while the band is paused, and takes her solo before she goes home" {
+  set_time_limit(120s)
+  tab = nells_line_at("9:12")
+  beats = Speaker.beats.size
+  tab.click(ask_nell)
+  test_tabs.wait(2s)
+  expect tab.is_visible("Play") and clock(tab) == "9:12" and Speaker.beats.size == beats
+  expect activities(tab)[1] == "Asked" and billing(tab, 1) == asked_bill
+  expect tab.texts(css(".lineup")) == ["Duet. Walter has the solo, and Nell is next."]
+  for (time, activity) in [
+    ("9:23", "Asked"), ("9:24", "Soloing"), ("9:39", "Soloing"), ("9:40", "Going home"),
+  ] {
+    play_until(tab, time)
+    expect activities(tab)[1] == activity and billing(tab, 1) == asked_bill
+    expect pressable_names(tab).size == if activity == "Asked" { 1 } else { 0 }
+  }
+
+  expect Speaker.beats[144..160].any(beat => beat.contains("N"))
+}
+
+test "a request can be taken back, and isn't shared, saved or a step of Undo" {
+  set_time_limit(120s)
+  tab = nells_line_at("9:12")
+  saved = tab.stored(:local, "railway")
+  tab.click(ask_nell)
+  tab.click(take_back_nell)
+  expect activities(tab)[1] == "Playing" and billing(tab, 1) == usual_bill
+  tab.click(ask_nell)
+  expect billing(open_tab("/"), 1) == usual_bill and billing(tab, 1) == asked_bill
+  expect tab.stored(:local, "railway") == saved
+  match each("Start again", "Next evening", "reload") {
+    "reload" => tab.reload()
+    button => tab.click(button)
+  }
+
+  expect billing(tab, 1) == usual_bill
+  tab.click("Undo")
+  expect activities(tab)[1] == "No line" and tab.is_disabled("Undo")
+}
+
+test "a request gets Kofi his solo, and leaves Uptempo's timetable alone" {
+  set_time_limit(120s)
+  tab = sample_at("8:28")
+  expect solos(tab, 6) == []
+  tab.click("Ask Kofi for a solo")
+  expect solos(tab, 6)[0] == "8:36"
+  for row in [2, 6] {
+    expect billing(tab, row) == "The horn player plays 7:28 to 8:52, 10:04 to 11:16"
+  }
+
+  expect billing(tab, 1) == "The fiddler plays 7:12 to 7:52, 9:08 to 9:48"
+  use_tool(tab, "Timetable", 4, 9)
+  expect marks(tab) == 0 and settings(tab) == ["7:00", "16 min", "off"]
+}
+
+test "Mabel's train waits for her solo, until the request is taken back" {
+  set_time_limit(120s)
+  tab = sample_at("8:08")
+  tab.click("Ask Mabel for a solo")
+  expect solos(tab, 5)[0] == "8:20"
+  expect billing(tab, 5) == "The fiddler plays 7:20 to 8:36, 9:32 to 10:28"
+  play_until(tab, "8:18")
+  tab.click("Take back the request for Mabel's solo")
+  expect billing(tab, 5) == "The fiddler plays 7:20 to 8:20, 9:16 to 10:12"
+  play_until(tab, "8:20")
+  expect activities(tab)[5] == "Going home" and activities(tab)[2] == "Soloing"
+}
+
+fn chart(tab: BrowserTab) -> List<(Text, List<Text>)> {
+  List.filled_by(8, row => (billing(tab, row), solos(tab, row)))
+}
+
+test "asking Ida, whose solo is next anyway, leaves the chart as it is" {
+  set_time_limit(120s)
+  tab = sample_at("7:52")
+  before = chart(tab)
+  tab.click("Ask Ida for a solo")
+  expect activities(tab)[3] == "Asked" and chart(tab) == before and solos(tab, 3)[0] == "8:04"
+
+  // Several can be asked at once, and a solo meets only its own player's request.
+  tab.click("Ask Rosa for a solo")
+  play_until(tab, "8:04")
+  expect activities(tab)[3] == "Soloing" and activities(tab)[7] == "Asked"
+}
+
+test "a request doesn't keep someone whose cottage is lifted, or come back with her" {
+  set_time_limit(120s)
+  tab = nells_line_at("9:12")
+  tab.click(ask_nell)
+  use_tool(tab, "Lift", 2, 4)
+  for (time, lineup) in [("9:15", "Duet."), ("9:16", "Bass alone."), ("9:20", "Bass alone.")] {
+    play_until(tab, time)
+    expect tab.texts(css(".lineup b")) == [lineup]
+  }
+
+  tab.click("Undo")
+  play_until(tab, "10:04")
+  expect activities(tab)[1] == "Playing"
+  expect billing(tab, 1) == "The fiddler plays 7:12 to 8:04, 8:44 to 9:16, 10:04 to 10:44"
+}
+
+test "a name is a button only while its row says Playing, and Walter's never is" {
+  set_time_limit(120s)
+  tab = nells_line_at("7:01")
+  for (time, walter, nell) in [
+    ("7:06", "Soloing", "On the way"), ("7:20", "Playing", "Soloing"),
+    ("8:20", "Soloing", "At home"),
+  ] {
+    play_until(tab, time)
+    expect activities(tab) == [walter, nell] and pressable_names(tab) == []
+  }
+
+  play_until(tab, "9:12")
+  expect pressable_names(tab) == ["Nell"] and tab.texts(css(".bill b")) == ["Walter", "Nell"]
+}
