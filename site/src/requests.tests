@@ -1,6 +1,7 @@
 // Asking someone for a solo, by her name on the bill.
-import test_tabs { BrowserTab, css, open_tab }
+import test_tabs { BrowserTab, css, open_blank_tab, open_tab, wait }
 import ./rules/evening
+import ./rules/plans
 import ./sound { Listener }
 import ./state/speaker { Speaker }
 import ./steps { activities, billing, choose, clock, drag, marks, play_until, settings, use_tool }
@@ -47,7 +48,7 @@ test "Nell is asked while the band is paused, and takes her solo before she goes
   tab = nells_line_at("9:12")
   beats = Speaker.beats.size
   tab.click(ask_nell)
-  test_tabs.wait(2s)
+  wait(2s)
   expect tab.is_visible("Play") and clock(tab) == "9:12" and Speaker.beats.size == beats
   expect activities(tab)[1] == "Asked" and billing(tab, 1) == asked_bill
   expect tab.texts(css(".lineup")) == ["Duet. Walter has the solo, and Nell is next."]
@@ -156,4 +157,54 @@ test "a name is a button only while its row says Playing, and Walter's never is"
 
   play_until(tab, "9:12")
   expect pressable_names(tab) == ["Nell"] and tab.texts(css(".bill b")) == ["Walter", "Nell"]
+}
+
+test "the keyboard alone can ask and take back, and keeps its place when the button goes" {
+  set_time_limit(120s)
+  tab = nells_line_at("9:12")
+  for _ in 0..20 {
+    if not tab.is_focused(ask_nell) { tab.press("tab") }
+  }
+
+  tab.press("enter")
+  expect activities(tab)[1] == "Asked" and tab.is_focused(take_back_nell)
+  tab.press("space")
+  expect activities(tab)[1] == "Playing" and tab.is_focused(ask_nell) and tab.is_visible("Play")
+  for key in ["space", "p"] { tab.press(key) }
+  wait(6200ms)
+  expect activities(tab)[1] == "Soloing" and tab.is_focused(css(".bill .fiddle b"))
+  tab.press("p")
+  expect tab.is_visible("Play")
+}
+
+test "a press that lasts over a bar line still asks, and the band plays on" {
+  set_time_limit(120s)
+  tab = sample_at("7:31")
+  tab.click("Play")
+  tab.point_at("Ask Kofi for a solo", 10.0, 8.0)
+  tab.pointer_down()
+  wait(1100ms)
+  tab.pointer_up()
+  expect activities(tab)[6] == "Asked" and clock(tab) == "7:33" and tab.is_visible("Pause")
+}
+
+test "on a narrow phone, a finger can ask and take back, and nothing scrolls sideways" {
+  set_time_limit(120s)
+  tab = open_blank_tab()
+  tab.add_touch_screen()
+  tab.visit("/")
+  tab.resize(360, 640)
+  tab.set_frame_rate(1)
+  steps.load_plan(tab, plans.one_village)
+  play_until(tab, "9:12")
+  for (button, activity, bill) in [
+    (ask_nell, "Asked", asked_bill),
+    (take_back_nell, "Playing", usual_bill),
+  ] {
+    box = tab.bounding_box(button)
+    expect box.width >= 44.0 and 24.0 <= box.height <= tab.bounding_box(css(".bill .fiddle")).height
+    tab.tap(button)
+    expect activities(tab)[1] == activity and billing(tab, 1) == bill and tab.is_visible("Play")
+    expect not tab.overflows_horizontally(css("html"))
+  }
 }

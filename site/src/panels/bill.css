@@ -22,6 +22,12 @@ rect { fill: var(--tint); }
 .visit { opacity: 0.4; }
 .now { stroke: #fff; stroke-width: 2; vector-effect: non-scaling-stroke; }
 
+/* A finger needs more room than a mouse to pick one name from the next. */
+@media (pointer: coarse) {
+  li, svg { height: 30px; }
+  button { line-height: 26px; }
+}
+
 .key { margin: 5px 0 0; font-size: 0.72rem; color: var(--faint); text-align: right; }
 i { display: inline-block; width: 14px; height: 9px; margin: 0 5px 0 12px; background: var(--cream); }
 .key-visit { opacity: 0.4; }
