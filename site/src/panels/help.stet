@@ -23,6 +23,10 @@ pub view Help(on.close) {
       "Choose a halt with the Timetable tool. Its train won't set out before its First train. It rests for its Layover while anyone from there is at the session, and otherwise for 16 minutes. With Wait for solos, it stands at the platform until those it's taking home have each had one. A little clock marks an unusual timetable."
     </p>
     <p>
+      <b>"Requests. "</b>
+      "While the bill says that a villager is Playing, press their name to ask for a solo. They take it when their turn comes, and their train home waits for it, whatever its timetable says. Until it begins, press again to take the request back. It lasts only for this visit, and you can't ask Walter."
+    </p>
+    <p>
       <b>"Changing the evening. "</b>
       "A new timetable never turns a train back, unless the clock still says 7:00. Start again takes you back to 7:00 on the same railway."
     </p>
