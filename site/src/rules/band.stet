@@ -30,6 +30,8 @@ pub type Band { pub readonly players: List<Player>, pub readonly solo: Solo? }
       it.musician == solo.musician and it.waiting_since == solo.ends
     }
   }
+  // No request outlasts the beginning of its solo.
+  claim every it in @players { not it.is_asked or @solo?.musician != it.musician }
 
 pub fn Band.new() -> Band { Band { players: [], solo: none } }
 
@@ -54,6 +56,8 @@ pub fn Band.is_asked(self, musician: Musician) -> Bool {
 
 // Asks the musician for a solo, or takes the request back.
 pub fn Band.toggle_request(edit self, musician: Musician) {
+  proved require @solo?.musician != musician
+
   for edit player in @players {
     if player.musician == musician { player.is_asked = not player.is_asked }
   }
@@ -118,6 +122,11 @@ pub fn Band.begin_bar(edit self, now: Int, guests: [Guest]) {
     }
   }
 
+  // A request stands until its player is given the solo, and a newcomer has none.
+  claim every it in @players {
+    it.is_asked == ((old self).is_asked(it.musician) and @solo?.musician != it.musician)
+  }
+
   @admit(now, guests)
   is_solo_going_on = @solo is some(solo) and solo.ends > now
   if not is_solo_going_on { @pass_solo(now - now % beats_per_phrase + beats_per_phrase) }
@@ -135,6 +144,7 @@ fn Band.admit(edit self, now: Int, guests: [Guest]) {
       (old @players).has(player)
     } else {
       player.joined == now
+        and not player.is_asked
         and guests.has(Guest { musician: player.musician, arrived: player.waiting_since })
     }
   }

@@ -1,10 +1,10 @@
 // One evening, a beat at a time. A beat of the music is a minute on the station clock.
-import ./band { Band, Guest, beats_per_bar, beats_per_phrase }
+import ./band { Band, Guest, Player, beats_per_bar, beats_per_phrase }
 import ./musician { Musician, bassist }
 import ./network { Network }
 import ./railway { beats_per_section, trains_carry_on }
 import ./service {
-  Service, has_just_arrived, has_just_left, none_missed_a_solo, none_set_out_early,
+  Service, closing_time, has_just_arrived, has_just_left, none_missed_a_solo, none_set_out_early,
 }
 
 // What happened in one bar. `held_trains` is the most that stood at signals at once.
@@ -27,6 +27,8 @@ pub type Evening {
   claim every it in @band.players {
     @band.solo?.musician == it.musician or it.waiting_since <= @now
   }
+  // Walter is never asked for a solo.
+  claim not @band.is_asked(bassist)
 
 pub spec fn is_present(service: Service, musician: Musician) -> Bool {
   musician == bassist or any villager in service.villagers {
@@ -138,6 +140,17 @@ pub fn Evening.can_ask(self, musician: Musician) -> Bool {
 
 // Asks the musician for a solo, or takes back a request that stands.
 pub fn Evening.toggle_request(edit self, musician: Musician) {
+  claim @band.is_asked(musician) == (old @can_ask(musician) and not old @band.is_asked(musician))
+
+  // Nothing else changes, so no train moves, no timetable changes and nobody jumps the queue.
+  claim @now == old @now and identical(@service, old @service) and @bars == old @bars
+  claim @band.solo == old @band.solo and @band.players.size == old @band.players.size
+  claim every i, it in old @band.players {
+    @band.players[i] == it
+      or (it.musician == musician
+        and @band.players[i] == Player { ..it, is_asked: not it.is_asked })
+  }
+
   if @can_ask(musician) or @band.is_asked(musician) { @band.toggle_request(musician) }
 }
 
@@ -152,6 +165,19 @@ pub fn Evening.advance(edit self) {
 
   // A train that waits for solos takes home only those who have finished one.
   claim none_missed_a_solo(old @service.villagers, @service, old @band, @now)
+
+  // A request stands until its solo begins or its player leaves, and none arises by itself.
+  claim every it in @band.players {
+    it.is_asked == ((old @band).is_asked(it.musician) and @band.solo?.musician != it.musician)
+  }
+
+  // Someone who's been asked plays on, unless their cottage is gone or they have to walk home.
+  claim every it in old @band.players {
+    not it.is_asked
+      or @band.has(it.musician)
+      or (every cottage in @service.network.cottages { cottage.tenant != it.musician })
+      or (@now >= closing_time and @service.halt_of(it.musician) is none)
+  }
 
   // Only a solo makes someone count as having had one, and that ends when they leave the band.
   claim every it in @band.players {
@@ -213,6 +239,14 @@ pub fn Evening.advance(edit self) {
   }
 
   @begin_beat(@now + 1)
+
+  // Whoever was at the session and hasn't left is still in the band, if they were before.
+  prove every it in old @service.villagers {
+    it.place != :at_session
+      or not @service.villagers.has(it)
+      or not (old @band).has(it.musician)
+      or @band.has(it.musician)
+  }
 
   // Anyone who's present and not yet in the band arrived on this beat, and so hasn't waited at all.
   prove if @band.solo is some(solo) and @band.solo != old @band.solo {

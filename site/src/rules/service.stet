@@ -83,9 +83,10 @@ pub spec fn has_just_left(after: Service, band: Band, musician: Musician, now: I
   has_lost_cottage or has_walked_home or (has_boarded and is_free_to_go(band, musician, now))
 }
 
-// No train takes someone home before they've played, or in the middle of their solo.
+// No train takes someone home before they've played, in the middle of their solo, or while a
+// request for one stands.
 spec fn is_free_to_go(band: Band, musician: Musician, now: Int) -> Bool {
-  band.has(musician) and not band.is_in_mid_solo(musician, now)
+  band.has(musician) and not band.is_in_mid_solo(musician, now) and not band.is_asked(musician)
 }
 
 spec fn has_just_boarded(service: Service, villager: Villager, now: Int) -> Bool {
