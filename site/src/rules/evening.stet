@@ -4,7 +4,8 @@ import ./musician { Musician, bassist }
 import ./network { Network }
 import ./railway { beats_per_section, trains_carry_on }
 import ./service {
-  Service, closing_time, has_just_arrived, has_just_left, none_missed_a_solo, none_set_out_early,
+  Service, closing_time, has_just_arrived, has_just_left, none_left_while_asked, none_missed_a_solo,
+  none_set_out_early,
 }
 
 // What happened in one bar. `held_trains` is the most that stood at signals at once.
@@ -140,7 +141,10 @@ pub fn Evening.can_ask(self, musician: Musician) -> Bool {
 
 // Asks the musician for a solo, or takes back a request that stands.
 pub fn Evening.toggle_request(edit self, musician: Musician) {
-  claim @band.is_asked(musician) == (old @can_ask(musician) and not old @band.is_asked(musician))
+  spec is_backing = (old @band).has(musician) and (old @band).solo?.musician != musician
+  spec is_villager_with_line = musician != bassist and (old @service).halt_of(musician) is not none
+  claim @band.is_asked(musician)
+    == (is_backing and is_villager_with_line and not old @band.is_asked(musician))
 
   // Nothing else changes, so no train moves, no timetable changes and nobody jumps the queue.
   claim @now == old @now and identical(@service, old @service) and @bars == old @bars
@@ -170,6 +174,9 @@ pub fn Evening.advance(edit self) {
   claim every it in @band.players {
     it.is_asked == ((old @band).is_asked(it.musician) and @band.solo?.musician != it.musician)
   }
+
+  // No train takes home someone whose request stands.
+  claim none_left_while_asked(old @service.villagers, @service, old @band)
 
   // Someone who's been asked plays on, unless their cottage is gone or they have to walk home.
   claim every it in old @band.players {

@@ -129,6 +129,13 @@ pub spec fn none_missed_a_solo(before: [Villager], after: Service, band: Band, n
   }
 }
 
+// Whoever has boarded a train home has no request standing.
+pub spec fn none_left_while_asked(before: [Villager], after: Service, band: Band) -> Bool {
+  every it in after.villagers {
+    it.place is not :riding_home(_) or before.has(it) or not band.is_asked(it.musician)
+  }
+}
+
 pub fn Service.new(network: Network) -> Service {
   claim every train in result.railway.trains { train.leg == :at_halt }
   claim every villager in result.villagers { villager.place == :home }
@@ -315,6 +322,7 @@ pub fn Service.see_people_off(edit self, band: Band, now: Int) {
 
   claim new_arrivals_stay(old @railway, @railway, now)
   claim none_missed_a_solo(old @villagers, self, band, now)
+  claim none_left_while_asked(old @villagers, self, band)
   claim none_left_a_halt(old @railway, @railway)
 
   for index in 0..@railway.trains.size {
