@@ -52,7 +52,8 @@ change. The card closes by Escape or its button, or when its halt goes, and does
 
 While a villager's row on the bill says "Playing", her name is a button. Press it to ask her for a
 solo, even if she has had one on this visit. Her row says "Asked" until the solo begins, and the chart
-follows at once. Until then, pressing her name again takes the request back.
+follows at once. Until then, pressing her name again takes the request back. A name that can be
+pressed has a ring round it, which is filled while a request stands.
 
 - She takes an ordinary solo when her turn comes. The next solo still goes to whoever has waited
   longest, so a request keeps her at the session, and doesn't move her up the queue, even in a tie.
@@ -63,7 +64,8 @@ follows at once. Until then, pressing her name again takes the request back.
 - You can ask several people, but not Walter. A paused band stays paused.
 - A request isn't saved, shared between tabs or a step of Undo, and it changes no timetable. It's
   forgotten when she leaves the session, or an evening begins or starts again. It doesn't keep someone
-  whose cottage is lifted, or who walks home at closing time.
+  whose cottage is lifted, or who walks home at closing time. It does stay with someone who moves
+  house, since she never leaves the session.
 - Someone who's stranded can't be asked. If she was asked before her line was cut, her row says
   "Stranded", but the request stands, and her name still takes it back.
 
@@ -131,11 +133,29 @@ when one's solo ends.
 finished a solo on this visit.**
 - Proved, of each beat: whoever boards such a train has been given a solo since they last joined the
   band, and isn't in the middle of one.
-- Only tested: that nobody else holds the train, and that it leaves as soon as they've all finished.
+- Only tested: that nobody else holds the train, and that it leaves as soon as they've all finished,
+  unless one of them has been asked for another.
+
+**While a request stands, no train takes her home.**
+- Proved, of each beat: nobody who's been asked boards a train. She stays in the band, unless her
+  cottage is gone, or it's 11:00 or later and she has no line. Her request stands until her solo begins
+  or she leaves, and no longer. Changing the railway keeps it, and a new evening has none.
+- Proved, of a press: it asks just a villager who's in the band, has a line and isn't soloing, or takes
+  back her request. It moves no train, and changes no timetable, solo or place in the queue, nor anyone
+  else's request. Walter is never asked.
+- Only tested: looking up whether she has a line, that her turn does come, that she holds only a train
+  that would take her, and that it leaves as soon as it may. So are the names' buttons, and that
+  nothing is saved or shared.
+
+**If you change nothing more, the evening goes just as the chart shows.**
+- Only tested, bar by bar, on random evenings with random requests. The chart is drawn by playing a
+  copy of the evening to its end.
 
 **Whatever the timetables, and however they change, everyone with a line plays and gets home.**
-- Only tested, on random layouts whose timetables and track change under the trains.
-  site/test/longest.mjs tries the slowest timetables on a very long line.
+- Only tested, on random layouts whose timetables and track change under the trains, with and without
+  requests. site/test/longest.mjs tries the slowest timetables on a very long line, and asks everyone.
+- The requests have to stop some time. Asking two of a train's passengers in turn holds it, and any
+  train behind it, for as long as you keep that up.
 
 **After a reload, Undo and Redo give the same railways, in the same order.**
 - Proved, of the history alone: Undo and Redo each move one step, and lose or reorder no railway. A
