@@ -71,9 +71,16 @@ pressed has a ring round it, which is filled while a request stands.
 
 ## The rules, and how they're checked
 
-The proofs cover every evening, whatever is built or lifted during it. They stop at the page: its
-clock, its drawing and Web Audio are only tested. They say nothing of a call that panics. Some
-indexes and sums, and that a route can always find its next square, are checked at run time.
+The proofs cover every evening, whatever is built or lifted during it. But the rules below also rely
+on these, which are only tested:
+- **The page:** its controls, its clock, its drawing and Web Audio.
+- **Reading the board:** finding every halt, cottage and line, saying who lives in each cottage, and
+  looking up someone's halt.
+- **Waiting for a solo to end:** that no train takes someone home in the middle of theirs.
+- **Ending the evening:** that it doesn't end by itself until everyone is home.
+
+The proofs say nothing of code that stops with an error. Some indexes and sums, and that a route can
+always find its next square, are checked as the page runs.
 
 **A musician is heard only between arriving and leaving, and joins on a whole bar.**
 - Proved, of arriving: someone comes to the session only on the beat when the train that they're on
@@ -82,14 +89,13 @@ indexes and sums, and that a route can always find its next square, are checked 
   halt's train at the platform, or their cottage is gone, or it's 11:00 or later and they have no
   line. No train takes home someone who hasn't yet joined the band. Building brings nobody to the
   session, and takes nobody from it in the middle of a bar.
-- Proved, of playing: the speaker is sent only the cues of the evening as it is now. Each cue belongs
-  to a member of the band and is for their own instrument, and every member is Walter or is at the
-  session. The band changes only on a bar line, where it takes in everyone who arrived before that
-  beat. No note is written across a bar line.
-- Only tested: looking up someone's own halt, that a line is found wherever there is one, that trains
-  set out at all, that every member has notes to play, and the timing of notes in seconds. So is that
-  the canopy's 0.55-second echo is over before a train pulls out, and at the usual lag, before anyone
-  who leaves has walked off the stage.
+- Proved, of playing: every note that's sent to the speaker belongs to someone who's in the band at
+  that moment, and is for their own instrument. Everyone in the band is Walter or is at the session.
+  The band changes only on a bar line, where it takes in everyone who arrived before that beat. No
+  note is written across a bar line.
+- Only tested: that trains set out at all, that everyone in the band has notes to play, and the timing
+  of notes in seconds. Tests also check that the canopy's 0.55-second echo dies away before a train
+  pulls out and, at the usual lag, before anyone who leaves has walked off the stage.
 - Also only tested: what comes out. site/test/listen.mjs records the built page's Web Audio in
   Chromium, on a simulated clock. It checks the bass's pitch and timing, that a drummer is heard only
   during her visit, that Pause, Mute and Next evening cut the sound, and that beats don't pile up
@@ -100,15 +106,12 @@ indexes and sums, and that a route can always find its next square, are checked 
 
 **Two trains never occupy one section of track.** A section is a square.
 - Proved, counting both squares that a moving train is on.
-- Also proved: every route runs square by square over laid track, from a halt to a platform. Each
-  move starts where the last one ended and goes one square at most. Once a train is clear of its
-  halt, each beat leaves it on its route and one move further at most, so none jumps past another.
-  Building never takes off a train that's out while its halt and its track are still there, except
-  that a change of timetable at 7:00 begins the evening again.
-- Only tested: that trains are drawn on the squares that they occupy, going out and coming home, and
-  on rails that are drawn as joined. So is that they carry three at most, and never jam, so everyone
-  with a line plays and gets home. That includes layouts that are changed at random under the trains.
-  It's also only tested that the stage shows one train at a time at each platform.
+- Also proved: every route runs square by square over laid track, from a halt to a platform. A train
+  that has left its halt moves along its route one square at a time, so none jumps past another.
+  Building takes it off only if its halt or its track has gone, or if a change of timetable at 7:00
+  begins the evening again.
+- Only tested: that trains carry three at most and never jam, that they're drawn on their own squares
+  and on joined rails, and that the stage shows one at a time at each platform.
 
 **The next solo goes to whoever present has waited longest.** A wait begins on arriving, and again
 when one's solo ends.
@@ -116,36 +119,33 @@ when one's solo ends.
   leaves. The next begins on that bar line, and goes to someone present whose wait is the longest.
   A newcomer's wait dates from their train's arrival, the soloist's starts again, and everyone else
   keeps their place.
-- Also proved: nobody takes two solos running while there's anyone else in the band, and no train
-  takes someone home in the middle of their solo.
+- Also proved: nobody takes two solos running while there's anyone else in the band.
 - Only tested: that Walter opens the evening, and who wins a tie.
 
 **No train sets out from a halt earlier than its timetable then allows.**
-- Proved, of the first beat and each one after: a train sets out only once its First train has come,
-  and it has rested for 16 minutes, or for its Layover if anyone who uses its halt is at the session.
-- Proved, of a change to the railway: at 7:00, a new timetable gives just the evening that the new
-  railway would have begun with. Any other change sends no train out, and leaves each that's out just
-  as it was, unless its halt or its track has gone.
-- Only tested: looking up who uses a halt, that a rest counts from the train's coming home, that a new
-  train has already rested, and that a train does go as soon as it may.
+- Proved: a train sets out only once its First train has come and it has rested. The rest is its
+  Layover if anyone who uses its halt is at the session, and otherwise 16 minutes.
+- Also proved: a timetable that changes at 7:00 counts as set before the evening began. No other
+  change sends a train out, or disturbs one that's out and still has its halt and its track.
+- Only tested: that a rest counts from the train's coming home, that a new train has already rested,
+  and that a train does go as soon as it may.
 
 **While Wait for solos is on, that halt's train never leaves the platform with someone who hasn't
 finished a solo on this visit.**
-- Proved, of each beat: whoever boards such a train has been given a solo since they last joined the
-  band, and isn't in the middle of one.
+- Proved: whoever boards such a train has begun a solo on this visit. Waiting for it to end is one
+  of the gaps listed above.
 - Only tested: that nobody else holds the train, and that it leaves as soon as they've all finished,
   unless one of them has been asked for another.
 
 **While a request stands, no train takes her home.**
-- Proved, of each beat: nobody who's been asked boards a train. She stays in the band, unless her
-  cottage is gone, or it's 11:00 or later and she has no line. Her request stands until her solo begins
-  or she leaves, and no longer. Changing the railway keeps it, and a new evening has none.
-- Proved, of a press: it asks just a villager who's in the band, has a line and isn't soloing, or takes
-  back her request. It moves no train, and changes no timetable, solo or place in the queue, nor anyone
-  else's request. Walter is never asked.
-- Only tested: looking up whether she has a line, that her turn does come, that she holds only a train
-  that would take her, and that it leaves as soon as it may. So are the names' buttons, and that
-  nothing is saved or shared.
+- Proved: while her request stands, she boards no train. She stays in the band, unless her cottage is
+  gone, or it's 11:00 or later and she has no line. The request ends only when her solo begins, she
+  leaves, you take it back or a new evening begins.
+- Also proved: a villager can be asked if, and only if, she's in the band, has a line and isn't
+  soloing. Walter never can. Asking her, or taking it back, changes nothing but her own request, so it
+  moves no train and nobody's place in the queue.
+- Only tested: that her turn does come, that she holds only a train that would take her, that it
+  leaves as soon as it may, and that a request isn't saved or shared.
 
 **If you change nothing more, the evening goes just as the chart shows.**
 - Only tested, bar by bar, on random evenings with random requests. The chart is drawn by playing a
@@ -159,25 +159,25 @@ finished a solo on this visit.**
 
 **After a reload, Undo and Redo give the same railways, in the same order.**
 - Proved, of the history alone: Undo and Redo each move one step, and lose or reorder no railway. A
-  change forgets only what could be redone, and steps more than 1,000 back. A history reads back
-  from its JSON, and one that's cut short to save room keeps the nearest steps each way.
-- Also proved: a timetable reads back from the text that it's saved as.
-- Only tested: that a layout and its timetables read back from its plan, that the page records and
-  saves each step, and that tabs follow each other. site/test/storage.mjs tries 1,000 steps, and
-  nearly full storage.
+  change forgets only what could be redone, and steps more than 1,000 back. A history that's cut
+  short to save room keeps the nearest steps each way.
+- Also proved: a history, or one timetable, reads back unchanged from the text that it's saved as.
+- Only tested: that a whole railway reads back from its saved text, that the page records and saves
+  each step, and that tabs follow each other. site/test/storage.mjs tries 1,000 steps, and nearly
+  full storage.
 
 **Once you clear the board or lay the sample, nobody but Walter is heard until a train has brought
-them.**
+them.** That's in the tab where you do it. Any other tab's evening goes on, on the new board.
 - Proved: starting afresh tells the speaker to hush, and begins a new evening at 7:00, with nobody but
   Walter in the band or at the session. From there the first rule takes over.
-- Only tested: that the three commands and Start again start afresh, that the old sound really stops,
-  and that the new evening is on the new board, just as a reload would give it.
+- Only tested: that Clear the board, Lay the sample railway, Hear a full railway and Start again all
+  do that, that the old sound really stops, and that the new evening is the one a reload would give.
 
 It's also proved that the commonest landscape decides each tenant's instrument, and that each cottage
 is given the nearest halt within a walk, preferring one with a line. Counting the squares for those
 is only tested. And it's proved that a tool never removes a piece, except for Lift on its own square,
 and that a halt that's lifted forgets its timetable.
-The music, the bill, the goals, the rest of saving and the controls are only tested.
+The music, the bill, the goals and the rest of saving are only tested.
 
 ## What the brief left open
 
