@@ -47,3 +47,56 @@ README.md gives both of these as deliberate.
 - **Should requests be able to hold a train for ever?** On the sample, ask Otis and Kofi whenever they
   can be asked. At 1:00 their train was still at the platform, and Nell had been "At a signal" behind it
   for over four hours on the station clock. Once the asking stopped, the chart had everyone get home.
+
+## 2027-01-08, a second review, at 96f0f6c
+
+The code hasn't changed since the review above. I looked where that one didn't, and didn't try its
+bugs again. Squares and cases are given in the same way.
+
+**What I tried,** all on the built page in Chromium:
+- The sound. I recorded a whole evening of each tune with a band that reaches thirteen, and nothing
+  clipped or fell silent. On the real clock I tried a hidden tab, a frozen one, and muting 60 times,
+  which leaked nothing. With the processor slowed four times, a tenth of the notes were late, by 0.13 s
+  at most.
+- 100 whole evenings in which cottages and halts were lifted, put back and moved at random, among new
+  track, Undo, Redo, timetables and requests. On every beat the rows and the stage matched the chart,
+  no train carried more than three, and nothing stopped with an error. Each ended with everyone home.
+- Goals in two tabs, and with storage that's damaged, full or denied. Coming back by the browser's
+  Back button after another tab's change.
+- Windows from 320 to 1920 pixels wide, a phone on its side, forced colors, the buttons' names in the
+  accessibility tree, and shortcuts in the card, in Help and on other keyboard layouts.
+- A drag over eleven squares beside the longest line, which took 2.4 s.
+- I heard nothing through a speaker, and used no real phone, screen reader or other browser.
+
+### Bugs, worst first
+
+**1. In a window about 1024 pixels wide, a cottage can go on a different square from its preview.**
+With the Cottage tool, the whole board jumps up and down by 9 pixels as the mouse moves between squares
+that can take a cottage and ones that can't. I saw that at every width from 1021 to 1074, though the
+range may depend on the font. At 1024 by 600 the jump is 25 pixels.
+- Input: at 1024 by 768, choose Cottage. Move the mouse from off the board straight to the bottom
+  quarter of (2, 6), which was pixel (106, 416). The preview is on (2, 6), and the page says "A fiddler
+  would live here." Click without moving.
+- Right answer: a fiddler's cottage on (2, 6), as the page promised, and as it does at 1280 by 800.
+- What it did: it built on (2, 7), for a horn player, with no warning.
+- It needs no quick move. Slide the mouse slowly down from the middle of (13, 3). Near the square's
+  lower edge, the board and the preview flip with every pixel, and a click does the opposite of what's
+  shown. With a cottage previewed on (13, 3), it was refused with "Buildings need open meadow". With
+  (13, 4) marked as refused, it built on (13, 3).
+
+**2. Someone who has already been sets out after 10:00, if her cottage is lifted and that's undone.**
+This is small.
+- Input: lay the sample railway. At 10:26 Ida is at home for the night, having played 7:20 to 8:20 and
+  9:12 to 10:04. Lift her cottage at (15, 1), and press Undo at 10:29.
+- Right answer: she stays at home, and the evening ends at 11:36 as before. README.md and Help say that
+  after ten, only those who haven't been yet set out. She's the same Ida, as Nell is in the ticket's
+  case 6, and her row still shows both visits.
+- What it did: she set out again and played from 10:56, and the chart ran on to 12:24. If she's meant
+  to count as a newcomer, then it's her row that's wrong.
+
+### For the owner to decide
+
+- **Should a phone on its side keep the tools in view?** At 844 by 390 the board is taller than the
+  screen, so the tools are out of sight whenever its bottom row shows. With the page scrolled to where
+  the board fills the screen, a swipe back toward Slide and Undo laid six squares of track and didn't
+  scroll. Only a strip of 16 pixels at each side is off the board, and a swipe there did scroll.
