@@ -1,10 +1,9 @@
 // Asking someone for a solo, by her name on the bill.
 import test_tabs { BrowserTab, css, open_blank_tab, open_tab, wait }
-import ./rules/evening
 import ./rules/plans
 import ./sound { Listener }
 import ./state/speaker { Speaker }
-import ./steps { activities, billing, choose, clock, drag, marks, play_until, settings, use_tool }
+import ./steps { activities, billing, chart, clock, marks, nells_line_at, play_until, sample_at, settings, solos, use_tool }
 
 with test_tabs, Speaker = Listener {}
 
@@ -14,34 +13,7 @@ const asked_bill = "The fiddler plays 7:12 to 8:04, 8:44 to 9:40"
 const ask_nell = "Ask Nell for a solo"
 const take_back_nell = "Take back the request for Nell's solo"
 
-fn nells_line_at(time: Str) -> BrowserTab {
-  tab = open_tab("/")
-  tab.set_frame_rate(1)
-  drag(tab, [(4, 5), (7, 5)])
-  tab.click("Pause")
-  tab.click("Start again")
-  play_until(tab, time)
-  tab
-}
-
-fn sample_at(time: Str) -> BrowserTab {
-  tab = open_tab("/")
-  tab.set_frame_rate(1)
-  choose(tab, "Lay the sample railway")
-  play_until(tab, time)
-  tab
-}
-
 fn pressable_names(tab: BrowserTab) -> List<Text> { tab.texts(css(".bill button")) }
-
-// When each solo on a row of the chart begins.
-fn solos(tab: BrowserTab, row: Int) -> List<Text> {
-  found = ".bill li:nth-child({row + 1}) .solo"
-  List.filled_by(tab.count(css(found)), i => {
-    bar = tab.attribute(css("{found}:nth-child({i + 1} of .solo)"), "x")?.to_int()
-    evening.clock_time(4 * (bar else panic("a solo begins on a bar")))
-  })
-}
 
 test "Nell is asked while the band is paused, and takes her solo before she goes home" {
   set_time_limit(120s)
@@ -109,10 +81,6 @@ test "Mabel's train waits for her solo, until the request is taken back" {
   expect billing(tab, 5) == "The fiddler plays 7:20 to 8:20, 9:16 to 10:12"
   play_until(tab, "8:20")
   expect activities(tab)[5] == "Going home" and activities(tab)[2] == "Soloing"
-}
-
-fn chart(tab: BrowserTab) -> List<(Text, List<Text>)> {
-  List.filled_by(8, row => (billing(tab, row), solos(tab, row)))
 }
 
 test "asking Ida, whose solo is next anyway, leaves the chart as it is" {

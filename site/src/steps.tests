@@ -1,6 +1,7 @@
 // Steps that the page's tests share. A square is given by its column and row.
 import json
-import test_tabs { BrowserTab, css, wait }
+import test_tabs { BrowserTab, css, open_tab, wait }
+import ./rules/evening
 
 pub fn save_from_another_tab(tab: BrowserTab, plan: List<Text>) {
   tab.store(:local, "railway", "\{\"plan\":{json.encode(plan)}}")
@@ -51,10 +52,41 @@ fn minutes_in(time: Str) -> Int {
   digits / 100 * 60 + digits % 100
 }
 
+pub fn nells_line_at(time: Str) -> BrowserTab {
+  tab = open_tab("/")
+  tab.set_frame_rate(1)
+  drag(tab, [(4, 5), (7, 5)])
+  tab.click("Pause")
+  tab.click("Start again")
+  play_until(tab, time)
+  tab
+}
+
+pub fn sample_at(time: Str) -> BrowserTab {
+  tab = open_tab("/")
+  tab.set_frame_rate(1)
+  choose(tab, "Lay the sample railway")
+  play_until(tab, time)
+  tab
+}
+
 pub fn activities(tab: BrowserTab) -> List<Text> { tab.texts(css(".activity")) }
 
 pub fn billing(tab: BrowserTab, row: Int) -> Text {
   tab.name_of(css(".bill li:nth-child({row + 1}) svg"))
+}
+
+// When each solo on a row of the chart begins.
+pub fn solos(tab: BrowserTab, row: Int) -> List<Text> {
+  found = ".bill li:nth-child({row + 1}) .solo"
+  List.filled_by(tab.count(css(found)), i => {
+    bar = tab.attribute(css("{found}:nth-child({i + 1} of .solo)"), "x")?.to_int()
+    evening.clock_time(4 * (bar else panic("a solo begins on a bar")))
+  })
+}
+
+pub fn chart(tab: BrowserTab) -> List<(Text, List<Text>)> {
+  List.filled_by(tab.count(css(".bill li")), row => (billing(tab, row), solos(tab, row)))
 }
 
 pub fn marks(tab: BrowserTab) -> Int { tab.count(css(".timetable-mark")) }
