@@ -1,7 +1,12 @@
 // Who lives in a cottage, when others have been lifted.
-import test_tabs { BrowserTab, css }
+import json { Json }
+import random
+import test_tabs { BrowserTab, css, open_tab }
 import ./board/geometry { on_square }
+import ./rules/evening
 import ./rules/grid { Cell }
+import ./rules/layout { Layout }
+import ./rules/musician { Musician }
 import ./sound { Listener }
 import ./state/speaker { Speaker }
 import ./steps {
@@ -68,3 +73,89 @@ test "a newcomer doesn't take the name of someone who may yet be put back" {
   expect billing(tab, 1).starts_with("The fiddler plays 7:12") and solos(tab, 1)[0] == "7:16"
   expect billing(tab, 2) == "The horn player plays 7:52 to 8:44, 9:24 to 10:12"
 }
+
+// The squares from (1, 6) to (5, 6), of which the first two are by woods and the rest by water.
+const street: List<Int> = [1, 2, 3, 4, 5]
+
+fn is_by_woods(column: Int) -> Bool { column <= 2 }
+
+fn street_names(tab: BrowserTab) -> List<Text> { street.map(column => tenant_at(tab, column, 6)) }
+
+// The ticket's rule. `lifted` has each name and column that has gone since the last bar line.
+fn due_tenant(lifted: [(Text, Int)], housed: [Text], column: Int) -> Text {
+  homeless = lifted.filter(it => not housed.has(it.0))
+  alike = homeless.filter(it => is_by_woods(it.1) == is_by_woods(column))
+  if alike.last_where(it => it.1 == column) is some(own) { return own.0 }
+  if alike.last() is some(latest) { return latest.0 }
+
+  names = List.filled_by(12, number => Musician { number, instrument: :horn }.name())
+  box = names.filter(name => not housed.has(name))
+  box.first_where(name => homeless.all(it => it.0 != name)) else box.first() else ""
+}
+
+type Move = build | lift | sweep | undo | redo | one_beat | start_again | other_tab
+
+// Building and lifting come up more often, so that several people are without a cottage at once.
+const moves: List<Move> =
+  Move.all + [:build, :build, :build, :build, :build, :lift, :lift, :one_beat]
+
+test "however cottages come and go, each new one goes to whoever is due it" {
+  set_time_limit(120s)
+  var rng = random.new(each(1, 2, 3))
+
+  // With eight more cottages, the box runs out.
+  others = each("", ".efghijkl")
+  tab = open_tab("/")
+  tab.set_frame_rate(1)
+  steps.load_plan(tab, ["", "", others, "", "", "", ".db.ac"])
+  tab.click("Play")
+  tab.click("Pause")
+
+  var lifted = List<(Text, Int)>(), beat = 0
+  for _ in 0..70 {
+    (before, housed) = (street_names(tab), tenants(tab))
+    (move, column, far_end) = (moves[rng.below(moves.size)], 1 + rng.below(5), 1 + rng.below(5))
+    match move {
+      :build => use_tool(tab, "Cottage", column, 6)
+      :lift => use_tool(tab, "Lift", column, 6)
+      :sweep => {
+        tab.click("Lift")
+        steps.drag(tab, [(column, 6), (far_end, 6)])
+      }
+      :undo => tab.press("ctrl+z")
+      :redo => tab.press("ctrl+shift+z")
+      :one_beat => {
+        beat += 1
+        play_until(tab, evening.clock_time(beat))
+      }
+      :start_again => {
+        beat = 0
+        tab.click("Start again")
+      }
+      :other_tab => {
+        var layout = Layout.from_plan(saved_plan(tab))
+        layout.apply(:lift, Cell(column, 6))
+        steps.save_from_another_tab(tab, layout.plan())
+      }
+    }
+
+    after = street_names(tab)
+    if move == :build and before[column - 1] == "" {
+      expect after[column - 1] == due_tenant(lifted, housed, column)
+    }
+
+    // A drag lifts cottages as it passes them. Any others that go together count from the west.
+    for at in if move == :sweep and far_end < column { street.reversed() } else { street } {
+      if before[at - 1] != "" and after[at - 1] == "" { lifted.push((before[at - 1], at)) }
+    }
+
+    if move is :one_beat | :start_again and beat % 4 == 0 { lifted.clear() }
+  }
+}
+
+fn saved_plan(tab: BrowserTab) -> List<Text> {
+  json.decode<Saved>(tab.stored(:local, "railway") else panic("the railway has been saved")).plan
+}
+
+data Saved { plan: List<Text> }
+Saved is Json
