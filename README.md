@@ -69,6 +69,20 @@ pressed has a ring round it, which is filled while a request stands.
 - Someone who's stranded can't be asked. If she was asked before her line was cut, her row says
   "Stranded", but the request stands, and her name still takes it back.
 
+## Moving house
+
+A new cottage goes to someone who plays its instrument and whose cottage was lifted since the last bar
+line. Of several, it goes to the one who lived on that square, or else the one lifted last. She has
+moved house, and keeps her request and her place in the queue. No bar line passes while you're paused.
+
+- Otherwise the cottage gets a newcomer, with the first name that's neither in use nor just lifted.
+- **There's a limit, since the box has only twelve cottages, each with its own name.** If all that's
+  left in it was lifted since the last bar line, a newcomer takes the first of those names. Its owner
+  then leaves at the bar line, unless the newcomer's cottage is lifted and she's given one again.
+- A cottage also counts as lifted if Undo, Redo or another tab takes it away. Of several that go in one
+  such step, the last in reading order was lifted last.
+- An evening that begins or starts again has nobody waiting for a cottage, and nor has a reloaded page.
+
 ## The rules, and how they're checked
 
 The proofs cover every evening, whatever is built or lifted during it. But the rules below also rely
@@ -204,8 +218,6 @@ The music, the bill, the goals and the rest of saving are only tested.
   passengers go home. Anyone stranded at the session plays on until the line is mended, or from 11:00
   walks home, even in the middle of a solo.
 - Someone whose cottage is lifted leaves at the end of the bar, even in the middle of a solo.
-- A cottage that's lifted and put down again within a bar, or while paused, keeps a tenant who plays
-  the same instrument. She has moved house.
 - Clear the board, Lay the sample railway and Hear a full railway keep nobody. They cut the sound and
   start the evening again at 7:00, even if the board was already like that. The tune, Mute and the
   goals stay as they were, and so does Pause, except that Hear a full railway starts the band.

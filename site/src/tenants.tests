@@ -59,9 +59,11 @@ test "a cottage on another square goes to the horn player who was lifted last" {
   use_tool(tab, "Cottage", 5, 10)
   expect tenant_at(tab, 5, 10) == "Kofi" and not tenants(tab).has("Otis")
   play_until(tab, "8:31")
-  expect tab.texts(css(".performer")).has("Otis")
-  play_until(tab, "8:34")
-  expect not tab.texts(css(".performer")).has("Otis") and tab.texts(css(".performer")).has("Kofi")
+  expect tab.has_text(css(".lineup"), "Otis has the solo")
+
+  // It was only his solo that kept their train, so Kofi goes home as he leaves.
+  play_until(tab, "8:32")
+  expect tab.texts(css(".lineup b")) == ["Duet."] and activities(tab)[5] == "Going home"
 }
 
 test "a newcomer doesn't take the name of someone who may yet be put back" {
@@ -72,6 +74,25 @@ test "a newcomer doesn't take the name of someone who may yet be put back" {
   expect tenant_at(tab, 2, 4) == "Nell" and tenant_at(tab, 3, 6) == "Otis"
   expect billing(tab, 1).starts_with("The fiddler plays 7:12") and solos(tab, 1)[0] == "7:16"
   expect billing(tab, 2) == "The horn player plays 7:52 to 8:44, 9:24 to 10:12"
+}
+
+test "with no other cottage in the box, a newcomer takes the name that was just lifted" {
+  tab = open_tab("/")
+  steps.load_plan(tab, ["", "", ".efghijkl", "", "", "", ".ab.cd"])
+  tab.click("Play")
+  tab.click("Pause")
+  use_tool(tab, "Lift", 1, 6)
+  use_tool(tab, "Cottage", 3, 6)
+  expect tenant_at(tab, 3, 6) == "Nell" and billing(tab, 1) == "The horn player isn't coming"
+}
+
+test "once the board is cleared, nobody is waiting for a cottage" {
+  tab = open_tab("/")
+  steps.choose(tab, "Lay the sample railway")
+  use_tool(tab, "Lift", 4, 10)
+  steps.choose(tab, "Clear the board")
+  use_tool(tab, "Cottage", 4, 10)
+  expect tenant_at(tab, 4, 10) == "Nell"
 }
 
 // The squares from (1, 6) to (5, 6), of which the first two are by woods and the rest by water.
@@ -111,15 +132,17 @@ test "however cottages come and go, each new one goes to whoever is due it" {
   tab.click("Play")
   tab.click("Pause")
 
-  var lifted = List<(Text, Int)>(), beat = 0
+  var lifted = List<(Text, Int)>(), beat = 0, before = street_names(tab)
   for _ in 0..70 {
-    (before, housed) = (street_names(tab), tenants(tab))
+    housed = tenants(tab)
     (move, column, far_end) = (moves[rng.below(moves.size)], 1 + rng.below(5), 1 + rng.below(5))
     match move {
-      :build => use_tool(tab, "Cottage", column, 6)
-      :lift => use_tool(tab, "Lift", column, 6)
+      :build | :lift => {
+        tab.press(if move == :build { "3" } else { "4" })
+        steps.drag(tab, [(column, 6)])
+      }
       :sweep => {
-        tab.click("Lift")
+        tab.press("4")
         steps.drag(tab, [(column, 6), (far_end, 6)])
       }
       :undo => tab.press("ctrl+z")
@@ -150,6 +173,7 @@ test "however cottages come and go, each new one goes to whoever is due it" {
     }
 
     if move is :one_beat | :start_again and beat % 4 == 0 { lifted.clear() }
+    before = after
   }
 }
 

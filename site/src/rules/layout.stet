@@ -30,6 +30,9 @@ const halt_names: List<Text> = [
 
 pub fn halt_name(halt: HaltNumber) -> Text { halt_names[halt] }
 
+// A cottage that has been lifted, and the square that it stood on.
+pub data Lifted { number: CottageNumber, cell: Cell }
+
 // The timetables are in the order of their halts' numbers.
 pub type Layout {
   pub readonly pieces: Map<Cell, Piece>,
@@ -67,7 +70,7 @@ pub fn Layout.refusal(self, tool: Tool, cell: Cell) -> Refusal? {
   if tool == :halt { :out_of_halts } else { :out_of_cottages }
 }
 
-// The piece that the tool would take from the box. Buildings come out lowest number first.
+// The lowest-numbered piece that the box has for this tool.
 pub fn Layout.spare(self, tool: Tool) -> Piece? {
   match tool {
     :track => return :track
@@ -87,7 +90,50 @@ pub fn Layout.spare(self, tool: Tool) -> Piece? {
   none
 }
 
-pub fn Layout.apply(edit self, tool: Tool, cell: Cell) {
+// The cottage for a square. `lifted` has those that have gone since the last bar line, in order.
+fn Layout.cottage_for(self, cell: Cell, lifted: [Lifted]) -> Piece? {
+  alike = lifted.filter(
+    it => not @has(:cottage(it.number))
+      and valley.instrument_at(it.cell) == valley.instrument_at(cell)
+  )
+  if alike.last_where(it => it.cell == cell) is some(own) { return :cottage(own.number) }
+  if alike.last() is some(latest) { return :cottage(latest.number) }
+
+  for number in 0..max_cottages {
+    is_kept = lifted.any(it => it.number == number)
+    if not is_kept and not @has(:cottage(number)) { return :cottage(number) }
+  }
+
+  @spare(:cottage)
+}
+
+// The cottages that stand here but not in `after`, in reading order.
+pub fn Layout.lifted_in(self, after: Layout) -> List<Lifted> {
+  var gone = List<Lifted>()
+  for cell in grid.cells {
+    some(:cottage(number)) = @pieces.get(cell) else continue
+    if after.pieces.get(cell) != @pieces.get(cell) { gone.push(Lifted { number, cell }) }
+  }
+
+  gone
+}
+
+// A new cottage takes nobody's name from a cottage that's standing. Nor does it give one that was
+// just lifted to the player of another instrument, unless the box has no other.
+spec fn wrongs_nobody(before: Layout, lifted: [Lifted], cell: Cell, given: CottageNumber) -> Bool {
+  is_unclaimed = every it in lifted { it.number != given }
+  is_moving_house = any it in lifted {
+    it.number == given and valley.instrument_at(it.cell) == valley.instrument_at(cell)
+  }
+
+  is_box_bare = every number in 0..max_cottages {
+    before.has(:cottage(number)) or lifted.any(it => it.number == number)
+  }
+
+  not before.has(:cottage(given)) and (is_unclaimed or is_moving_house or is_box_bare)
+}
+
+pub fn Layout.apply(edit self, tool: Tool, cell: Cell, lifted: [Lifted] = []) {
   claim if fails { identical(self, old self) }
 
   // Only lifting loses anything, and then only what's on the chosen square.
@@ -101,12 +147,23 @@ pub fn Layout.apply(edit self, tool: Tool, cell: Cell) {
     @timetables[number] == if is_lifted { usual } else { (old @timetables)[number] }
   }
 
+  // A cottage that's put back keeps its tenant, unless her name is on another.
+  claim if succeeds and tool == :cottage and lifted.last_where(it => it.cell == cell) is some(own) {
+    (old self).has(:cottage(own.number)) or @pieces.get(cell) == some(:cottage(own.number))
+  }
+
+  claim if succeeds and tool == :cottage {
+    @pieces.get(cell) is some(:cottage(given)) and wrongs_nobody(old self, lifted, cell, given)
+  }
+
   if @refusal(tool, cell) is some(refusal) { fail refusal }
   if tool == :lift {
     if @pieces.swap_remove(cell) is some(:halt(number)) { @timetables[number] = usual }
-  } else if @spare(tool) is some(piece) {
-    @pieces[cell] = piece
+    return
   }
+
+  chosen = if tool == :cottage { @cottage_for(cell, lifted) } else { @spare(tool) }
+  if chosen is some(piece) { @pieces[cell] = piece }
 }
 
 // Changes the timetable of the halt on this square, if there is one.

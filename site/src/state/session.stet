@@ -1,6 +1,7 @@
 // The evening that's being played, and the clock that drives it.
 import ../music/cues { cues_of_beat }
 import ../music/tunes
+import ../rules/band { beats_per_bar }
 import ../rules/evening { Evening }
 import ../rules/layout { Tool }
 import ../rules/musician { Musician, bassist }
@@ -105,6 +106,7 @@ fn begin_evening() {
 }
 
 fn begin_beat() {
+  if @tonight.now % beats_per_bar == 0 { workshop.forget_lifted() }
   @into_beat = 0s
   @has_sounded_beat = false
   if @is_playing { sound_beat() }

@@ -4,7 +4,7 @@ import storage
 import widgets/toasts
 import ../rules/grid { Cell }
 import ../rules/history { History, max_steps }
-import ../rules/layout { HaltNumber, Layout, Tool }
+import ../rules/layout { HaltNumber, Layout, Lifted, Tool }
 import ../rules/network { Network }
 import ../rules/samples
 import ../rules/timetable { Timetable }
@@ -32,6 +32,9 @@ live saved = storage.slot(
 pub var built = Layout.from_plan(@saved.value.plan)
 pub var history = saved_history()
 pub live joined = Network(@built)
+
+// The cottages that have gone since the last bar line, whose tenants may yet be given another.
+var lifted: List<Lifted> = []
 
 pub var tool = Tool.track
 pub var cursor: Cell? = none
@@ -92,7 +95,7 @@ pub fn release(pointer: Int) -> Tool? {
 
 // Takes back a stroke that was interrupted.
 pub fn cancel(pointer: Int) {
-  if end_stroke(pointer) is some(ended) { @built = ended.before }
+  if end_stroke(pointer) is some(ended) { change_to(ended.before) }
 }
 
 pub fn leave() { @cursor = none }
@@ -102,8 +105,18 @@ fn end_stroke(pointer: Int) -> Stroke? {
 }
 
 fn apply_if_allowed(used: Tool, cell: Cell) {
-  @built.apply(used, cell) catch _ { return }
+  var next = copy @built
+  next.apply(used, cell, lifted: @lifted) catch _ { return }
+  change_to(next)
 }
+
+// A cottage counts as lifted however it goes: by the tool, by Undo or Redo, or in another tab.
+fn change_to(take next: Layout) {
+  @lifted.append(@built.lifted_in(next))
+  @built = next
+}
+
+pub fn forget_lifted() { @lifted.clear() }
 
 fn open_card(cell: Cell) {
   @card = Card { halt: @built.halt_at(cell) else return, cell }
@@ -158,7 +171,7 @@ pub fn redo_change() {
 }
 
 fn restore(plan: [Text]) {
-  @built = Layout.from_plan(plan)
+  change_to(Layout.from_plan(plan))
   save()
 }
 
@@ -194,5 +207,5 @@ fn catch_up() { @saved.read_again() }
 fn follow_other_tab() {
   @stroke = none
   @history = saved_history()
-  @built = Layout.from_plan(@saved.value.plan)
+  change_to(Layout.from_plan(@saved.value.plan))
 }
