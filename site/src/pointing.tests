@@ -1,8 +1,8 @@
 // The board stays still under the mouse, and a click builds where the preview was.
-import test_tabs { BrowserTab, css, open_tab }
+import test_tabs { BrowserTab, css, open_blank_tab, open_tab, wait }
 import ./board/geometry { on_square }
 import ./rules/grid { Cell }
-import ./steps { point }
+import ./steps { point, use_tool }
 
 with test_tabs
 
@@ -38,4 +38,54 @@ test "in the ticket's three windows, neither the tools nor the mouse move the bo
   tab = open_tab("/")
   tab.resize(width, height)
   expect_still_board(tab)
+}
+
+test "at any width, neither the tools nor the mouse move the board" {
+  set_time_limit(120s)
+  (has_touch_screen, height) = each((false, 600), (false, 900), (true, 900))
+  tab = open_blank_tab()
+  if has_touch_screen { tab.add_touch_screen() }
+  tab.visit("/")
+  for width in [480, 560, 700, 701, 740, 800, 900, 1020, 1021, 1040, 1080, 1120, 1200, 1400] {
+    // Slide is hidden in a wide window, but only once another tool has been chosen.
+    tab.resize(480, height)
+    tab.click("Slide")
+    tab.resize(width, height)
+    point(tab, 2, 4)
+    board = tab.bounding_box(css("#board"))
+    for key in ["1", "2", "4", "5", "3"] {
+      tab.press(key)
+      expect tab.bounding_box(css("#board")) == board
+    }
+
+    point(tab, 1, 4)
+    expect tab.is_visible("A fiddler would live here.")
+    expect tab.bounding_box(css("#board")) == board
+  }
+}
+
+test "whatever moves the board under a resting mouse, a click builds where the preview is" {
+  tab = open_tab("/")
+  tab.resize(690, 600)
+
+  // On a narrow screen, the stage grows once it has no need of room for Pearl.
+  steps.load_plan(tab, ["", "", ".l"])
+  use_tool(tab, "Lift", 1, 2)
+  tab.click("Pause")
+  tab.click("Halt")
+  side = tab.bounding_box(css("#board")).width / 19.0
+  tab.point_at(css("#board"), 15.7 * side, 4.1 * side)
+  before = tab.bounding_box(css("#board"))
+  match each("the wheel", "the window", "the stage") {
+    "the wheel" => tab.scroll_by(css("#board"), 0.0, 40.0)
+    "the window" => tab.resize(660, 600)
+    else => tab.press("p")
+  }
+
+  wait(2500ms)
+  expect tab.bounding_box(css("#board")) != before
+  previewed = tab.attribute(css("#cursor"), "transform")
+  tab.pointer_down()
+  tab.pointer_up()
+  expect tab.attribute(css(".halt"), "transform") == previewed
 }
