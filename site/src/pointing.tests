@@ -40,7 +40,7 @@ test "in the ticket's three windows, neither the tools nor the mouse move the bo
   expect_still_board(tab)
 }
 
-test "at any width, neither the tools nor the mouse move the board" {
+test "at any width, neither the tools nor the mouse move the board, and the advice fits" {
   set_time_limit(120s)
   (has_touch_screen, height) = each((false, 600), (false, 900), (true, 900))
   tab = open_blank_tab()
@@ -56,6 +56,8 @@ test "at any width, neither the tools nor the mouse move the board" {
     for key in ["1", "2", "4", "5", "3"] {
       tab.press(key)
       expect tab.bounding_box(css("#board")) == board
+      expect tab.bounding_box(css(".advice p")).height
+        <= tab.bounding_box(css(".advice")).height + 1.0
     }
 
     point(tab, 1, 4)

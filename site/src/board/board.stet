@@ -1,4 +1,5 @@
 // The model railway, seen from above. What moves is on its own layer, so the scenery isn't redrawn.
+import page
 import ../rules/grid { Cell }
 import ../state/keys
 import ../state/session
@@ -12,7 +13,24 @@ import ./landscape { Features, Terrain }
 import ./track { Track }
 import ./trains { Trains }
 
+// A pointer that's over the board, and where it is in the window.
+data Hover { pointer: Int, x: F64, y: F64 }
+
 pub view Board() {
+  var hover: Hover? = none
+
+  // Scrolling or resizing moves the board with no word from the mouse, and the preview has to stay
+  // on the square that a click would build on. In a stroke, following it would build.
+  task keep_cursor_under_mouse {
+    run while @hover is not none and not workshop.is_in_stroke
+
+    await page.watch_rect("#board", box => {
+      at = @hover else return
+      board = box else return
+      workshop.point_again(at.pointer, cell_at((at.x - board.x) / board.width, (at.y - board.y) / board.height))
+    })
+  }
+
   <div class="baseboard">
     <div
       id="board"
@@ -22,7 +40,10 @@ pub view Board() {
       tabindex="0"
       on.keydown={keys.press_on_board(event)}
       on.pointerdown={if event.button == 0 { workshop.press(event.id, cell_under(event)) }}
-      on.pointermove={workshop.point(event.id, cell_under(event))}
+      on.pointermove={
+        @hover = Hover { pointer: event.id, x: event.client_x, y: event.client_y }
+        workshop.point(event.id, cell_under(event))
+      }
       on.pointerup={
         if event.button == 0 {
           session.start_once(workshop.release(event.id) else workshop.tool)
@@ -39,7 +60,10 @@ pub view Board() {
       on.touchend={
         if workshop.tool == :timetable and not workshop.is_sliding { event.prevent_default() }
       }
-      on.pointerleave={workshop.leave()}
+      on.pointerleave={
+        @hover = none
+        workshop.leave()
+      }
     >
       <svg viewBox="0 0 {width} {height}" aria-hidden="true">
         <Terrain/>
@@ -62,9 +86,12 @@ pub view Board() {
   </div>
 }
 
-// A drag may go on past the edge, where it gives a square that's just off the board.
-fn cell_under(event: PointerEvent) -> Cell {
-  column = (event.x / event.width * F64(grid.columns)).floor()
-  row = (event.y / event.height * F64(grid.rows)).floor()
+fn cell_under(event: PointerEvent) -> Cell { cell_at(event.x / event.width, event.y / event.height) }
+
+// `across` and `down` go from 0 to 1. A drag may go on past the edge, where it gives a square
+// that's just off the board.
+fn cell_at(across: F64, down: F64) -> Cell {
+  column = (across * F64(grid.columns)).floor()
+  row = (down * F64(grid.rows)).floor()
   Cell(column.to_int_clamped(-1, grid.columns), row.to_int_clamped(-1, grid.rows))
 }

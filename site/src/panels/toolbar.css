@@ -1,23 +1,30 @@
-.toolbar { display: flex; align-items: center; gap: 4px; min-height: 38px; container-type: inline-size; }
+.toolbar { display: flex; flex-wrap: wrap; align-items: center; gap: 4px; min-height: 38px; container-type: inline-size; }
 .tools { display: flex; gap: 4px; }
 .tools button[aria-pressed="true"] { background: var(--cream); color: var(--night); }
-.advice { flex: 1; margin: 0 8px; font-size: 0.82rem; line-height: 1.2; color: var(--faint); }
+
+/* The advice has a fixed amount of room whatever it says, or it would push the board about. */
+.advice { flex: 1; contain: size; display: grid; align-content: center; height: 2.4em; margin: 0 8px; font-size: 0.82rem; line-height: 1.2; color: var(--faint); }
+.advice p { margin: 0; }
 
 /* A finger on the board builds, so it needs Slide to scroll, however wide the screen is. */
 @media (min-width: 701px) and (not (pointer: coarse)) {
   .slide[aria-pressed="false"] { display: none; }
 }
 
-/* Where the row is short, the icons give way to the advice. */
+/* Where the row is short, the icons give way to the advice, and then it gets a line of its own. */
 @media (min-width: 701px) and (not (pointer: coarse)) {
   @container (max-width: 760px) {
     .tools :global(svg) { display: none; }
   }
+
+  @container (max-width: 659px) {
+    .tools { flex: 1; }
+    .advice { order: 1; flex-basis: 100%; height: 1.2em; margin: 0; }
+  }
 }
 
 @media (max-width: 700px), (pointer: coarse) {
-  .toolbar { flex-wrap: wrap; }
   .tools { width: 100%; }
   .tools button { flex: auto; flex-direction: column; gap: 2px; min-width: 44px; height: auto; padding: 4px; font-size: 0.8rem; }
-  .advice { margin-left: 0; min-height: 3.6em; align-content: center; }
+  .advice { margin-left: 0; height: 3.6em; }
 }

@@ -63,7 +63,7 @@ pub view Toolbar() {
         "Slide"
       </button>
     </div>
-    <p class="advice">{@advice}</p>
+    <div class="advice"><p>{@advice}</p></div>
     <button
       class="icon ghost"
       aria-label="Undo"

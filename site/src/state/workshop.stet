@@ -41,6 +41,11 @@ pub var cursor: Cell? = none
 var stroke: Stroke? = none
 pub var card: Card? = none
 
+// The pointer that last put the cursor somewhere, which may be the keyboard.
+var cursor_owner: Int? = none
+
+pub live is_in_stroke = @stroke is not none
+
 // A finger can slide the board along instead of building on it.
 pub var is_sliding = false
 
@@ -58,6 +63,7 @@ pub fn press(pointer: Int, cell: Cell) {
   if @is_sliding { return }
   if @stroke is some(stroke) and stroke.pointer != pointer { return }
   @cursor = cell
+  @cursor_owner = pointer
 
   // If the last release was never heard, that stroke's work becomes part of this one.
   before = @stroke?.before else @built
@@ -76,6 +82,12 @@ pub fn point(pointer: Int, cell: Cell) {
   }
 
   @cursor = if cell.is_on_board() { cell } else { none }
+  @cursor_owner = pointer
+}
+
+// The board has moved under a pointer that hasn't, which mustn't take the cursor from another.
+pub fn point_again(pointer: Int, cell: Cell) {
+  if @cursor_owner == pointer { point(pointer, cell) }
 }
 
 // Returns the stroke's tool, or none if this pointer had no stroke to finish.
