@@ -62,3 +62,26 @@ test "a phone on its side shows the tools with the bottom row, and with the top 
   expect tab.is_enabled("Undo") and top_of_row(tab, 0) > 0.0
   expect_controls_in_view(tab, width, height)
 }
+
+test "on any touch screen, the tools are in view wherever there's a row to build on" {
+  set_time_limit(120s)
+  (width, height) = each((320, 480), (568, 320), (667, 375), (844, 390), (932, 430), (1180, 500))
+  tab = open_phone(width, height)
+  var rows_seen = Set<Int>()
+  for _ in 0..40 {
+    (board, toolbar) = (tab.bounding_box(css("#board")), tab.bounding_box(css(".toolbar")))
+    (top, foot) = (max(toolbar.y + toolbar.height, 0.0), F64(height))
+    for row in 0..11 {
+      (y, row_height) = (board.y + F64(row) * board.height / 11.0, board.height / 11.0)
+      if top <= y and y + row_height <= foot + 1.0 { rows_seen.add(row) }
+    }
+
+    if board.y < foot and board.y + board.height > top {
+      expect toolbar.y >= 0.0 and toolbar.height < foot / 3.0
+    }
+
+    tab.scroll_by(css("html"), 0.0, 30.0)
+  }
+
+  expect rows_seen.size == 11
+}
