@@ -197,6 +197,9 @@ The music, the bill, the goals and the rest of saving are only tested.
 
 - The first stroke on the board starts the band, unless it's with the Timetable tool. A right or
   middle click there does nothing.
+- The preview is on the square under the mouse, even after the page scrolls, unless the keyboard has
+  moved it since. Pressing the mouse brings it back.
+- On a touch screen, the toolbar stays at the top of the screen for as long as the board is in view.
 - A stroke is one step of Undo, and so is a board that's replaced. All tabs share the last 1,000 steps,
   which outlast a reload. A change in another tab ends a stroke that's in progress.
 - Clear the board and Lay the sample railway don't ask first. If they change the board, a passing

@@ -42,7 +42,7 @@ main {
   padding: 12px 16px;
 }
 
-.model { grid-area: model; display: grid; grid-template-columns: minmax(0, 1fr); gap: 8px; align-content: start; }
+.model { grid-area: model; display: flex; flex-direction: column; gap: 8px; }
 .masthead { grid-area: masthead; display: grid; gap: 10px; }
 
 aside { grid-area: notices; display: grid; grid-template-columns: minmax(0, 1fr); gap: 8px; align-content: start; }

@@ -56,7 +56,7 @@ test "a phone on its side shows the tools with the bottom row, and with the top 
   tab.finger_up()
   expect tab.bounding_box(css("#board")).y > board.y + 50.0 and tab.is_disabled("Undo")
 
-  scroll_row_to_foot(tab, 3, height)
+  scroll_row_to_foot(tab, 6, height)
   tab.tap("Track")
   tap_square(tab, 5, 0)
   expect tab.is_enabled("Undo") and top_of_row(tab, 0) > 0.0
@@ -67,6 +67,10 @@ test "on any touch screen, the tools are in view wherever there's a row to build
   set_time_limit(120s)
   (width, height) = each((320, 480), (568, 320), (667, 375), (844, 390), (932, 430), (1180, 500))
   tab = open_phone(width, height)
+  tab.tap("Cottage")
+  expect tab.bounding_box(css(".advice p")).height <= tab.bounding_box(css(".advice")).height + 1.0
+  tab.scroll_by(css("html"), 0.0, -1000.0)
+
   var rows_seen = Set<Int>()
   for _ in 0..40 {
     (board, toolbar) = (tab.bounding_box(css("#board")), tab.bounding_box(css(".toolbar")))
@@ -84,4 +88,16 @@ test "on any touch screen, the tools are in view wherever there's a row to build
   }
 
   expect rows_seen.size == 11
+}
+
+test "on a touch screen with a keyboard, the cursor never goes under the tools" {
+  set_time_limit(120s)
+  (width, height) = each((568, 320), (844, 390))
+  tab = open_phone(width, height)
+  tab.focus(css("#board"))
+  for key in List.filled(4, "down") + List.filled(10, "up") {
+    tab.press(key)
+    (cursor, toolbar) = (tab.bounding_box(css(".cursor")), tab.bounding_box(css(".toolbar")))
+    expect toolbar.y + toolbar.height <= cursor.y and cursor.y + cursor.height < F64(height) + 1.0
+  }
 }

@@ -10,3 +10,8 @@
 svg { grid-area: 1 / 1; display: block; width: 100%; pointer-events: none; will-change: transform; }
 .baseboard:has(:focus-visible) { border-color: var(--brass); }
 #board.sliding { touch-action: auto; cursor: grab; }
+
+/* The toolbar stays at the top of a touch screen, and whatever is scrolled to has to clear it. */
+@media (pointer: coarse) {
+  #board, #board :global(#cursor) { scroll-margin-top: 7rem; }
+}

@@ -28,3 +28,15 @@
   .tools button { flex: auto; flex-direction: column; gap: 2px; min-width: 44px; height: auto; padding: 4px; font-size: 0.8rem; }
   .advice { margin-left: 0; height: 3.6em; }
 }
+
+/* A swipe on the board builds, so the tools have to stay in view for as long as the board is. */
+@media (pointer: coarse) {
+  .toolbar { position: sticky; top: 0; z-index: 1; margin-block: -4px; padding-block: 4px; background: var(--night); }
+}
+
+/* A phone on its side has no height to spare, so they share one row with Undo. */
+@media (min-width: 660px) and (max-height: 500px) and (pointer: coarse) {
+  .tools { width: auto; }
+  .tools button { min-width: 50px; }
+  .advice { margin-left: 4px; }
+}
