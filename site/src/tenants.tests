@@ -95,6 +95,33 @@ test "once the board is cleared, nobody is waiting for a cottage" {
   expect tenant_at(tab, 4, 10) == "Nell"
 }
 
+test "Ida stays at home after ten, however her cottage comes back" {
+  set_time_limit(120s)
+  tab = sample_at("10:26")
+  use_tool(tab, "Lift", 15, 1)
+  play_until(tab, "10:29")
+  if each("Undo", "Cottage") == "Undo" {
+    tab.click("Undo")
+  } else {
+    use_tool(tab, "Cottage", 15, 1)
+  }
+
+  expect tenant_at(tab, 15, 1) == "Ida"
+  expect billing(tab, 3) == "The drummer plays 7:20 to 8:20, 9:12 to 10:04"
+
+  // The chart ends at 11:36, which is 69 bars after 7:00.
+  expect tab.attribute(css(".bill .bass svg"), "viewBox") == "0 0 69 10"
+  play_until(tab, "10:36")
+  expect activities(tab)[3] == "At home"
+}
+
+test "someone who's new after ten still gets a visit" {
+  set_time_limit(120s)
+  tab = sample_at("10:29")
+  use_tool(tab, "Cottage", 16, 1)
+  expect tenant_at(tab, 16, 1) == "Abe" and billing(tab, 8) == "The drummer plays 10:56 to 11:48"
+}
+
 // The squares from (1, 6) to (5, 6), of which the first two are by woods and the rest by water.
 const street: List<Int> = [1, 2, 3, 4, 5]
 
