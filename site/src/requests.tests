@@ -3,7 +3,10 @@ import test_tabs { BrowserTab, css, open_blank_tab, open_tab, wait }
 import ./rules/plans
 import ./sound { Listener }
 import ./state/speaker { Speaker }
-import ./steps { activities, billing, chart, clock, marks, nells_line_at, play_until, sample_at, settings, solos, use_tool }
+import ./steps {
+  activities, billing, chart, clock, marks, nells_line_at, play_until, sample_at, settings, solos,
+  use_tool,
+}
 
 with test_tabs, Speaker = Listener {}
 

@@ -27,7 +27,10 @@ pub view Board() {
     await page.watch_rect("#board", box => {
       at = @hover else return
       board = box else return
-      workshop.point_again(at.pointer, cell_at((at.x - board.x) / board.width, (at.y - board.y) / board.height))
+      workshop.point_again(
+        at.pointer,
+        cell_at((at.x - board.x) / board.width, (at.y - board.y) / board.height),
+      )
     })
   }
 
@@ -86,7 +89,9 @@ pub view Board() {
   </div>
 }
 
-fn cell_under(event: PointerEvent) -> Cell { cell_at(event.x / event.width, event.y / event.height) }
+fn cell_under(event: PointerEvent) -> Cell {
+  cell_at(event.x / event.width, event.y / event.height)
+}
 
 // `across` and `down` go from 0 to 1. A drag may go on past the edge, where it gives a square
 // that's just off the board.

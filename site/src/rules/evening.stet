@@ -4,8 +4,8 @@ import ./musician { Musician, bassist }
 import ./network { Network }
 import ./railway { beats_per_section, trains_carry_on }
 import ./service {
-  Service, closing_time, has_just_arrived, has_just_left, none_left_while_asked, none_missed_a_solo,
-  none_set_out_early,
+  Service, closing_time, has_just_arrived, has_just_left, last_train, none_left_while_asked,
+  none_missed_a_solo, none_set_out_early,
 }
 
 // What happened in one bar. `held_trains` is the most that stood at signals at once.
@@ -30,6 +30,12 @@ pub type Evening {
   }
   // Walter is never asked for a solo.
   claim not @band.is_asked(bassist)
+  // Anyone whose row shows a visit this evening has been.
+  claim every it in @service.villagers { it.has_been or not has_played(@bars, it.musician) }
+
+fn has_played(bars: [Bar], musician: Musician) -> Bool {
+  bars.any(bar => bar.players.has(musician))
+}
 
 pub spec fn is_present(service: Service, musician: Musician) -> Bool {
   musician == bassist or any villager in service.villagers {
@@ -166,6 +172,13 @@ pub fn Evening.advance(edit self) {
 
   // No train sets out earlier than its timetable allows.
   claim none_set_out_early(old @service, @service.railway, @now)
+
+  // After 10:00, nobody sets out who has already played.
+  claim @now <= last_train or every it in @service.villagers {
+    it.place is not :riding_out(_)
+      or (old @service.villagers).has(it)
+      or every bar in old @bars { not bar.players.has(it.musician) }
+  }
 
   // A train that waits for solos takes home only those who have finished one.
   claim none_missed_a_solo(old @service.villagers, @service, old @band, @now)

@@ -44,6 +44,7 @@ pub type Service {
     every j, b in @villagers { i == j or a.musician != b.musician }
   }
   claim every villager in @villagers { villager.musician != bassist }
+  claim every villager in @villagers { villager.place != :at_session or villager.has_been }
   // Nobody is left aboard a train that has arrived, or that has been taken off.
   claim every villager in @villagers { is_carried(@railway, villager.place) }
 
