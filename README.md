@@ -213,8 +213,8 @@ The music, the bill, the goals and the rest of saving are only tested.
   it can have all the shared track ahead.
 - Whoever has waited longest gets a seat. Of those who arrive together, the first to have moved in
   solos first, or on a new evening the first on the bill. Walter takes his turn too.
-- After 10:00, only those who haven't been yet set out. The evening ends when everyone is home, and
-  not before 11:00.
+- After 10:00, only those who haven't been yet set out. Anyone whose row shows a visit this evening has
+  been, however her cottage came back. The evening ends when everyone is home, and not before 11:00.
 - Laying track never takes a train off. One that's out keeps its route, and its halt turns to face a
   shorter line only once it's home.
 - If you lift a train's halt or any of its route, even behind it, the train is taken off and its

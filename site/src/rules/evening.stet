@@ -115,7 +115,7 @@ pub fn Evening.rebuild(edit self, network: Network) {
     }
   }
 
-  @service.rebuild(network, @now)
+  @service.rebuild(network, @now, musician => has_played(@bars, musician))
 }
 
 spec fn rebuilt(evening: Evening, network: Network) -> Evening {

@@ -96,6 +96,15 @@ test "a village that's joined after the last train still gets one visit" {
   expect visits(evening.forecast(), "Nell") == ["11:04-11:44"]
 }
 
+// Her cottage goes at 7:11, after she has stepped off the train and before she can join in.
+test "someone who left without playing hasn't been, and still gets a visit after ten" {
+  var evening = evening_at(one_village, 11)
+  evening.rebuild(network_of([]))
+  play_until(edit evening, "10:51")
+  evening.rebuild(network_of(one_village))
+  expect visits(evening.forecast(), "Nell") == ["11:04-11:44"]
+}
+
 // Nell arrives on the bar line at 11:04, and the train from her new halt comes in at 11:06.
 test "a musician whose cottage is moved while she travels isn't taken home before she's played" {
   var evening = evening_at([], 231)

@@ -142,7 +142,7 @@ pub fn Service.new(network: Network) -> Service {
   claim every villager in result.villagers { villager.place == :home }
 
   var service = Service { network, railway: Railway(), villagers: [] }
-  service.rebuild(network, 0)
+  service.rebuild(network, 0, _ => false)
   service
 }
 
@@ -157,9 +157,27 @@ pub spec fn nobody_left(before: [Villager], after: [Villager]) -> Bool {
     and every i, villager in before { villager.place != :at_session or after[i] == villager }
 }
 
+spec fn had_not_been(villagers: [Villager], musician: Musician) -> Bool {
+  any it in villagers { it.musician == musician and not it.has_been }
+}
+
+spec fn no_visit_is_forgotten(before: [Villager], after: [Villager]) -> Bool {
+  every it in after { it.has_been or had_not_been(before, it.musician) }
+}
+
 // Carries on over a changed layout. A train whose line is broken is lifted back to its halt, as on
-// any model railway, and its passengers go home.
-pub fn Service.rebuild(edit self, network: Network, now: Int) {
+// any model railway, and its passengers go home. Someone who moves in may have played already, if
+// her cottage has been away.
+pub fn Service.rebuild(
+  edit self,
+  network: Network,
+  now: Int,
+  has_played: pure fn(Musician) -> Bool,
+) {
+  claim every it in @villagers {
+    it.has_been or not has_played(it.musician) or had_not_been(old @villagers, it.musician)
+  }
+
   claim nobody_left(old @villagers, @villagers)
   claim every it in @villagers { it.place != :at_session or (old @villagers).has(it) }
 
@@ -183,7 +201,8 @@ pub fn Service.rebuild(edit self, network: Network, now: Int) {
   for cottage in network.cottages {
     is_new = @villager(cottage.tenant) is none
     if is_new {
-      @villagers.push(Villager { musician: cottage.tenant, since: now })
+      has_been = has_played(cottage.tenant)
+      @villagers.push(Villager { musician: cottage.tenant, since: now, has_been })
     }
   }
 
@@ -217,6 +236,11 @@ pub fn Service.run_trains(edit self, now: Int) {
   claim nobody_left(old @villagers, @villagers)
   claim every it in @villagers {
     it.place != :at_session or (old @villagers).has(it) or has_just_arrived(old self, self, it, now)
+  }
+
+  claim no_visit_is_forgotten(old @villagers, @villagers)
+  claim now <= last_train or every it in @villagers {
+    it.place is not :riding_out(_) or (old @villagers).has(it) or not it.has_been
   }
 
   claim trains_carry_on(old @railway, @railway)
@@ -321,6 +345,8 @@ pub fn Service.see_people_off(edit self, band: Band, now: Int) {
       and (it.place != :at_session or now < closing_time or @halt_of(it.musician) is not none)
   }
 
+  claim no_visit_is_forgotten(old @villagers, @villagers)
+  claim every it in @villagers { it.place is not :riding_out(_) or (old @villagers).has(it) }
   claim new_arrivals_stay(old @railway, @railway, now)
   claim none_missed_a_solo(old @villagers, self, band, now)
   claim none_left_while_asked(old @villagers, self, band)
@@ -328,6 +354,7 @@ pub fn Service.see_people_off(edit self, band: Band, now: Int) {
 
   for index in 0..@railway.trains.size {
     invariant only_boarded(old @villagers, self, band, now)
+    invariant no_visit_is_forgotten(old @villagers, @villagers)
 
     @start_from_junction(index, band, now)
   }
@@ -335,6 +362,8 @@ pub fn Service.see_people_off(edit self, band: Band, now: Int) {
   @villagers.retain(it => @network.cottages.any(cottage => cottage.tenant == it.musician))
   if now < closing_time { return }
   for i in 0..@villagers.size {
+    invariant no_visit_is_forgotten(old @villagers, @villagers)
+
     is_stranded = @villagers[i].place == :at_session and @halt_of(@villagers[i].musician) is none
     if is_stranded { @villagers[i].go(:home, now) }
   }
