@@ -50,3 +50,41 @@ test "while Nell waits for a late train, the hint says when she's due" with test
   tab.click("Pause")
   expect hint(tab) == "Nell the fiddler is due to play at 9:12. Press Play, and wait."
 }
+
+// The hint is judged by what the bill says of the same board.
+test "on any board, the hint speaks only of who is there, and asks only for what's lacking"
+    with test_tabs {
+  set_time_limit(120s)
+  far_away = each("", "...............c")
+  (beside_woods, beside_water) = each(("", ""), ("..a", ""), ("", "...a"), ("..d", "...b"))
+  railway = each("", "....====", "...A", "...A====", "...A====........... A:120,16,0")
+  tab = open_tab("/")
+  steps.load_plan(tab, ["", far_away, "", "", beside_woods, railway, beside_water])
+  (said, names, doing) = (hint(tab), tab.texts(css(".bill b")), steps.activities(tab))
+  billings = List.filled_by(names.size, row => steps.billing(tab, row))
+
+  // Whoever is spoken of is named with her own instrument, and nobody else is named at all.
+  row = names.find_where(name => said.starts_with("{name} the "))
+  for name in ["Walter", "Nell", "Otis", "Ida", "Joss"] {
+    expect said.contains(name) == (row.map(it => names[it]) == name)
+  }
+
+  for player in ["fiddler", "horn player", "drummer"] {
+    expect said.contains(player) == (row.map(it => billings[it].contains(player)) else false)
+  }
+
+  times =
+    billings[1..].filter_map(it => it.cut_text(" plays ").1.map(rest => Text(rest.cut(' ').0)))
+  expect said.contains("Build a cottage") == (names.size == 1)
+  if times.min() is some(first) {
+    expect said.contains("at {first}.") and billings[row else 0].contains("plays {first}")
+    expect not ["track", "line", "halt", "cottage"].any(word => said.contains(word))
+  } else if doing.has("No line") {
+    expect said.contains("Drag track from") and doing[row else 0] == "No line"
+  } else if doing.has("No halt") {
+    expect said.contains("needs a halt") and doing[row else 0] == "No halt"
+  } else {
+    expect said.contains("needs a halt") == not railway.contains("A")
+    expect said.contains("line to the junction") == not railway.contains("A=")
+  }
+}
