@@ -207,6 +207,8 @@ The music, the bill, the goals and the rest of saving are only tested.
 - If storage is short, 50 steps each way are saved, or failing that just the railway. The open tab
   still has them all, until another tab changes something. A railway with no history, or with one that
   can't be read, opens with nothing to undo.
+- The first goal's hint says when the next villager is due to play. If nobody is, it says what's
+  lacking for whoever lacks the least, or that a cottage is.
 - The eight squares round a cottage count. In a tie, woods beat water and water beats hills. Nobody
   settles in open meadow. The box holds eight halts and twelve cottages.
 - A halt is a dead end, and its train runs to the nearest platform. A train waits at a signal until

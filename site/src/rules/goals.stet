@@ -1,8 +1,10 @@
 // Things to aim for. Each is judged by the bars that have really been played in one evening.
-import ./band { bars_per_phrase }
+import ./band { bars_per_phrase, beats_per_bar }
 import ./bill { spells }
-import ./evening { Bar }
-import ./musician { Musician }
+import ./evening { Bar, Evening, clock_time }
+import ./layout { halt_name }
+import ./musician { Musician, bassist }
+import ./network { Network }
 
 pub table Goal     | target: Int | title: Str {
   duet             | 2           | "Get a duet going"
@@ -44,3 +46,36 @@ fn runs_of_soloists(bars: [Bar]) -> List<Int> {
 
   lengths
 }
+
+// What's still needed for a duet. `chart` is the evening's forecast.
+pub fn duet_hint(evening: Evening, chart: [Bar], is_playing: Bool) -> Text {
+  then = if is_playing { "All you need do is wait." } else { "Press Play, and wait." }
+  for index in evening.bars.size..chart.size {
+    guest = chart[index].players.first_where(player => player != bassist) else continue
+    return "{introduce(guest)} is due to play at {clock_time(index * beats_per_bar)}. {then}"
+  }
+
+  // The hint is about whoever lacks the least.
+  network = evening.service.network
+  cottage = network.cottages.min_by(it => (network.route_for(it) is none, it.halt is none))
+    else return first_cottage_hint(network)
+  (who, their) = (introduce(cottage.tenant), cottage.tenant.possessive())
+  if network.route_for(cottage) is not none { return "{who} will come next evening. {then}" }
+  if cottage.halt is none { return "{who} wants to come, and {needs_halt}" }
+  "{who} wants to come. Drag track from {their} halt to a platform of the junction."
+}
+
+const needs_halt = "needs a halt within two squares, with a line to the junction."
+
+fn first_cottage_hint(network: Network) -> Text {
+  build = "Build a cottage beside woods, water or hills"
+  halt = network.halts.min_by(it => it.route is none) else return "{build}. It {needs_halt}"
+  beside_halt = "{build}, within two squares of {halt_name(halt.number)}."
+  if halt.route is none {
+    "{beside_halt} That halt needs a line to the junction."
+  } else {
+    beside_halt
+  }
+}
+
+fn introduce(musician: Musician) -> Text { "{musician.name()} the {musician.instrument.player}" }

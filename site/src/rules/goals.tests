@@ -97,3 +97,11 @@ test "the goals agree with someone who watches every beat, whenever a piece is l
     expect Goal.traded_solos.progress(evening.bars) == longest_run(soloists)
   }
 }
+
+test "someone whose line is finished in the last bar is said to come next evening" {
+  var evening = Evening(network_of([]))
+  while not evening.is_last_bar { evening.advance() }
+  evening.follow(network_of(shared_line))
+  expect duet_hint(evening, evening.forecast(), true)
+    == "Nell the fiddler will come next evening. All you need do is wait."
+}

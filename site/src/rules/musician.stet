@@ -23,6 +23,10 @@ const names: List<Text> = [
 
 pub fn Musician.name(self) -> Text { names[@number] }
 
+pub fn Musician.possessive(self) -> Text {
+  if @name() is "Otis" | "Joss" | "Kofi" | "Abe" | "Lev" | "Walter" { "his" } else { "her" }
+}
+
 // Where the musician stands, from -6 on the left to 6 on the right. The bassist is in the middle.
 pub fn Musician.spot(self) -> Int {
   if self == bassist { return 0 }
