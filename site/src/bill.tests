@@ -43,3 +43,11 @@ test "each evening is followed by another, with a new tune" {
   expect tab.has_text(css("#tune-title"), "The Slow Train Home")
     and tab.texts(css(".time")) == ["7:00"]
 }
+
+test "when the soloist's cottage is lifted, the page calls the one who'll finish his phrase" {
+  set_time_limit(120s)
+  tab = steps.sample_at("7:34")
+  use_tool(tab, "Lift", 17, 5)
+  expect tab.texts(css(".lineup")) == ["Septet. Joss has the solo, and Walter is next."]
+  expect steps.solos(tab, 0)[1] == "7:36" and steps.solos(tab, 3)[0] == "7:48"
+}
