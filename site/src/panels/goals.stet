@@ -8,11 +8,14 @@ fn hint(goal: Goal) -> Text {
   match goal {
     :duet => duet_hint(session.tonight, session.forecast, session.is_playing)
     :every_instrument => "Build cottages by water and by hills. Put a halt within two squares of each, and lay a line to it."
-    :shared_line => "Branch a new line off one that you have. The two trains will have to take turns."
-    :traded_solos => "Whoever has waited longest solos next. Longer lines make longer visits, so more get a turn."
+    :shared_line =>
+      "Branch a new line off one that you have. The two trains will have to take turns."
+    :traded_solos =>
+      "Whoever has waited longest solos next. Longer lines make longer visits, so more get a turn."
     :good_company => "Look for the gaps in the bill, and add a line whose length will fill them."
     :long_evening => "You'll need two of each, in shifts. Try shared lines, or more cottages than a train has seats."
-    :full_house => "Use all twelve cottages and all four platforms, with journeys of about the same length."
+    :full_house =>
+      "Use all twelve cottages and all four platforms, with journeys of about the same length."
   }
 }
 

@@ -1,5 +1,5 @@
 // The tune, the time, and whose solo it is.
-import ../rules/band { beats_per_bar }
+import ../rules/bill { next_soloist }
 import ../rules/evening { clock_time }
 import ../state/session
 
@@ -30,8 +30,8 @@ fn solo_news() -> Text {
   name = solo.musician.name()
   if session.tonight.is_last_bar { return "{name} plays everyone goodnight." }
 
-  match session.forecast.get(solo.ends / beats_per_bar)?.soloist {
-    some(next) if next != solo.musician => "{name} has the solo, and {next.name()} is next."
-    else => "{name} has the solo."
+  match next_soloist(solo, session.forecast, session.tonight.bars.size) {
+    some(next) => "{name} has the solo, and {next.name()} is next."
+    none => "{name} has the solo."
   }
 }

@@ -1,4 +1,5 @@
 // What the bill says about each musician.
+import ./band { Solo, beats_per_bar }
 import ./evening { Bar, Evening, clock_time }
 import ./musician { Musician, bassist }
 import ./network { Cottage }
@@ -20,6 +21,28 @@ pub fn spells(bars: [Bar], passes: fn(Bar) -> Bool) -> List<Spell> {
   }
 
   found
+}
+
+spec fn takes_over(bar: Bar, solo: Solo) -> Bool {
+  bar.soloist is some(soloist) and soloist != solo.musician
+}
+
+// Who takes over the solo on the chart, unless its player is to have the next one too.
+pub fn next_soloist(solo: Solo, chart: [Bar], next_bar: Size) -> Musician? {
+  claim if result is some(next) {
+    any i in next_bar..chart.size {
+      chart[i].soloist == next
+        and next != solo.musician
+        and every earlier in next_bar..i { not takes_over(chart[earlier], solo) }
+    }
+  } else {
+    every i in next_bar..chart.size {
+      i * beats_per_bar > solo.ends or not takes_over(chart[i], solo)
+    }
+  }
+
+  next = try chart.get(solo.ends / beats_per_bar)?.soloist
+  if next == solo.musician { none } else { next }
 }
 
 pub table Activity | words: Str {
