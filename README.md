@@ -161,6 +161,27 @@ finished a solo on this visit.**
 - Only tested: that her turn does come, that she holds only a train that would take her, that it
   leaves as soon as it may, and that a request isn't saved or shared.
 
+**Whoever the page calls next is the next to take over the solo on the chart.**
+- Proved, of any chart: whoever is called is the first to take over, and nobody is called only if the
+  soloist keeps the solo into the next phrase, or the chart ends.
+- Only tested: that the page asks about the right solo and bar, and shows the answer.
+
+**A cottage that's lifted and put back on its square before the next bar line keeps its tenant.**
+- Proved, given the list of lifted cottages: it goes to the last tenant to be lifted from that square,
+  unless her name is on another cottage. No new cottage takes a name that's in use, and a lifted name
+  goes to another instrument only if the box has no other cottage. Building changes nobody's request
+  or place in the queue.
+- Only tested: keeping that list, and forgetting it on a bar line. So is who gets a cottage on another
+  square. One test tries them at random, with drags, Undo, Redo and another tab.
+
+**After 10:00, nobody sets out whose row shows a visit this evening.**
+- Proved, however her cottage has come and gone.
+- Only tested: that someone who's new, or who left before she could play, does still set out.
+
+**A click builds on the square that was previewed, and neither pointing nor a tool moves the board.**
+- Only tested, in Chromium, in windows from 480 to 1,400 pixels wide, and while scrolling or resizing
+  moves the board under the mouse. So is the toolbar's staying in view, on six sizes of touch screen.
+
 **If you change nothing more, the evening goes just as the chart shows.**
 - Only tested, bar by bar, on random evenings with random requests. The chart is drawn by playing a
   copy of the evening to its end.
@@ -191,7 +212,7 @@ It's also proved that the commonest landscape decides each tenant's instrument, 
 is given the nearest halt within a walk, preferring one with a line. Counting the squares for those
 is only tested. And it's proved that a tool never removes a piece, except for Lift on its own square,
 and that a halt that's lifted forgets its timetable.
-The music, the bill, the goals and the rest of saving are only tested.
+The music, the rest of the bill, the goals, their hints and the rest of saving are only tested.
 
 ## What the brief left open
 

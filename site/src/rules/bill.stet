@@ -41,8 +41,13 @@ pub fn next_soloist(solo: Solo, chart: [Bar], next_bar: Size) -> Musician? {
     }
   }
 
-  next = try chart.get(solo.ends / beats_per_bar)?.soloist
-  if next == solo.musician { none } else { next }
+  // A solo is cut short if its player leaves.
+  for i in next_bar..chart.size {
+    if i * beats_per_bar > solo.ends { break }
+    if chart[i].soloist is some(next) and next != solo.musician { return next }
+  }
+
+  none
 }
 
 pub table Activity | words: Str {
