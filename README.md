@@ -60,6 +60,7 @@ pressed has a ring round it, which is filled while a request stands.
 - If her train would take her home first, it stands at the platform until that solo is over, whatever
   its timetable says. It keeps its track, and those who'd ride with her play on. She doesn't hold a
   train that has just brought her, or has no seat for her.
+- So a request may cost others a visit, or her own next one. The chart shows that at once.
 - A train that was waiting only for a request that's taken back leaves on the next bar line.
 - You can ask several people, but not Walter. A paused band stays paused.
 - A request isn't saved, shared between tabs or a step of Undo, and it changes no timetable. It's

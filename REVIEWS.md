@@ -1,5 +1,8 @@
 # Reviews
 
+Nothing below is still open. The four bugs have been fixed, a phone on its side now keeps its tools in
+view, and the owner has settled both questions about requests as they were built.
+
 ## 2027-01-08, at 8eb6145
 
 Squares are (column, row), from (0, 0) at the top left. Each case begins on a first visit, and
