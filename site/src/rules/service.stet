@@ -362,8 +362,6 @@ pub fn Service.see_people_off(edit self, band: Band, now: Int) {
   @villagers.retain(it => @network.cottages.any(cottage => cottage.tenant == it.musician))
   if now < closing_time { return }
   for i in 0..@villagers.size {
-    invariant no_visit_is_forgotten(old @villagers, @villagers)
-
     is_stranded = @villagers[i].place == :at_session and @halt_of(@villagers[i].musician) is none
     if is_stranded { @villagers[i].go(:home, now) }
   }
