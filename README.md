@@ -173,10 +173,11 @@ finished a solo on this visit.**
   goes to another instrument only if the box has no other cottage. Building changes nobody's request
   or place in the queue.
 - Only tested: keeping that list, and forgetting it on a bar line. So is who gets a cottage on another
-  square. One test tries them at random, with drags, Undo, Redo and another tab.
+  square. One test tries them at random, with drags, Undo, Redo and another tab, and
+  site/test/longest.mjs lifts all twelve and puts them back.
 
 **After 10:00, nobody sets out whose row shows a visit this evening.**
-- Proved, however her cottage has come and gone.
+- Proved, from each beat to the next, however her cottage has come and gone.
 - Only tested: that someone who's new, or who left before she could play, does still set out.
 
 **A click builds on the square that was previewed, and neither pointing nor a tool moves the board.**

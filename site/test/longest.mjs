@@ -128,3 +128,41 @@ test("on that line, everyone who's asked gets a solo, and the evening still ends
   assert.equal(outcomes.filter(it => it.length > 0).length, 12);
   assert.deepEqual(new Set(outcomes.flat()), new Set(["Soloing"]));
 });
+
+// This runs in the page too. It lifts every cottage, and then builds on each square again, last
+// first. It returns how long the slowest step took.
+async function rebuildEveryCottage() {
+  const drawn = () => new Promise(resolve => setTimeout(resolve));
+  const press = key => document.querySelector("#board")
+    .dispatchEvent(new KeyboardEvent("keydown", { key, bubbles: true }));
+  const homes = JSON.parse(localStorage.railway).plan
+    .flatMap((squares, row) => [...squares.matchAll(/[a-l]/g)].map(it => [it.index, row]));
+  let slowest = 0;
+  for (const key of ["p", "p", "ArrowUp"]) press(key);
+  for (const [tool, squares] of [["4", homes], ["3", homes.toReversed()]]) {
+    press(tool);
+    for (const [column, row] of squares) {
+      for (const [key, times] of [["Up", 10], ["Left", 18], ["Down", row], ["Right", column]]) {
+        for (let step = 0; step < times; step++) press(`Arrow${key}`);
+      }
+      const began = performance.now();
+      press("Enter");
+      await drawn();
+      slowest = Math.max(slowest, performance.now() - began);
+    }
+  }
+  return slowest;
+}
+
+test("on that line, all twelve cottages can be lifted and put back, and keep their tenants", async context => {
+  const tab = await browser.openTab(`localStorage.railway = ${JSON.stringify(JSON.stringify({ plan }))}`);
+  const slowest = await tab.evaluate(`(async () => {
+    while (!document.querySelector("#board")) await new Promise(requestAnimationFrame);
+    return (${rebuildEveryCottage})();
+  })()`);
+  context.diagnostic(`the slowest step took ${Math.round(slowest)} ms`);
+
+  const saved = JSON.parse(await tab.evaluate("localStorage.railway"));
+  assert.equal(saved.history.earlier.length, 24);
+  assert.deepEqual(saved.plan, plan);
+});
