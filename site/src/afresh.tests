@@ -169,3 +169,21 @@ test "clearing the board in another tab leaves this tab's evening going" {
   choose(open_tab("/"), "Clear the board")
   expect steps.tenants(tab) == [] and clock(tab) == "7:20"
 }
+
+test "Next evening goes round the four tunes without starting the band, and a reload goes back" {
+  tab = open_tab("/")
+  for tune in [
+    "Minor Delays",
+    "The Slow Train Home",
+    "Signal Box Stomp",
+    "Branch Line Blues",
+    "Minor Delays",
+  ] {
+    tab.click("Next evening")
+    expect tab.has_text(css("#tune-title"), tune) and clock(tab) == "7:00"
+    expect tab.is_visible("Listen in")
+  }
+
+  tab.reload()
+  expect tab.has_text(css("#tune-title"), "Branch Line Blues")
+}

@@ -34,6 +34,19 @@ test "a refused piece is explained, and changes nothing" {
   expect tenants(tab) == ["Nell"] and tab.count(css(".halt")) == 1
 }
 
+test "a ninth halt is refused, and isn't a step of Undo" {
+  tab = open_tab("/")
+  steps.choose(tab, "Lay the sample railway")
+  tab.click("Halt")
+  for square in [(11, 1), (11, 3), (12, 3)] { drag(tab, [square]) }
+  expect tab.is_visible("All eight halts are in use. Lift one to move it.")
+  expect halts(tab)[6..] == ["Quaverly", "Longrest"]
+  expect tab.attribute(css(".halt.livery-6"), "transform") == "translate(690 90)"
+  expect tab.attribute(css(".halt.livery-7"), "transform") == "translate(690 210)"
+  tab.click("Undo")
+  expect halts(tab)[6..] == ["Quaverly"]
+}
+
 test "dragging a building puts down just one, where it's let go" {
   tab = open_tab("/")
   tab.click("Halt")

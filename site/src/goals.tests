@@ -17,6 +17,19 @@ test "a goal is met once it's been heard, is announced once, and is remembered" 
   expect tab.is_visible("1 of 7") and tab.has_text(css(".hint"), "by water and by hills")
 }
 
+test "saved goals that can't be read cost neither the railway nor its Undo" with test_tabs {
+  tab = open_tab("/")
+  tab.set_frame_rate(1)
+  drag(tab, [(4, 5), (7, 5)])
+  tab.click("Start again")
+  wait(10200ms)
+  expect steps.clock(tab) == "7:20" and tab.texts(css(".score"))[0] == "done"
+  tab.store(:local, "goals", "leaves")
+  tab.reload()
+  expect tab.is_visible("0 of 7") and steps.halts(tab) == ["Bowfield"] and tab.is_enabled("Undo")
+  expect hint(tab) == "Nell the fiddler is due to play at 7:12. Press Play, and wait."
+}
+
 fn hint(tab: BrowserTab) -> Text { tab.texts(css(".hint")).join("") }
 
 test "on a first visit, the hint is to give Nell a line" with test_tabs {
@@ -37,6 +50,22 @@ test "once a horn player has moved in instead, the hint is about him" with test_
   use_tool(tab, "Cottage", 3, 6)
   expect hint(tab)
     == "Otis the horn player wants to come. Drag track from his halt to a platform of the junction."
+}
+
+test "the hint asks for a cottage and a line, and then for just what's still lacking"
+    with test_tabs {
+  build = "Build a cottage beside woods, water or hills, within two squares of Bowfield."
+  tab = open_tab("/")
+  tab.click("Play")
+  tab.click("Pause")
+  use_tool(tab, "Lift", 2, 4)
+  expect hint(tab) == "{build} That halt needs a line to the junction."
+  tab.click("Track")
+  drag(tab, [(4, 5), (7, 5)])
+  expect hint(tab) == build
+  use_tool(tab, "Cottage", 16, 6)
+  expect hint(tab)
+    == "Otis the horn player wants to come, and needs a halt within two squares, with a line to the junction."
 }
 
 test "while Nell waits for a late train, the hint says when she's due" with test_tabs {

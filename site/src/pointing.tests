@@ -91,3 +91,16 @@ test "whatever moves the board under a resting mouse, a click builds where the p
   tab.pointer_up()
   expect tab.attribute(css(".halt"), "transform") == previewed
 }
+
+test "a click builds under the mouse, though the keyboard has moved the preview" {
+  tab = open_tab("/")
+  tab.click("Halt")
+  tab.focus(css("#board"))
+  point(tab, 11, 1)
+  for _ in 0..2 { tab.press("down") }
+  expect tab.attribute(css("#cursor"), "transform") == on_square(Cell(11, 3))
+  tab.pointer_down()
+  tab.pointer_up()
+  expect steps.halts(tab) == ["Bowfield", "no line", "Uptempo", "no line"]
+  expect tab.attribute(css(".halt.livery-1"), "transform") == on_square(Cell(11, 1))
+}

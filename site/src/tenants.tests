@@ -66,6 +66,26 @@ test "a cottage on another square goes to the horn player who was lifted last" {
   expect tab.texts(css(".lineup b")) == ["Duet."] and activities(tab)[5] == "Going home"
 }
 
+// The drag lifts Kofi's cottage and then Otis's. Redo takes both at once, so in reading order.
+test "a drag lifts cottages in the order that it passes them, and Redo in reading order" {
+  set_time_limit(120s)
+  (is_redone, tenant, row, times) = each(
+    (false, "Otis", 2, "7:28 to 8:36, 9:48 to 11:00"),
+    (true, "Kofi", 5, "7:28 to 8:32, 9:44 to 10:44"),
+  )
+  tab = sample_at("8:28")
+  tab.click("Lift")
+  steps.drag(tab, [(4, 10), (2, 10), (2, 9)])
+  if is_redone {
+    tab.click("Undo")
+    tab.click("Redo")
+  }
+
+  use_tool(tab, "Cottage", 5, 10)
+  expect tenant_at(tab, 5, 10) == tenant and tab.texts(css(".bill b"))[row] == tenant
+  expect billing(tab, row) == "The horn player plays {times}"
+}
+
 test "a newcomer doesn't take the name of someone who may yet be put back" {
   tab = nells_line_at("7:14")
   use_tool(tab, "Lift", 2, 4)
@@ -93,6 +113,20 @@ test "once the board is cleared, nobody is waiting for a cottage" {
   steps.choose(tab, "Clear the board")
   use_tool(tab, "Cottage", 4, 10)
   expect tenant_at(tab, 4, 10) == "Nell"
+}
+
+test "once the next evening begins, nobody is waiting for a cottage" {
+  is_next_evening = each(true, false)
+  tab = sample_at("7:02")
+  use_tool(tab, "Lift", 2, 4)
+  use_tool(tab, "Lift", 4, 10)
+  if is_next_evening { tab.click("Next evening") }
+  use_tool(tab, "Cottage", 4, 10)
+  expect tenant_at(tab, 4, 10) == if is_next_evening { "Nell" } else { "Kofi" }
+  if is_next_evening {
+    expect tab.is_visible("Play") and steps.clock(tab) == "7:00"
+    expect billing(tab, 1) == "The horn player plays 8:24 to 9:36"
+  }
 }
 
 test "Ida stays at home after ten, however her cottage comes back" {

@@ -101,3 +101,13 @@ test "on a touch screen with a keyboard, the cursor never goes under the tools" 
     expect toolbar.y + toolbar.height <= cursor.y and cursor.y + cursor.height < F64(height) + 1.0
   }
 }
+
+test "a tap with Slide builds nothing, but starts the band unless Timetable was chosen before" {
+  is_timetable_chosen = each(false, true)
+  tab = open_phone(390, 800)
+  if is_timetable_chosen { tab.tap("Timetable") }
+  tab.tap("Slide")
+  tap_square(tab, 3, 5)
+  expect tab.is_visible(if is_timetable_chosen { "Play" } else { "Pause" })
+  expect tab.is_disabled("Undo") and tab.count(css("#timetable")) == 0
+}
