@@ -19,7 +19,7 @@ with Speaker = WebAudio {}
 claim never uses Speaker.play_beat except [session.sound_beat]
 
 // A board that's replaced whole never inherits the old evening.
-claim never uses workshop.replace_with except [session.start_afresh]
+claim never uses workshop.replace_with except [session.replace_board]
 
 view Page() {
   <main class="dark" on.keydown={keys.press_anywhere(event)}>

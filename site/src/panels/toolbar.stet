@@ -43,7 +43,7 @@ fn cottage_advice() -> Text? {
 }
 
 fn replace_board(plan: [Text]) {
-  if session.start_afresh(plan) { toasts.show("Undo brings your railway back.") }
+  if session.replace_board(plan) { toasts.show("Undo brings your railway back.") }
 }
 
 pub view Toolbar() {

@@ -13,7 +13,7 @@ pub view Invitation() {
     if guide.is_untouched {
       <button
         on.click={
-          session.start_afresh(samples.whole_valley)
+          session.replace_board(samples.whole_valley)
           session.play()
         }
       >

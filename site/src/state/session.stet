@@ -68,21 +68,20 @@ pub fn toggle_request(musician: Musician) {
 
 pub fn skip_to_next_evening() {
   @evenings_played += 1
-  cut_to_new_evening()
+  start_again()
 }
 
-pub fn start_again() { cut_to_new_evening() }
-
 // Replaces the whole board, and starts this evening again on it. Returns whether the board changed.
-pub fn start_afresh(plan: [Text]) -> ignorable Bool {
-  claim cut_to_new_evening called
+pub fn replace_board(plan: [Text]) -> ignorable Bool {
+  claim start_again called
 
   has_changed = workshop.replace_with(plan)
-  cut_to_new_evening()
+  start_again()
   has_changed
 }
 
-fn cut_to_new_evening() {
+// Cuts the sound, and goes back to 7:00 at once. Every button that begins an evening comes here.
+pub fn start_again() {
   claim Speaker.hush called and begin_evening called
   claim before Speaker.play_beat(_, _) { begin_evening returned _ }
 
@@ -90,11 +89,6 @@ fn cut_to_new_evening() {
   begin_evening()
   @beat_began = Clock.monotonic()
   begin_beat()
-}
-
-fn begin_next_evening() {
-  @evenings_played += 1
-  begin_evening()
 }
 
 fn begin_evening() {
@@ -137,7 +131,14 @@ task keep_time {
 
     // After a stall the band carries on from where it was, and doesn't rush to catch up.
     @beat_began = max(@beat_began + @beat_length, Clock.monotonic() - 100ms)
-    if @tonight.is_last_beat() { begin_next_evening() } else { @tonight.advance() }
+    if @tonight.is_last_beat() {
+      // An evening that ends by itself runs on into the next, with no cut in the sound or the beat.
+      @evenings_played += 1
+      begin_evening()
+    } else {
+      @tonight.advance()
+    }
+
     begin_beat()
   }
 }

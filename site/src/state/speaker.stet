@@ -31,7 +31,7 @@ pub data WebAudio {}
 
 pub WebAudio is Speaker {
   fn play_beat(self, cues: [Cue], beat_seconds: F64) { schedule_beat(cues, beat_seconds) }
-  fn hush(self) { start_afresh() }
+  fn hush(self) { cut_off() }
 }
 
 fn schedule_beat(cues: [Cue], beat_seconds: F64) {
@@ -56,7 +56,7 @@ fn schedule(ready: Rig, cue: Cue, beat_start: F64) {
 }
 
 // The next beat is played even if it comes before the audio clock has had time to move.
-fn start_afresh() {
+fn cut_off() {
   fade_out()
   @clock_at_last_beat = none
 }
