@@ -3,6 +3,7 @@ import page
 import ../rules/grid { Cell }
 import ../state/keys
 import ../state/session
+import ../state/tonight
 import ../state/workshop
 import ./buildings { Buildings, Footpaths, Forecourt, Names }
 import ./cursor { Cursor }
@@ -80,7 +81,7 @@ pub view Board() {
         <Dusk network={session.rails} darkness={session.darkness}/>
       </svg>
       <svg viewBox="0 0 {width} {height}" role="img" aria-label="The valley">
-        <Trains service={session.tonight.service}/>
+        <Trains service={tonight.evening.service}/>
         <Names network={session.rails}/>
         <Guide/>
         <Cursor/>

@@ -3,9 +3,9 @@ import ../rules/band { beats_per_bar }
 import ../rules/bill { Entry, spells }
 import ../rules/evening { clock_time }
 import ../rules/service { last_train }
-import ../state/session
+import ../state/tonight
 
-live minutes = session.forecast.size * beats_per_bar
+live minutes = tonight.chart.size * beats_per_bar
 
 pub view Bill() {
   <section aria-labelledby="bill-title">
@@ -20,7 +20,7 @@ pub view Bill() {
       }
     </div>
     <ul class="bill">
-      for entry in bill.entries(session.tonight) key entry.musician.number { <Row entry={entry}/> }
+      for entry in bill.entries(tonight.evening) key entry.musician.number { <Row entry={entry}/> }
     </ul>
     <p class="key">
       <i class="key-name"></i>"can be asked"
@@ -31,8 +31,8 @@ pub view Bill() {
 
 view Row(entry: Entry) {
   live musician = entry.musician
-  live visits = spells(session.forecast, bar => bar.players.has(@musician))
-  live solos = spells(session.forecast, bar => bar.soloist == @musician)
+  live visits = spells(tonight.chart, bar => bar.players.has(@musician))
+  live solos = spells(tonight.chart, bar => bar.soloist == @musician)
   live times = @visits.map(
     it => "{clock_time(it.start * beats_per_bar)} to {clock_time(it.end * beats_per_bar)}"
   )
@@ -44,7 +44,7 @@ view Row(entry: Entry) {
       if entry.journey is some(journey) { "{journey} min" }
     </span>
     <svg
-      viewBox="0 0 {session.forecast.size} 10"
+      viewBox="0 0 {tonight.chart.size} 10"
       preserveAspectRatio="none"
       role="img"
       aria-label="The {@musician.instrument.player} {if @times.is_empty() { "isn't coming" } else { "plays {@times.join(", ")}" }}"
@@ -55,7 +55,7 @@ view Row(entry: Entry) {
       for solo in @solos key solo.start {
         <rect class="solo" x={solo.start} y="1" width={solo.end - solo.start} height="8"/>
       }
-      <path class="now" d="M{F64(session.tonight.now) / F64(beats_per_bar)} 0v10"/>
+      <path class="now" d="M{F64(tonight.evening.now) / F64(beats_per_bar)} 0v10"/>
     </svg>
   </li>
 }
@@ -74,7 +74,7 @@ view Name(entry: Entry) {
         class="plain"
         class.is-standing={press == :take_back}
         aria-label={label}
-        on.click={session.toggle_request(entry.musician)}
+        on.click={tonight.toggle_request(entry.musician)}
       >
         {@name}
       </button>

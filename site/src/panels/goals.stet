@@ -3,10 +3,11 @@ import icons { Icon }
 import ../rules/goals { Goal, duet_hint }
 import ../state/progress
 import ../state/session
+import ../state/tonight
 
 fn hint(goal: Goal) -> Text {
   match goal {
-    :duet => duet_hint(session.tonight, session.forecast, session.is_playing)
+    :duet => duet_hint(tonight.evening, tonight.chart, session.is_playing)
     :every_instrument => "Build cottages by water and by hills. Put a halt within two squares of each, and lay a line to it."
     :shared_line =>
       "Branch a new line off one that you have. The two trains will have to take turns."

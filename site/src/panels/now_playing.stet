@@ -2,6 +2,7 @@
 import ../rules/bill { next_soloist }
 import ../rules/evening { clock_time }
 import ../state/session
+import ../state/tonight
 
 table ensemble(players: Int) -> Str {
   1    => "Bass alone"
@@ -19,18 +20,18 @@ table ensemble(players: Int) -> Str {
 pub view NowPlaying() {
   <section aria-labelledby="tune-title">
     <h2 id="tune-title">
-      {session.tune.title} <small class="time">{clock_time(session.tonight.now)}</small>
+      {session.tune.title} <small class="time">{clock_time(tonight.evening.now)}</small>
     </h2>
-    <p class="lineup"><b>"{ensemble(session.tonight.band.players.size)}. "</b> {solo_news()}</p>
+    <p class="lineup"><b>"{ensemble(tonight.evening.band.players.size)}. "</b> {solo_news()}</p>
   </section>
 }
 
 fn solo_news() -> Text {
-  solo = session.tonight.band.solo else panic("the bassist is always there")
+  solo = tonight.evening.band.solo else panic("the bassist is always there")
   name = solo.musician.name()
-  if session.tonight.is_last_bar { return "{name} plays everyone goodnight." }
+  if tonight.evening.is_last_bar { return "{name} plays everyone goodnight." }
 
-  match next_soloist(solo, session.forecast, session.tonight.bars.size) {
+  match next_soloist(solo, tonight.chart, tonight.evening.bars.size) {
     some(next) => "{name} has the solo, and {next.name()} is next."
     none => "{name} has the solo."
   }

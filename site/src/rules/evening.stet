@@ -335,8 +335,8 @@ pub fn Evening.is_last_beat(self) -> Bool {
   @is_last_bar and @now % beats_per_bar == beats_per_bar - 1
 }
 
-// Every bar of the evening, if the layout stays as it is from now on.
-pub fn Evening.forecast(self) -> List<Bar> {
+// Every bar of the evening, past and to come, if the player changes nothing more.
+pub fn Evening.chart(self) -> List<Bar> {
   var future = copy self
   while not future.is_last_bar { future.advance() }
   future.bars

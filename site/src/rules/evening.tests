@@ -31,7 +31,7 @@ fn evening_at(plan: [Text], beat: Int) -> Evening {
 }
 
 test "with no railway, the bassist plays alone until eleven" {
-  bars = evening_at([], 0).forecast()
+  bars = evening_at([], 0).chart()
   expect bars.size == 61 and bars.all(bar => bar.players == [bassist] and bar.soloist == bassist)
 }
 
@@ -40,23 +40,23 @@ test "with no railway, the bassist plays alone until eleven" {
 test "a musician joins on the bar after arriving, and the train home waits for her solo" {
   expect evening_at(one_village, 9).service.villagers[0].place == :riding_out(0)
   expect evening_at(one_village, 10).service.villagers[0].place == :at_session
-  expect visits(evening_at(one_village, 0).forecast(), "Nell")
+  expect visits(evening_at(one_village, 0).chart(), "Nell")
     == ["7:12-8:04", "8:44-9:24", "10:04-10:44"]
 }
 
 test "a longer line means a later and longer visit" {
   plan: List<Text> = ["", "", "..A==", ".a..=", "....=", "....====", ""]
-  expect visits(evening_at(plan, 0).forecast(), "Nell")[0] == "7:20-8:20"
+  expect visits(evening_at(plan, 0).chart(), "Nell")[0] == "7:20-8:20"
 }
 
 test "a train that shares a line comes once the other has cleared it" {
-  bars = evening_at(shared_line, 0).forecast()
+  bars = evening_at(shared_line, 0).chart()
   expect visits(bars, "Otis")[0].starts_with("7:28-")
   expect bars[..6].map(bar => bar.held_trains) == [0, 1, 1, 1, 1, 0]
 }
 
 test "a fourth villager waits for the next train, and takes over from the other three" {
-  bars = evening_at(["", "", "", ".b", ".ca", "..dA===="], 0).forecast()
+  bars = evening_at(["", "", "", ".b", ".ca", "..dA===="], 0).chart()
   expect bars[3].players.map(it => it.name()) == ["Walter", "Nell", "Otis", "Ida"]
   expect visits(bars, "Nell")[0] == "7:12-8:04" and visits(bars, "Joss")[0].starts_with("7:52-")
 }
@@ -66,34 +66,34 @@ const broken_line: List<Text> = ["", "", "", "", "..a", "...A==.="]
 test "lifting the track under a train sends its passengers home" {
   var evening = evening_at(one_village, 5)
   evening.rebuild(network_of(broken_line))
-  expect evening.service.railway.trains.is_empty() and visits(evening.forecast(), "Nell") == []
+  expect evening.service.railway.trains.is_empty() and visits(evening.chart(), "Nell") == []
 }
 
 test "a short cut from another side of a halt doesn't take off its train" {
   var evening = evening_at(long_way_round, 15)
   evening.rebuild(network_of(short_cut))
   expect evening.service.villagers[0].place == :riding_out(0)
-  expect visits(evening.forecast(), "Nell")[0].starts_with("7:20-")
+  expect visits(evening.chart(), "Nell")[0].starts_with("7:20-")
 }
 
 test "a stranded musician plays until closing time, unless the line is mended" {
   var evening = evening_at(one_village, 20)
   evening.rebuild(network_of(broken_line))
-  expect visits(evening.forecast(), "Nell") == ["7:12-11:00"]
+  expect visits(evening.chart(), "Nell") == ["7:12-11:00"]
   evening.rebuild(network_of(one_village))
-  expect visits(evening.forecast(), "Nell")[0] == "7:12-7:36"
+  expect visits(evening.chart(), "Nell")[0] == "7:12-7:36"
 }
 
 test "a musician whose cottage is lifted finishes the bar" {
   var evening = evening_at(one_village, 21)
   evening.rebuild(network_of([]))
-  expect visits(evening.forecast(), "Nell") == ["7:12-7:24"]
+  expect visits(evening.chart(), "Nell") == ["7:12-7:24"]
 }
 
 test "a village that's joined after the last train still gets one visit" {
   var evening = evening_at([], 231)
   evening.rebuild(network_of(one_village))
-  expect visits(evening.forecast(), "Nell") == ["11:04-11:44"]
+  expect visits(evening.chart(), "Nell") == ["11:04-11:44"]
 }
 
 // Her cottage goes at 7:11, after she has stepped off the train and before she can join in.
@@ -102,7 +102,7 @@ test "someone who left without playing hasn't been, and still gets a visit after
   evening.rebuild(network_of([]))
   play_until(edit evening, "10:51")
   evening.rebuild(network_of(one_village))
-  expect visits(evening.forecast(), "Nell") == ["11:04-11:44"]
+  expect visits(evening.chart(), "Nell") == ["11:04-11:44"]
 }
 
 // Nell arrives on the bar line at 11:04, and the train from her new halt comes in at 11:06.
@@ -113,7 +113,7 @@ test "a musician whose cottage is moved while she travels isn't taken home befor
   evening.rebuild(network_of([
     "", "", "", "", "...............a", "..A=====...======B", "................b",
   ]))
-  expect visits(evening.forecast(), "Nell").map(visit => visit[..5]) == ["11:08"]
+  expect visits(evening.chart(), "Nell").map(visit => visit[..5]) == ["11:08"]
 }
 
 fn nells_line(timetable: Timetable) -> List<Text> {
@@ -123,7 +123,7 @@ fn nells_line(timetable: Timetable) -> List<Text> {
 test "a train stands at its halt until its First train" {
   evening = evening_at(nells_line(Timetable { first_train: 60 }), 59)
   expect evening.service.railway.trains[0].leg == :at_halt
-  expect visits(evening.forecast(), "Nell") == ["8:12-8:52", "9:32-10:12"]
+  expect visits(evening.chart(), "Nell") == ["8:12-8:52", "9:32-10:12"]
 }
 
 test "a First train that's put back lets a train finish its trip, but not set out to fetch" {
@@ -131,7 +131,7 @@ test "a First train that's put back lets a train finish its trip, but not set ou
   trains = copy evening.service.railway.trains
   evening.rebuild(network_of(nells_line(Timetable { first_train: 120 })))
   expect evening.service.railway.trains == trains
-  expect visits(evening.forecast(), "Nell") == ["7:12-9:12", "9:52-10:44"]
+  expect visits(evening.chart(), "Nell") == ["7:12-9:12", "9:52-10:44"]
 }
 
 test "a timetable that changes at 7:00 was set before the evening began, but not at 7:01" {
@@ -149,11 +149,11 @@ test "a timetable that changes at 7:00 was set before the evening began, but not
 test "track that's laid at 7:00 still gets its train on the next half bar" {
   var evening = evening_at(broken_line, 0)
   evening.follow(network_of(one_village))
-  expect visits(evening.forecast(), "Nell")[0] == "7:16-8:04"
+  expect visits(evening.chart(), "Nell")[0] == "7:16-8:04"
 }
 
 test "a layover lengthens each visit, and not the time between them" {
-  bars = evening_at(nells_line(Timetable { layover: 48 }), 0).forecast()
+  bars = evening_at(nells_line(Timetable { layover: 48 }), 0).chart()
   expect visits(bars, "Nell") == ["7:12-8:36", "9:16-10:28"]
 }
 
@@ -163,7 +163,7 @@ test "a layover that's cut short sends the train out at its next chance" {
   for _ in 0..2 { evening.advance() }
   expect evening.service.villagers[0].place == :at_session
   expect evening.service.railway.trains[0].leg_began == 62
-  expect visits(evening.forecast(), "Nell")[..2] == ["7:12-8:16", "8:56-9:36"]
+  expect visits(evening.chart(), "Nell")[..2] == ["7:12-8:16", "8:56-9:36"]
 }
 
 test "a new train has already rested, even if its layover is lengthened before it goes" {
@@ -174,7 +174,7 @@ test "a new train has already rested, even if its layover is lengthened before i
   evening.rebuild(network_of(nells_line(long_rest)))
   for _ in 0..2 { evening.advance() }
   expect evening.service.railway.trains[0].leg_began == 32
-  expect visits(evening.forecast(), "Nell")[..2] == ["7:12-7:44", "8:24-9:56"]
+  expect visits(evening.chart(), "Nell")[..2] == ["7:12-7:44", "8:24-9:56"]
 }
 
 const waiting = Timetable { waits_for_solos: true }
@@ -187,8 +187,8 @@ fn solos(bars: [Bar], name: Str) -> List<Text> {
 }
 
 test "a train that waits for solos gets Kofi his, and keeps Nell's train at its signal" {
-  expect solos(evening_at(whole_valley, 0).forecast(), "Kofi") == []
-  bars = evening_at(with_timetable(whole_valley, "Uptempo", waiting), 0).forecast()
+  expect solos(evening_at(whole_valley, 0).chart(), "Kofi") == []
+  bars = evening_at(with_timetable(whole_valley, "Uptempo", waiting), 0).chart()
   for name in ["Otis", "Kofi"] { expect visits(bars, name) == ["7:28-8:52", "10:04-11:16"] }
   expect solos(bars, "Otis") == ["8:20", "10:44"] and solos(bars, "Kofi") == ["8:36", "11:00"]
   expect visits(bars, "Nell") == ["7:12-7:52", "9:08-9:48"]
@@ -197,26 +197,26 @@ test "a train that waits for solos gets Kofi his, and keeps Nell's train at its 
 test "a train that's told to stop waiting leaves when the solo ends" {
   var evening = evening_at(with_timetable(whole_valley, "Uptempo", waiting), 88)
   evening.rebuild(network_of(whole_valley))
-  expect visits(evening.forecast(), "Otis")[0] == "7:28-8:36"
-  expect evening.forecast() == evening_at(whole_valley, 0).forecast()
+  expect visits(evening.chart(), "Otis")[0] == "7:28-8:36"
+  expect evening.chart() == evening_at(whole_valley, 0).chart()
 }
 
 // Nell's solo is over at 7:32, and her train is back at 7:50.
 test "a solo counts even if it came before the train was told to wait" {
   var evening = evening_at(whole_valley, 40)
   evening.rebuild(network_of(with_timetable(whole_valley, "Bowfield", waiting)))
-  expect visits(evening.forecast(), "Nell")[0] == "7:12-7:52"
+  expect visits(evening.chart(), "Nell")[0] == "7:12-7:52"
 }
 
 test "the latest, slowest timetable still gets Nell a visit and a train home" {
-  bars = evening_at(nells_line(slowest), 0).forecast()
+  bars = evening_at(nells_line(slowest), 0).chart()
   expect visits(bars, "Nell") == ["10:12-11:40"] and clock_time(bars.size * 4) == "12:08"
 }
 
 // The first train brings three, and the second brings Joss and takes those three home.
 test "someone whom the train has just brought doesn't hold it" {
   plan = with_timetable(["", "", "", ".b", ".ca", "..dA===="], "Bowfield", waiting)
-  bars = evening_at(plan, 0).forecast()
+  bars = evening_at(plan, 0).chart()
   expect solos(bars, "Ida")[0] == "7:48" and visits(bars, "Ida")[0] == "7:12-8:04"
   expect solos(bars, "Joss")[0] == "8:20"
 }
@@ -239,14 +239,14 @@ fn asked_at(plan: [Text], time: Str, names: [Text]) -> Evening {
 
 test "a request keeps Nell's train for her second solo of the visit, unless it's taken back" {
   var evening = asked_at(one_village, "9:12", ["Nell"])
-  expect visits(evening.forecast(), "Nell") == ["7:12-8:04", "8:44-9:40"]
-  expect solos(evening.forecast(), "Nell")[2..] == ["8:52", "9:24"]
+  expect visits(evening.chart(), "Nell") == ["7:12-8:04", "8:44-9:40"]
+  expect solos(evening.chart(), "Nell")[2..] == ["8:52", "9:24"]
   press(edit evening, "Nell")
   expect evening == evening_at(one_village, 132)
 }
 
 test "a request gets Kofi his solo, and Otis plays on with him, but only on that visit" {
-  bars = asked_at(whole_valley, "8:28", ["Kofi"]).forecast()
+  bars = asked_at(whole_valley, "8:28", ["Kofi"]).chart()
   expect solos(bars, "Kofi")[0] == "8:36"
   for name in ["Otis", "Kofi"] { expect visits(bars, name) == ["7:28-8:52", "10:04-11:16"] }
   expect visits(bars, "Nell") == ["7:12-7:52", "9:08-9:48"]
@@ -254,22 +254,22 @@ test "a request gets Kofi his solo, and Otis plays on with him, but only on that
 
 test "a train that was waiting only for a request leaves on the bar line after it's taken back" {
   var evening = asked_at(whole_valley, "8:08", ["Mabel"])
-  expect solos(evening.forecast(), "Mabel")[0] == "8:20"
-  expect visits(evening.forecast(), "Mabel") == ["7:20-8:36", "9:32-10:28"]
+  expect solos(evening.chart(), "Mabel")[0] == "8:20"
+  expect visits(evening.chart(), "Mabel") == ["7:20-8:36", "9:32-10:28"]
   play_until(edit evening, "8:18")
   press(edit evening, "Mabel")
-  expect solos(evening.forecast(), "Otis")[0] == "8:20"
-  expect visits(evening.forecast(), "Mabel") == ["7:20-8:20", "9:16-10:12"]
+  expect solos(evening.chart(), "Otis")[0] == "8:20"
+  expect visits(evening.chart(), "Mabel") == ["7:20-8:20", "9:16-10:12"]
 }
 
 test "asking someone whose solo was coming anyway changes nothing" {
-  bars = asked_at(whole_valley, "7:52", ["Ida"]).forecast()
-  expect solos(bars, "Ida")[0] == "8:04" and bars == evening_at(whole_valley, 0).forecast()
+  bars = asked_at(whole_valley, "7:52", ["Ida"]).chart()
+  expect solos(bars, "Ida")[0] == "8:04" and bars == evening_at(whole_valley, 0).chart()
 }
 
 // Otis and Kofi came on the same train, and it's Otis who moved in first.
 test "a request doesn't move anyone up the queue, even in a tie" {
-  bars = asked_at(whole_valley, "7:28", ["Kofi"]).forecast()
+  bars = asked_at(whole_valley, "7:28", ["Kofi"]).chart()
   expect solos(bars, "Otis")[0] == "8:20" and solos(bars, "Kofi")[0] == "8:36"
 }
 
@@ -280,7 +280,7 @@ test "a request is forgotten with a cottage that's lifted, unless it's back with
     each(("9:15", ["8:44-9:40"]), ("9:20", ["8:44-9:16", "10:04-10:44"]))
   play_until(edit evening, back_at)
   evening.follow(network_of(one_village))
-  expect visits(evening.forecast(), "Nell")[1..] == later_visits
+  expect visits(evening.chart(), "Nell")[1..] == later_visits
 }
 
 test "someone who's stranded keeps a request and can take it back, but can't be asked afresh" {
@@ -299,7 +299,7 @@ test "a request doesn't keep someone who walks home at closing time" {
   var evening = asked_at(nells_line(slowest), "11:02", ["Nell"])
   expect evening.band.is_asked(evening.service.villagers[0].musician)
   evening.follow(network_of(broken_line))
-  expect visits(evening.forecast(), "Nell") == ["10:12-11:04"]
+  expect visits(evening.chart(), "Nell") == ["10:12-11:04"]
 }
 
 const four_at_one_halt: List<Text> = ["", "", "", ".b", ".ca", "..dA===="]
@@ -307,17 +307,17 @@ const four_at_one_halt: List<Text> = ["", "", "", ".b", ".ca", "..dA===="]
 // Nell has had her solo from 8:52. Walter's turn comes between Ida's and her next.
 test "a train waits for all its passengers who've been asked" {
   var evening = asked_at(four_at_one_halt, "9:12", ["Nell", "Ida"])
-  bars = evening.forecast()
+  bars = evening.chart()
   expect solos(bars, "Ida")[1] == "9:24" and solos(bars, "Nell")[2] == "9:56"
   for name in ["Nell", "Otis", "Ida"] { expect visits(bars, name)[1] == "8:44-10:12" }
   press(edit evening, "Nell")
-  expect visits(evening.forecast(), "Nell")[1] == "8:44-9:40"
+  expect visits(evening.chart(), "Nell")[1] == "8:44-9:40"
 }
 
 test "a request doesn't hold a train that has just brought her" {
   evening = asked_at(four_at_one_halt, "7:52", ["Joss"])
   expect evening.band.players.any(player => player.is_asked)
-  expect evening.forecast() == evening_at(four_at_one_halt, 0).forecast()
+  expect evening.chart() == evening_at(four_at_one_halt, 0).chart()
 }
 
 // Joss comes last, from a halt of his own. Once that's lifted, he's fourth in line at Bowfield.
@@ -327,8 +327,8 @@ test "a request doesn't hold a train that has no seat for her" {
   evening.follow(network_of(village))
   joss = evening.service.villagers[3].musician
   expect evening.band.is_asked(joss) and evening.service.halt_of(joss) == 0
-  expect visits(evening.forecast(), "Nell")[0] == "7:12-8:04"
-  expect solos(evening.forecast(), "Joss")[0] == "8:20"
+  expect visits(evening.chart(), "Nell")[0] == "7:12-8:04"
+  expect solos(evening.chart(), "Joss")[0] == "8:20"
 }
 
 test "Walter can't be asked, nor anyone who's away, unpacking, soloing or going home" {
@@ -512,7 +512,7 @@ test "whoever is asked, and whenever, trains wait just for them, and the chart c
   var layout = random_layout(edit rng), asked = List<Musician>()
   for _ in 0..rng.below(4) { change_a_timetable(edit layout, edit rng) }
   var evening = Evening(Network(layout))
-  var chart = evening.forecast()
+  var chart = evening.chart()
   while not evening.is_last_bar {
     before = copy evening
     evening.advance()
@@ -535,14 +535,14 @@ test "whoever is asked, and whenever, trains wait just for them, and the chart c
       }
 
       evening.toggle_request(entry.musician)
-      chart = evening.forecast()
+      chart = evening.chart()
     }
 
     if is_building and evening.now < 260 and rng.chance(0.05) {
       scribble(edit layout, edit rng, Tool.all[rng.below(4)], 8)
       change_a_timetable(edit layout, edit rng)
       evening.follow(Network(layout))
-      chart = evening.forecast()
+      chart = evening.chart()
     }
 
     for it in bar.players { expect evening.band.is_asked(it) == asked.has(it) }
@@ -570,10 +570,10 @@ test "on one long, crowded line everyone gets their turn, however late it gets" 
   ]
   evening = evening_at(plan, 0)
   expect evening.service.railway.trains.size == 8 and evening.service.villagers.size == 7
-  expect Set.of(evening.forecast().flat_map(bar => bar.players)).size == 8
+  expect Set.of(evening.chart().flat_map(bar => bar.players)).size == 8
 
   var layout = Layout.from_plan(plan)
   for cell in grid.cells { layout.set_timetable(cell, slowest) }
-  bars = Evening(Network(layout)).forecast()
+  bars = Evening(Network(layout)).chart()
   expect Set.of(bars.filter_map(bar => bar.soloist)).size == 8
 }

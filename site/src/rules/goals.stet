@@ -47,7 +47,7 @@ fn runs_of_soloists(bars: [Bar]) -> List<Int> {
   lengths
 }
 
-// What's still needed for a duet. `chart` is the evening's forecast.
+// What's still needed for a duet.
 pub fn duet_hint(evening: Evening, chart: [Bar], is_playing: Bool) -> Text {
   then = if is_playing { "All you need do is wait." } else { "Press Play, and wait." }
   for index in evening.bars.size..chart.size {

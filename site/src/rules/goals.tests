@@ -6,7 +6,7 @@ import ./samples
 import ./grid
 
 fn progress_of(plan: [Text]) -> List<Int> {
-  bars = Evening(network_of(plan)).forecast()
+  bars = Evening(network_of(plan)).chart()
   Goal.all.map(goal => goal.progress(bars))
 }
 
@@ -102,6 +102,6 @@ test "someone whose line is finished in the last bar is said to come next evenin
   var evening = Evening(network_of([]))
   while not evening.is_last_bar { evening.advance() }
   evening.follow(network_of(shared_line))
-  expect duet_hint(evening, evening.forecast(), true)
+  expect duet_hint(evening, evening.chart(), true)
     == "Nell the fiddler will come next evening. All you need do is wait."
 }

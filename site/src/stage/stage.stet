@@ -5,6 +5,7 @@ import ../rules/band { beats_per_bar }
 import ../rules/evening { Evening }
 import ../rules/musician { Musician, bassist }
 import ../state/session
+import ../state/tonight
 import ./arrivals { Arrivals }
 import ./backdrop { Platform, Sky, StationClock, height, width }
 import ./figure { Figure }
@@ -14,14 +15,14 @@ import ./invitation { Invitation }
 const spacing = 72.0
 const beats_to_walk = 1.8
 
-live notes = notes_of_bar(session.tonight, session.tune)
+live notes = notes_of_bar(tonight.evening, session.tune)
 
 // A narrow screen shows just as much of the platform as the players might need.
 live width_in_use = 2.0 * spacing * (F64(furthest_spot()) + 0.7)
 
 fn furthest_spot() -> Int {
-  villagers = session.tonight.service.villagers.map(villager => villager.musician)
-  spots = (villagers + session.tonight.leavers()).map(musician => musician.spot().abs())
+  villagers = tonight.evening.service.villagers.map(villager => villager.musician)
+  spots = (villagers + tonight.evening.leavers()).map(musician => musician.spot().abs())
   max(spots.max() else 0, 3)
 }
 
@@ -29,11 +30,11 @@ pub view Stage() {
   <div class="stage" style.--zoom={F64(width) / @width_in_use}>
     <svg viewBox="0 0 {width} {height}" aria-hidden="true"><Sky darkness={session.darkness}/></svg>
     <svg viewBox="0 0 {width} {height}" role="img" aria-label="The band on the platform">
-      <Arrivals service={session.tonight.service}/>
+      <Arrivals service={tonight.evening.service}/>
       <Platform/>
-      <StationClock minutes_past_seven={session.tonight.now}/>
+      <StationClock minutes_past_seven={tonight.evening.now}/>
       <Performer musician={bassist} away={0.0}/>
-      for visitor in visitors(session.tonight, session.time) {
+      for visitor in visitors(tonight.evening, session.time) {
         <Performer musician={visitor.musician} away={visitor.away}/>
       }
     </svg>
@@ -63,7 +64,7 @@ fn visitors(evening: Evening, time: F64) -> List<Visitor> {
 
 view Performer(musician: Musician, away: F64) {
   live own_notes = @notes.filter(note => note.player == musician)
-  live is_soloist = session.tonight.band.solo?.musician == musician
+  live is_soloist = tonight.evening.band.solo?.musician == musician
   live x = F64(width / 2) + spacing * (F64(musician.spot()) + F64(musician.spot()).sign() * away)
   live sway = (session.time * pi).sin() * if @is_soloist { 5.0 } else { 2.0 }
 

@@ -1,20 +1,17 @@
-// The evening that's being played, and the clock that drives it.
+// The clock that drives the evening, with its tune and its sound.
 import ../music/cues { cues_of_beat }
 import ../music/tunes
 import ../rules/band { beats_per_bar }
-import ../rules/evening { Evening }
 import ../rules/layout { Tool }
-import ../rules/musician { Musician, bassist }
 import ./progress
 import ./speaker { Speaker }
+import ./tonight
 import ./workshop
 
 var evenings_played = 0
 pub live tune = tunes.tunes[@evenings_played % tunes.tunes.size]
 live beat_length = 1m / @tune.beats_a_minute
 
-pub var tonight = Evening(workshop.joined)
-pub var forecast = Evening(workshop.joined).forecast()
 pub var is_playing = false
 pub var is_muted = false
 pub var has_started = false
@@ -24,14 +21,14 @@ var into_beat = 0s
 var has_sounded_beat = false
 
 // The time in beats, which moves smoothly for the sake of the pictures.
-pub live time = F64(@tonight.now) + min(@into_beat.float_seconds() / @tune.beat_seconds(), 0.999)
+pub live time = F64(tonight.evening.now) + min(@into_beat.float_seconds() / @tune.beat_seconds(), 0.999)
 
 // The network as it's drawn. The routes seldom change, so the track isn't redrawn on each beat.
-live routes_in_use = @tonight.service.railway.trains.map(train => train.route)
+live routes_in_use = tonight.evening.service.railway.trains.map(train => train.route)
 pub live rails = workshop.joined.with_halts_facing(@routes_in_use)
 
 // Night falls over the first two and a half hours.
-pub live darkness = min(F64(@tonight.now) / 150.0, 1.0)
+pub live darkness = min(F64(tonight.evening.now) / 150.0, 1.0)
 
 pub fn play() {
   if @is_playing { return }
@@ -61,11 +58,6 @@ pub fn toggle_mute() {
   Speaker.hush()
 }
 
-pub fn toggle_request(musician: Musician) {
-  @tonight.toggle_request(musician)
-  @forecast = @tonight.forecast()
-}
-
 pub fn skip_to_next_evening() {
   @evenings_played += 1
   start_again()
@@ -82,25 +74,17 @@ pub fn replace_board(plan: [Text]) -> ignorable Bool {
 
 // Cuts the sound, and goes back to 7:00 at once. Every button that begins an evening comes here.
 pub fn start_again() {
-  claim Speaker.hush called and begin_evening called
-  claim before Speaker.play_beat(_, _) { begin_evening returned _ }
+  claim Speaker.hush called and tonight.begin called
+  claim before Speaker.play_beat(_, _) { tonight.begin returned _ }
 
   Speaker.hush()
-  begin_evening()
+  tonight.begin()
   @beat_began = Clock.monotonic()
   begin_beat()
 }
 
-fn begin_evening() {
-  claim @tonight.now == 0 and every it in @tonight.band.players { it.musician == bassist }
-  claim every it in @tonight.service.villagers { it.place != :at_session }
-
-  @tonight = Evening(workshop.joined)
-  @forecast = @tonight.forecast()
-}
-
 fn begin_beat() {
-  if @tonight.now % beats_per_bar == 0 { workshop.forget_lifted() }
+  if tonight.evening.now % beats_per_bar == 0 { workshop.forget_lifted() }
   @into_beat = 0s
   @has_sounded_beat = false
   if @is_playing { sound_beat() }
@@ -110,14 +94,14 @@ fn sound_beat() {
   // The speaker gets nothing but the cues of the evening as it is now.
   claim before Speaker.play_beat(sent, _) {
     last cues_of_beat(played, _) returned cued
-      and identical(played, @tonight)
+      and identical(played, tonight.evening)
       and identical(sent, cued)
   }
 
   if @has_sounded_beat { return }
   @has_sounded_beat = true
   if not @is_muted {
-    Speaker.play_beat(cues_of_beat(@tonight, @tune), @tune.beat_seconds())
+    Speaker.play_beat(cues_of_beat(tonight.evening, @tune), @tune.beat_seconds())
   }
 }
 
@@ -131,12 +115,12 @@ task keep_time {
 
     // After a stall the band carries on from where it was, and doesn't rush to catch up.
     @beat_began = max(@beat_began + @beat_length, Clock.monotonic() - 100ms)
-    if @tonight.is_last_beat() {
+    if tonight.evening.is_last_beat() {
       // An evening that ends by itself runs on into the next, with no cut in the sound or the beat.
       @evenings_played += 1
-      begin_evening()
+      tonight.begin()
     } else {
-      @tonight.advance()
+      tonight.advance()
     }
 
     begin_beat()
@@ -152,15 +136,8 @@ task animate {
   }
 }
 
-task follow_layout {
-  restart on workshop.joined
-
-  @tonight.follow(workshop.joined)
-  @forecast = @tonight.forecast()
-}
-
 task judge_goals {
-  restart on @tonight.bars.size
+  restart on tonight.evening.bars.size
 
-  if @has_started { progress.record(@tonight.bars) }
+  if @has_started { progress.record(tonight.evening.bars) }
 }
