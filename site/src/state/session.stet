@@ -21,7 +21,8 @@ var into_beat = 0s
 var has_sounded_beat = false
 
 // The time in beats, which moves smoothly for the sake of the pictures.
-pub live time = F64(tonight.evening.now) + min(@into_beat.float_seconds() / @tune.beat_seconds(), 0.999)
+pub live time =
+  F64(tonight.evening.now) + min(@into_beat.float_seconds() / @tune.beat_seconds(), 0.999)
 
 // The network as it's drawn. The routes seldom change, so the track isn't redrawn on each beat.
 live routes_in_use = tonight.evening.service.railway.trains.map(train => train.route)

@@ -1,16 +1,10 @@
 // The layout, and the tool that the player is changing it with.
-import json { Json, RawJson }
-import storage
 import widgets/toasts
 import ../rules/grid { Cell }
-import ../rules/history { History, max_steps }
 import ../rules/layout { HaltNumber, Layout, Lifted, Tool }
 import ../rules/network { Network }
-import ../rules/samples
 import ../rules/timetable { Timetable }
-
-// How many steps of Undo and of Redo are saved if there's no room for them all.
-const steps_when_short = 50
+import ./saving { catch_up, save, saved_history, saved_layout }
 
 // One press of the pointer, until it's let go.
 data Stroke { pointer: Int, tool: Tool, last: Cell, before: Layout }
@@ -18,18 +12,7 @@ data Stroke { pointer: Int, tool: Tool, last: Cell, before: Layout }
 // The halt whose timetable is open.
 pub data Card { halt: HaltNumber, cell: Cell }
 
-// The history is saved in one piece with its railway, so that the two always match. It's decoded
-// separately, so that a damaged one doesn't cost the railway.
-data Saved { plan: List<Text>, history: RawJson? = none }
-Saved is Json
-
-live saved = storage.slot(
-  "railway",
-  Saved { plan: samples.first_village },
-  on.outside_change: follow_other_tab(),
-)
-
-pub var built = Layout.from_plan(@saved.value.plan)
+pub var built = saved_layout()
 pub var history = saved_history()
 pub live joined = Network(@built)
 
@@ -184,7 +167,7 @@ pub fn redo_change() {
 
 fn restore(plan: [Text]) {
   change_to(Layout.from_plan(plan))
-  save()
+  save(@built, @history)
 }
 
 fn drop_stroke() {
@@ -194,30 +177,12 @@ fn drop_stroke() {
 fn finish_change(before: Layout) -> ignorable Bool {
   if @built == before { return false }
   @history.record(before.plan())
-  save()
+  save(@built, @history)
   true
 }
 
-// If storage is short, the history gives way to the railway. This tab still remembers all of it.
-fn save() {
-  for steps in [max_steps, steps_when_short] {
-    @saved.set(Saved { plan: @built.plan(), history: json.encode_raw(@history.within(steps)) })
-    if not @saved.has_failed { return }
-  }
-
-  @saved.set(Saved { plan: @built.plan() })
-}
-
-fn saved_history() -> History {
-  text = @saved.value.history?.text() else return History()
-  json.try_decode<History>(text) else History()
-}
-
-// Before each change, this takes in any save by another tab that hasn't been heard of yet.
-fn catch_up() { @saved.read_again() }
-
-fn follow_other_tab() {
+pub fn follow_other_tab() {
   @stroke = none
   @history = saved_history()
-  change_to(Layout.from_plan(@saved.value.plan))
+  change_to(saved_layout())
 }
