@@ -8,9 +8,12 @@ import ./panels/now_playing { NowPlaying }
 import ./panels/timetable_card { TimetableCard }
 import ./panels/toolbar { Toolbar }
 import ./stage/stage { Stage }
+import ./state/card
+import ./state/edits
 import ./state/keys
 import ./state/session
 import ./state/speaker { Speaker, WebAudio }
+import ./state/strokes
 import ./state/workshop
 
 with Speaker = WebAudio {}
@@ -19,7 +22,13 @@ with Speaker = WebAudio {}
 claim never uses Speaker.play_beat except [session.sound_beat]
 
 // A board that's replaced whole never inherits the old evening.
-claim never uses workshop.replace_with except [session.replace_board]
+claim never uses edits.replace_with except [session.replace_board]
+
+// These are the only ways to change the layout, so nothing else can replace the board.
+claim never uses workshop.change_to except [
+  workshop.apply_if_allowed, strokes.take_back, card.change_timetable, edits.replace_with,
+  edits.undo, edits.redo, edits.follow_other_tab,
+]
 
 view Page() {
   <main class="dark" on.keydown={keys.press_anywhere(event)}>
@@ -32,7 +41,7 @@ view Page() {
     <aside>
       <NowPlaying/>
       <Bill/>
-      if workshop.card is some(card) { <TimetableCard card={card}/> }
+      if card.current is some(shown) { <TimetableCard shown={shown}/> }
       <Goals/>
     </aside>
     <toasts.ToastList/>

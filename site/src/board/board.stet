@@ -3,7 +3,9 @@ import page
 import ../rules/grid { Cell }
 import ../state/keys
 import ../state/session
+import ../state/strokes
 import ../state/tonight
+import ../state/tools
 import ../state/workshop
 import ./buildings { Buildings, Footpaths, Forecourt, Names }
 import ./cursor { Cursor }
@@ -23,12 +25,12 @@ pub view Board() {
   // Scrolling or resizing moves the board with no word from the mouse, and the preview has to stay
   // on the square that a click would build on. In a stroke, following it would build.
   task keep_cursor_under_mouse {
-    run while @hover is not none and not workshop.is_in_stroke
+    run while @hover is not none and not strokes.is_in_stroke
 
     await page.watch_rect("#board", box => {
       at = @hover else return
       board = box else return
-      workshop.point_again(
+      strokes.point_again(
         at.pointer,
         cell_at((at.x - board.x) / board.width, (at.y - board.y) / board.height),
       )
@@ -38,35 +40,33 @@ pub view Board() {
   <div class="baseboard">
     <div
       id="board"
-      class.sliding={workshop.is_sliding}
+      class.sliding={tools.is_sliding}
       role="application"
       aria-label="The board. The arrow keys move, and Enter uses the tool."
       tabindex="0"
       on.keydown={keys.press_on_board(event)}
-      on.pointerdown={if event.button == 0 { workshop.press(event.id, cell_under(event)) }}
+      on.pointerdown={if event.button == 0 { strokes.press(event.id, cell_under(event)) }}
       on.pointermove={
         @hover = Hover { pointer: event.id, x: event.client_x, y: event.client_y }
-        workshop.point(event.id, cell_under(event))
+        strokes.point(event.id, cell_under(event))
       }
       on.pointerup={
         if event.button == 0 {
-          session.start_once(workshop.release(event.id) else workshop.tool)
+          session.start_once(strokes.release(event.id) else tools.tool)
         }
       }
-      on.pointercancel={workshop.cancel(event.id)}
+      on.pointercancel={strokes.cancel(event.id)}
       // A release goes unheard if a menu or another window takes the mouse, or another button is
       // still down, but this still comes.
       on.lostpointercapture={
-        if workshop.release(event.id) is some(used) { session.start_once(used) }
+        if strokes.release(event.id) is some(used) { session.start_once(used) }
       }
       // Opening a card may scroll the page, and the tap mustn't go on to click what's there
       // instead.
-      on.touchend={
-        if workshop.tool == :timetable and not workshop.is_sliding { event.prevent_default() }
-      }
+      on.touchend={if tools.tool == :timetable and not tools.is_sliding { event.prevent_default() }}
       on.pointerleave={
         @hover = none
-        workshop.leave()
+        strokes.leave()
       }
     >
       <svg viewBox="0 0 {width} {height}" aria-hidden="true">

@@ -2,20 +2,22 @@
 import ../rules/grid { Cell }
 import ../rules/network { longest_walk }
 import ../rules/valley
+import ../state/strokes
+import ../state/tools
 import ../state/workshop
 import ./buildings { CottageDrawing, HaltDrawing }
 import ./geometry { on_square }
 
 pub view Cursor() {
-  if workshop.is_sliding { return }
-  if workshop.tool == :cottage {
+  if tools.is_sliding { return }
+  if tools.tool == :cottage {
     for halt in workshop.joined.halts { <Catchment cell={halt.cell}/> }
   }
 
-  cell = workshop.cursor else return
-  is_allowed = workshop.built.refusal(workshop.tool, cell) is none
+  cell = strokes.cursor else return
+  is_allowed = workshop.built.refusal(tools.tool, cell) is none
 
-  if is_allowed and workshop.tool == :halt { <Catchment cell={cell}/> }
+  if is_allowed and tools.tool == :halt { <Catchment cell={cell}/> }
   <g id="cursor" class="cursor" class.refused={not is_allowed} transform={on_square(cell)}>
     <rect x="-29" y="-29" width="58" height="58" rx="9"/>
     if is_allowed { <Preview cell={cell}/> }
@@ -23,7 +25,7 @@ pub view Cursor() {
 }
 
 view Preview(cell: Cell) {
-  match (workshop.built.spare(workshop.tool), valley.instrument_at(cell)) {
+  match (workshop.built.spare(tools.tool), valley.instrument_at(cell)) {
     (some(:halt(number)), _) => <g class="preview livery-{number}"><HaltDrawing exit={:east}/></g>
     (some(:cottage(_)), some(instrument)) => <g class="preview {instrument.name}">
       <CottageDrawing/>

@@ -3,26 +3,23 @@ import icons { Icon }
 import ../rules/evening { clock_time }
 import ../rules/layout { halt_name }
 import ../rules/timetable { first_trains, layovers }
-import ../state/workshop { Card, change_timetable }
+import ../state/card { Card, change_timetable }
+import ../state/workshop
 
-pub view TimetableCard(card: Card) {
-  live settings = workshop.built.timetables[card.halt]
-  live users = workshop.joined.cottages.filter(cottage => cottage.halt == card.halt)
+pub view TimetableCard(shown: Card) {
+  live settings = workshop.built.timetables[shown.halt]
+  live users = workshop.joined.cottages.filter(cottage => cottage.halt == shown.halt)
   live names = @users.map(cottage => cottage.tenant.name()).join(", ")
 
   <section
     id="timetable"
-    class="livery-{card.halt}"
+    class="livery-{shown.halt}"
     aria-labelledby="timetable-title"
     tabindex="-1"
   >
     <header>
-      <h2 id="timetable-title">"{halt_name(card.halt)}'s timetable"</h2>
-      <button
-        class="icon ghost small"
-        aria-label="Close timetable"
-        on.click={workshop.close_card()}
-      >
+      <h2 id="timetable-title">"{halt_name(shown.halt)}'s timetable"</h2>
+      <button class="icon ghost small" aria-label="Close timetable" on.click={card.close()}>
         <Icon name={icons.x}/>
       </button>
     </header>
@@ -34,7 +31,7 @@ pub view TimetableCard(card: Card) {
         "First train"
         <select
           value={@settings.first_train}
-          on.change={change_timetable(card, it => it.first_train = value)}
+          on.change={change_timetable(shown, it => it.first_train = value)}
         >
           for time in first_trains { <option value={time}>{clock_time(time)}</option> }
         </select>
@@ -43,7 +40,7 @@ pub view TimetableCard(card: Card) {
         "Layover"
         <select
           value={@settings.layover}
-          on.change={change_timetable(card, it => it.layover = value)}
+          on.change={change_timetable(shown, it => it.layover = value)}
         >
           for minutes in layovers { <option value={minutes}>"{minutes} min"</option> }
         </select>
@@ -54,7 +51,7 @@ pub view TimetableCard(card: Card) {
           type="checkbox"
           role="switch"
           checked={@settings.waits_for_solos}
-          on.change={change_timetable(card, it => it.waits_for_solos = checked)}
+          on.change={change_timetable(shown, it => it.waits_for_solos = checked)}
         />
       </label>
     </div>

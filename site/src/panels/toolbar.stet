@@ -5,7 +5,10 @@ import widgets/toasts
 import ../rules/layout { Tool }
 import ../rules/samples
 import ../rules/valley
+import ../state/edits
 import ../state/session
+import ../state/strokes
+import ../state/tools
 import ../state/workshop
 
 table title(tool: Tool) -> Str {
@@ -26,8 +29,8 @@ fn icon(tool: Tool) -> icons.Drawing {
   }
 }
 
-live advice: Text = match workshop.tool {
-  _ if workshop.is_sliding => "Swipe to see the rest of the valley."
+live advice: Text = match tools.tool {
+  _ if tools.is_sliding => "Swipe to see the rest of the valley."
   :track => "Drag to lay track. It joins up by itself."
   :halt => "Put a halt beside the track. Each has a train with three seats."
   :cottage =>
@@ -37,7 +40,7 @@ live advice: Text = match workshop.tool {
 }
 
 fn cottage_advice() -> Text? {
-  cell = try workshop.cursor
+  cell = try strokes.cursor
   if workshop.built.refusal(:cottage, cell) is not none { return none }
   "A {(try valley.instrument_at(cell)).player} would live here."
 }
@@ -51,14 +54,14 @@ pub view Toolbar() {
     <div class="tools" role="group" aria-label="Tools">
       for tool in Tool.all {
         <button
-          aria-pressed={workshop.tool == tool and not workshop.is_sliding}
-          on.click={workshop.choose(tool)}
+          aria-pressed={tools.tool == tool and not tools.is_sliding}
+          on.click={tools.choose(tool)}
         >
           <Icon name={icon(tool)}/>
           {title(tool)}
         </button>
       }
-      <button class="slide" aria-pressed={workshop.is_sliding} on.click={workshop.toggle_sliding()}>
+      <button class="slide" aria-pressed={tools.is_sliding} on.click={tools.toggle_sliding()}>
         <Icon name={icons.hand}/>
         "Slide"
       </button>
@@ -68,8 +71,8 @@ pub view Toolbar() {
       class="icon ghost"
       aria-label="Undo"
       data-tip="Undo"
-      disabled={workshop.history.earlier.is_empty()}
-      on.click={workshop.undo_change()}
+      disabled={edits.history.earlier.is_empty()}
+      on.click={edits.undo()}
     >
       <Icon name={icons.undo_2}/>
     </button>
@@ -77,8 +80,8 @@ pub view Toolbar() {
       class="icon ghost"
       aria-label="Redo"
       data-tip="Redo"
-      disabled={workshop.history.later.is_empty()}
-      on.click={workshop.redo_change()}
+      disabled={edits.history.later.is_empty()}
+      on.click={edits.redo()}
     >
       <Icon name={icons.redo_2}/>
     </button>

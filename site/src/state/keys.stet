@@ -3,8 +3,11 @@ import widgets/shortcuts { Command }
 import ../rules/grid { Cell, Side }
 import ../rules/layout { Tool }
 import ../rules/valley
+import ./card
+import ./edits
 import ./session
-import ./workshop
+import ./strokes
+import ./tools
 
 pub type Action = choose(Tool) | play_or_pause | mute | undo | redo
 
@@ -26,14 +29,14 @@ const keyboard = -2
 var listener = shortcuts.Listener()
 
 pub fn press_anywhere(event: KeyEvent) {
-  if event.key == "Escape" { workshop.close_card() }
+  if event.key == "Escape" { card.close() }
   chosen = @listener.press(event, commands) else return
   match chosen {
-    :choose(tool) => workshop.choose(tool)
+    :choose(tool) => tools.choose(tool)
     :play_or_pause => session.toggle()
     :mute => session.toggle_mute()
-    :undo => workshop.undo_change()
-    :redo => workshop.redo_change()
+    :undo => edits.undo()
+    :redo => edits.redo()
   }
 }
 
@@ -53,7 +56,7 @@ pub fn press_on_board(event: KeyEvent) {
 
 // If there's no cursor, the first arrow key brings one out beside the junction.
 fn step(side: Side, is_building: Bool) {
-  here = workshop.cursor else return move_cursor(valley.approach(side))
+  here = strokes.cursor else return move_cursor(valley.approach(side))
   if not here.beside(side).is_on_board() { return }
   move_cursor(here.beside(side))
   if is_building { use_tool() }
@@ -61,11 +64,11 @@ fn step(side: Side, is_building: Bool) {
 
 // The arrows don't scroll the board, so it has to follow the cursor.
 fn move_cursor(cell: Cell) {
-  workshop.point(keyboard, cell)
+  strokes.point(keyboard, cell)
   Window.scroll_into_view("cursor")
 }
 
 fn use_tool() {
-  workshop.press(keyboard, workshop.cursor else return)
-  session.start_once(workshop.release(keyboard) else workshop.tool)
+  strokes.press(keyboard, strokes.cursor else return)
+  session.start_once(strokes.release(keyboard) else tools.tool)
 }

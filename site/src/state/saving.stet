@@ -4,7 +4,7 @@ import storage
 import ../rules/history { History, max_steps }
 import ../rules/layout { Layout }
 import ../rules/samples
-import ./workshop
+import ./edits
 
 // How many steps of Undo and of Redo are saved if there's no room for them all.
 const steps_when_short = 50
@@ -17,7 +17,7 @@ Saved is Json
 live saved = storage.slot(
   "railway",
   Saved { plan: samples.first_village },
-  on.outside_change: workshop.follow_other_tab(),
+  on.outside_change: edits.follow_other_tab(),
 )
 
 pub fn saved_layout() -> Layout { Layout.from_plan(@saved.value.plan) }

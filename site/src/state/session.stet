@@ -3,6 +3,7 @@ import ../music/cues { cues_of_beat }
 import ../music/tunes
 import ../rules/band { beats_per_bar }
 import ../rules/layout { Tool }
+import ./edits
 import ./progress
 import ./speaker { Speaker }
 import ./tonight
@@ -68,7 +69,7 @@ pub fn skip_to_next_evening() {
 pub fn replace_board(plan: [Text]) -> ignorable Bool {
   claim start_again called
 
-  has_changed = workshop.replace_with(plan)
+  has_changed = edits.replace_with(plan)
   start_again()
   has_changed
 }

@@ -1,0 +1,88 @@
+// What a pointer does on the board: it moves the cursor, and makes strokes with the chosen tool.
+import widgets/toasts
+import ../rules/grid { Cell }
+import ../rules/layout { Layout, Tool }
+import ./card
+import ./edits
+import ./saving
+import ./tools
+import ./workshop { apply_if_allowed }
+
+// One press of the pointer, until it's let go.
+data Stroke { pointer: Int, tool: Tool, last: Cell, before: Layout }
+
+var stroke: Stroke? = none
+pub live is_in_stroke = @stroke is not none
+
+pub var cursor: Cell? = none
+
+// The pointer that last put the cursor somewhere, which may be the keyboard.
+var cursor_owner: Int? = none
+
+// Track and Lift work all along a drag, and the other tools where the pointer is let go.
+fn is_dragged(used: Tool) -> Bool { used is :track | :lift }
+
+pub fn press(pointer: Int, cell: Cell) {
+  if tools.is_sliding { return }
+  if @stroke is some(stroke) and stroke.pointer != pointer { return }
+  @cursor = cell
+  @cursor_owner = pointer
+
+  // If the last release was never heard, that stroke's work becomes part of this one.
+  before = @stroke?.before else workshop.built
+  @stroke = Stroke { pointer, tool: tools.tool, last: cell, before }
+  if is_dragged(tools.tool) { apply_if_allowed(tools.tool, cell) }
+}
+
+pub fn point(pointer: Int, cell: Cell) {
+  if @stroke is some(stroke) {
+    if stroke.pointer != pointer or stroke.last == cell { return }
+    if is_dragged(stroke.tool) {
+      for passed in stroke.last.path_to(cell) { apply_if_allowed(stroke.tool, passed) }
+    }
+
+    @stroke = Stroke { ..stroke, last: cell }
+  }
+
+  @cursor = if cell.is_on_board() { cell } else { none }
+  @cursor_owner = pointer
+}
+
+// The board has moved under a pointer that hasn't, which mustn't take the cursor from another.
+pub fn point_again(pointer: Int, cell: Cell) {
+  if @cursor_owner == pointer { point(pointer, cell) }
+}
+
+pub fn leave() { @cursor = none }
+
+// Returns the stroke's tool, or none if this pointer had no stroke to finish.
+pub fn release(pointer: Int) -> Tool? {
+  saving.catch_up()
+  if @stroke?.pointer != pointer { return none }
+  ended = try @stroke.take()
+  refusal = workshop.built.refusal(ended.tool, ended.last)
+  apply_if_allowed(ended.tool, ended.last)
+
+  // It's natural to drag from a halt into the junction, so only a stroke that did nothing is
+  // refused.
+  if workshop.built == ended.before and refusal is some(why) {
+    toasts.show(why.reason, kind: :warning)
+  }
+
+  edits.finish(ended.before)
+  if ended.tool == :timetable { card.open(ended.last) }
+  ended.tool
+}
+
+// The browser has interrupted this pointer.
+pub fn cancel(pointer: Int) {
+  if @stroke?.pointer == pointer { take_back() }
+}
+
+// Ends any stroke, and puts the layout back as it was before it.
+pub fn take_back() {
+  if @stroke.take() is some(ended) { workshop.change_to(ended.before) }
+}
+
+// Ends any stroke without putting anything back, since another tab has replaced the layout.
+pub fn forget() { @stroke = none }
