@@ -67,7 +67,7 @@ test "a second finger doesn't join in a stroke, and an interrupted stroke is tak
   tab.finger_move(css("#board"), 7.5 * side, 5.5 * side)
   expect halts(tab) == ["Bowfield"]
   tab.cancel_touch()
-  expect halts(tab) == ["Bowfield", "no line"]
+  expect halts(tab) == ["Bowfield", "no line"] and tab.is_visible("Listen in")
 }
 
 test "a right click neither builds nor starts the band, and a left click does both" {

@@ -72,3 +72,13 @@ test "the help opens and closes" {
   tab.click("All aboard")
   expect tab.count(role(:dialog)) == 0
 }
+
+test "with Slide on, Enter builds nothing, but starts the band unless Timetable was chosen before" {
+  (key, button) = each(("1", "Pause"), ("5", "Play"))
+  tab = open_tab("/")
+  tab.resize(390, 800)
+  tab.press(key)
+  tab.click("Slide")
+  for step in ["left", "enter"] { tab.press_in(css("#board"), step) }
+  expect tab.is_visible(button) and tab.is_disabled("Undo")
+}

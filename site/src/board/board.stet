@@ -50,17 +50,11 @@ pub view Board() {
         @hover = Hover { pointer: event.id, x: event.client_x, y: event.client_y }
         strokes.point(event.id, cell_under(event))
       }
-      on.pointerup={
-        if event.button == 0 {
-          session.start_once(strokes.release(event.id) else tools.tool)
-        }
-      }
+      on.pointerup={if event.button == 0 { strokes.release(event.id) }}
       on.pointercancel={strokes.cancel(event.id)}
       // A release goes unheard if a menu or another window takes the mouse, or another button is
       // still down, but this still comes.
-      on.lostpointercapture={
-        if strokes.release(event.id) is some(used) { session.start_once(used) }
-      }
+      on.lostpointercapture={strokes.lose(event.id)}
       // Opening a card may scroll the page, and the tap mustn't go on to click what's there
       // instead.
       on.touchend={if tools.tool == :timetable and not tools.is_sliding { event.prevent_default() }}

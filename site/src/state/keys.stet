@@ -70,5 +70,5 @@ fn move_cursor(cell: Cell) {
 
 fn use_tool() {
   strokes.press(keyboard, strokes.cursor else return)
-  session.start_once(strokes.release(keyboard) else tools.tool)
+  strokes.release(keyboard)
 }

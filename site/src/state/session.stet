@@ -2,7 +2,6 @@
 import ../music/cues { cues_of_beat }
 import ../music/tunes
 import ../rules/band { beats_per_bar }
-import ../rules/layout { Tool }
 import ./edits
 import ./progress
 import ./speaker { Speaker }
@@ -40,10 +39,9 @@ pub fn play() {
   sound_beat()
 }
 
-// The first thing that's built starts the band, but after that a pause is the player's own choice.
-// Looking at a timetable builds nothing.
-pub fn start_once(used: Tool) {
-  if not @has_started and used != :timetable { play() }
+// After the band has first started, a pause is the player's own choice.
+pub fn start_once() {
+  if not @has_started { play() }
 }
 
 fn pause() {

@@ -5,6 +5,7 @@ import ../rules/layout { Layout, Tool }
 import ./card
 import ./edits
 import ./saving
+import ./session
 import ./tools
 import ./workshop { apply_if_allowed }
 
@@ -55,8 +56,23 @@ pub fn point_again(pointer: Int, cell: Cell) {
 
 pub fn leave() { @cursor = none }
 
+// The pointer is let go over the board. That starts the band even if it had no stroke, as a tap
+// with Slide hasn't, and then it counts as a use of the tool that was last chosen.
+pub fn release(pointer: Int) { start_band(finish(pointer) else tools.tool) }
+
+// The board has lost the pointer, perhaps without hearing it let go. This also follows each release
+// and each cancel, so it starts the band only if there's still a stroke to finish.
+pub fn lose(pointer: Int) {
+  if finish(pointer) is some(used) { start_band(used) }
+}
+
+// Looking at a timetable builds nothing, and so leaves the band alone.
+fn start_band(used: Tool) {
+  if used != :timetable { session.start_once() }
+}
+
 // Returns the stroke's tool, or none if this pointer had no stroke to finish.
-pub fn release(pointer: Int) -> Tool? {
+fn finish(pointer: Int) -> Tool? {
   saving.catch_up()
   if @stroke?.pointer != pointer { return none }
   ended = try @stroke.take()
