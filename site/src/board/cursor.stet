@@ -1,5 +1,6 @@
 // The square under the pointer, with a preview of what the tool would put there.
 import ../rules/grid { Cell }
+import ../rules/layout { BuildingTool }
 import ../rules/network { longest_walk }
 import ../rules/valley
 import ../state/strokes
@@ -10,22 +11,22 @@ import ./geometry { on_square }
 
 pub view Cursor() {
   if tools.is_sliding { return }
-  if tools.tool == :cottage {
+  if tools.tool == :build(:cottage) {
     for halt in workshop.joined.halts { <Catchment cell={halt.cell}/> }
   }
 
   cell = strokes.cursor else return
-  is_allowed = workshop.built.refusal(tools.tool, cell) is none
+  is_allowed = tools.refusal(tools.tool, cell) is none
 
-  if is_allowed and tools.tool == :halt { <Catchment cell={cell}/> }
+  if is_allowed and tools.tool == :build(:halt) { <Catchment cell={cell}/> }
   <g id="cursor" class="cursor" class.refused={not is_allowed} transform={on_square(cell)}>
     <rect x="-29" y="-29" width="58" height="58" rx="9"/>
-    if is_allowed { <Preview cell={cell}/> }
+    if is_allowed and tools.tool is :build(tool) { <Preview tool={tool} cell={cell}/> }
   </g>
 }
 
-view Preview(cell: Cell) {
-  match (workshop.built.spare(tools.tool), valley.instrument_at(cell)) {
+view Preview(tool: BuildingTool, cell: Cell) {
+  match (workshop.built.spare(tool), valley.instrument_at(cell)) {
     (some(:halt(number)), _) => <g class="preview livery-{number}"><HaltDrawing exit={:east}/></g>
     (some(:cottage(_)), some(instrument)) => <g class="preview {instrument.name}">
       <CottageDrawing/>

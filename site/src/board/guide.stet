@@ -9,7 +9,7 @@ import ./geometry { on_square }
 pub live is_untouched = workshop.built == Layout.from_plan(samples.first_village)
 
 pub view Guide() {
-  if not @is_untouched or tools.tool != :track { return }
+  if not @is_untouched or tools.tool != :build(:track) { return }
   <g transform={on_square(Cell(6, 5))}>
     <path class="dashes" d="M-88 0h150"/>
     <path d="M58 -10l12 10 -12 10"/>

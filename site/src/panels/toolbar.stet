@@ -2,40 +2,39 @@
 import icons { Icon }
 import widgets/menus
 import widgets/toasts
-import ../rules/layout { Tool }
 import ../rules/samples
 import ../rules/valley
 import ../state/edits
 import ../state/session
 import ../state/strokes
-import ../state/tools
+import ../state/tools { Tool }
 import ../state/workshop
 
 table title(tool: Tool) -> Str {
-  :track     => "Track"
-  :halt      => "Halt"
-  :cottage   => "Cottage"
-  :lift      => "Lift"
+  :build(:track) => "Track"
+  :build(:halt) => "Halt"
+  :build(:cottage) => "Cottage"
+  :build(:lift) => "Lift"
   :timetable => "Timetable"
 }
 
 fn icon(tool: Tool) -> icons.Drawing {
   match tool {
-    :track => icons.train_track
-    :halt => icons.signpost
-    :cottage => icons.house
-    :lift => icons.eraser
+    :build(:track) => icons.train_track
+    :build(:halt) => icons.signpost
+    :build(:cottage) => icons.house
+    :build(:lift) => icons.eraser
     :timetable => icons.clock
   }
 }
 
 live advice: Text = match tools.tool {
   _ if tools.is_sliding => "Swipe to see the rest of the valley."
-  :track => "Drag to lay track. It joins up by itself."
-  :halt => "Put a halt beside the track. Each has a train with three seats."
-  :cottage =>
+  :build(:track) => "Drag to lay track. It joins up by itself."
+  :build(:halt) => "Put a halt beside the track. Each has a train with three seats."
+  :build(:cottage) =>
     cottage_advice() else "Woods bring a fiddler, water a horn player, and hills a drummer."
-  :lift => "Click or drag to lift pieces off the board."
+  :build(:lift) => "Click or drag to lift pieces off the board."
   :timetable => "Pick a halt, and say when its train runs."
 }
 
@@ -52,7 +51,7 @@ fn replace_board(plan: [Text]) {
 pub view Toolbar() {
   <div class="toolbar">
     <div class="tools" role="group" aria-label="Tools">
-      for tool in Tool.all {
+      for i, tool in tools.all key i {
         <button
           aria-pressed={tools.tool == tool and not tools.is_sliding}
           on.click={tools.choose(tool)}

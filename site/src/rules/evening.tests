@@ -1,7 +1,7 @@
 import random
 import ./bill
 import ./grid { Side }
-import ./layout { HaltNumber, Layout, Tool }
+import ./layout { HaltNumber, Layout, BuildingTool }
 import ./plans { long_way_round, network_of, one_village, shared_line, short_cut, with_timetable }
 import ./railway { Train }
 import ./samples { whole_valley }
@@ -344,7 +344,7 @@ test "Walter can't be asked, nor anyone who's away, unpacking, soloing or going 
 }
 
 // Drags a tool about at random. Track starts from a platform, so that most halts get a line.
-fn scribble(edit layout: Layout, edit rng: random.Rng, tool: Tool, length: Int) {
+fn scribble(edit layout: Layout, edit rng: random.Rng, tool: BuildingTool, length: Int) {
   var cell = grid.cells[rng.below(grid.cells.size)]
   if tool == :track { cell = valley.approach(Side.all[rng.below(4)]) }
   for _ in 0..length {
@@ -402,7 +402,7 @@ test "however the layout is changed under the trains, everyone plays and gets ho
     evening.advance()
     expect evening.now < 2000
     if evening.now < 150 and rng.chance(0.3) {
-      scribble(edit layout, edit rng, Tool.all[rng.below(4)], 8)
+      scribble(edit layout, edit rng, BuildingTool.all[rng.below(BuildingTool.all.size)], 8)
       evening.rebuild(Network(layout))
     }
 
@@ -489,7 +489,7 @@ test "however the timetables change, trains go just when they say, and everyone 
     }
 
     if is_building and evening.now < 200 and rng.chance(0.1) {
-      scribble(edit layout, edit rng, Tool.all[rng.below(4)], 8)
+      scribble(edit layout, edit rng, BuildingTool.all[rng.below(BuildingTool.all.size)], 8)
       network = Network(layout)
       for train in evening.service.railway.trains {
         if not network.is_intact(train.halt, train.route) { _ = came_home.swap_remove(train.halt) }
@@ -539,7 +539,7 @@ test "whoever is asked, and whenever, trains wait just for them, and the chart c
     }
 
     if is_building and evening.now < 260 and rng.chance(0.05) {
-      scribble(edit layout, edit rng, Tool.all[rng.below(4)], 8)
+      scribble(edit layout, edit rng, BuildingTool.all[rng.below(BuildingTool.all.size)], 8)
       change_a_timetable(edit layout, edit rng)
       evening.follow(Network(layout))
       chart = evening.chart()

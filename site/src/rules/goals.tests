@@ -76,7 +76,8 @@ fn longest_run(soloists: [Musician]) -> Int {
 }
 
 test "the goals agree with someone who watches every beat, whenever a piece is laid or lifted" {
-  (tool, square) = each((layout.Tool.track, grid.Cell(6, 6)), (layout.Tool.lift, grid.Cell(2, 4)))
+  (tool, square) =
+    each((layout.BuildingTool.track, grid.Cell(6, 6)), (layout.BuildingTool.lift, grid.Cell(2, 4)))
   changed_on = each(0..40)
   var built = Layout.from_plan(shared_line)
   if tool == :track { built.apply(:lift, square) }

@@ -8,7 +8,7 @@ pub const max_halts = 8
 
 pub type HaltNumber = Int where 0 <= it < max_halts
 pub type Piece = track | halt(HaltNumber) | cottage(CottageNumber)
-pub type Tool = track | halt | cottage | lift | timetable
+pub type BuildingTool = track | halt | cottage | lift
 
 pub table Refusal | reason: Str {
   off_board       | "That's off the edge of the board."
@@ -20,7 +20,6 @@ pub table Refusal | reason: Str {
   no_landscape    | "Musicians only settle beside woods, water or hills."
   out_of_halts    | "All eight halts are in use. Lift one to move it."
   out_of_cottages | "All twelve cottages are in use. Lift one to move it."
-  not_a_halt      | "Choose a halt to see its timetable."
 }
 
 const halt_names: List<Text> = [
@@ -50,11 +49,7 @@ pub fn Layout.has_track(self, cell: Cell) -> Bool { @pieces.get(cell) is some(:t
 fn Layout.has(self, piece: Piece) -> Bool { @pieces.any((_, other) => other == piece) }
 
 // Why the tool can't be used on this square, or none if it can.
-pub fn Layout.refusal(self, tool: Tool, cell: Cell) -> Refusal? {
-  if tool == :timetable {
-    return if @halt_at(cell) is none { :not_a_halt } else { none }
-  }
-
+pub fn Layout.refusal(self, tool: BuildingTool, cell: Cell) -> Refusal? {
   ground = valley.ground_at(cell)
   if not cell.is_on_board() { return :off_board }
   if ground == :junction { return :junction }
@@ -71,7 +66,7 @@ pub fn Layout.refusal(self, tool: Tool, cell: Cell) -> Refusal? {
 }
 
 // The lowest-numbered piece that the box has for this tool.
-pub fn Layout.spare(self, tool: Tool) -> Piece? {
+pub fn Layout.spare(self, tool: BuildingTool) -> Piece? {
   match tool {
     :track => return :track
     :halt => {
@@ -84,7 +79,7 @@ pub fn Layout.spare(self, tool: Tool) -> Piece? {
         if not @has(:cottage(number)) { return :cottage(number) }
       }
     }
-    :lift | :timetable => {}
+    :lift => {}
   }
 
   none
@@ -133,7 +128,7 @@ spec fn wrongs_nobody(before: Layout, lifted: [Lifted], cell: Cell, given: Cotta
   not before.has(:cottage(given)) and (is_unclaimed or is_moving_house or is_box_bare)
 }
 
-pub fn Layout.apply(edit self, tool: Tool, cell: Cell, lifted: [Lifted] = []) {
+pub fn Layout.apply(edit self, tool: BuildingTool, cell: Cell, lifted: [Lifted] = []) {
   claim if fails { identical(self, old self) }
 
   // Only lifting loses anything, and then only what's on the chosen square.
@@ -224,7 +219,7 @@ fn read_timetable(row: Str, halt: HaltNumber) -> Timetable? {
   Timetable.from_code(rest.cut(' ').0)
 }
 
-fn read_letter(letter: u8) -> (Tool, Piece)? {
+fn read_letter(letter: u8) -> (BuildingTool, Piece)? {
   match letter {
     '=' => (:track, :track)
     'A'..='Z' => (:halt, :halt(try HaltNumber.of(letter - 'A')))

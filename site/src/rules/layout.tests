@@ -33,7 +33,7 @@ test "the box has eight halts and twelve cottages, and a lifted one can be used 
   expect layout.apply(:cottage, Cell(2, 7)) fails Refusal.out_of_cottages
 }
 
-test "a layout reads back from its plan" (steps: List<(Tool, u8)>) {
+test "a layout reads back from its plan" (steps: List<(BuildingTool, u8)>) {
   var layout = Layout()
   for (tool, at) in steps {
     cell = grid.cells[at % grid.cells.size]

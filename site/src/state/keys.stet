@@ -1,21 +1,20 @@
 // The keyboard, which can do all that the pointer can.
 import widgets/shortcuts { Command }
 import ../rules/grid { Cell, Side }
-import ../rules/layout { Tool }
 import ../rules/valley
 import ./card
 import ./edits
 import ./session
 import ./strokes
-import ./tools
+import ./tools { Tool }
 
 pub type Action = choose(Tool) | play_or_pause | mute | undo | redo
 
 pub const commands: List<Command<Action>> = [
-  Command { id: :choose(:track), label: "Track", keys: "1" },
-  Command { id: :choose(:halt), label: "Halt", keys: "2" },
-  Command { id: :choose(:cottage), label: "Cottage", keys: "3" },
-  Command { id: :choose(:lift), label: "Lift", keys: "4" },
+  Command { id: :choose(:build(:track)), label: "Track", keys: "1" },
+  Command { id: :choose(:build(:halt)), label: "Halt", keys: "2" },
+  Command { id: :choose(:build(:cottage)), label: "Cottage", keys: "3" },
+  Command { id: :choose(:build(:lift)), label: "Lift", keys: "4" },
   Command { id: :choose(:timetable), label: "Timetable", keys: "5" },
   Command { id: :play_or_pause, label: "Play or pause", keys: "p" },
   Command { id: :mute, label: "Mute", keys: "m" },

@@ -1,12 +1,12 @@
 // What a pointer does on the board: it moves the cursor, and makes strokes with the chosen tool.
 import widgets/toasts
 import ../rules/grid { Cell }
-import ../rules/layout { Layout, Tool }
+import ../rules/layout { Layout }
 import ./card
 import ./edits
 import ./saving
 import ./session
-import ./tools
+import ./tools { Tool }
 import ./workshop { apply_if_allowed }
 
 // One press of the pointer, until it's let go.
@@ -21,7 +21,9 @@ pub var cursor: Cell? = none
 var cursor_owner: Int? = none
 
 // Track and Lift work all along a drag, and the other tools where the pointer is let go.
-fn is_dragged(used: Tool) -> Bool { used is :track | :lift }
+fn drag_over(used: Tool, cell: Cell) {
+  if used is :build(building) and building is :track | :lift { apply_if_allowed(building, cell) }
+}
 
 pub fn press(pointer: Int, cell: Cell) {
   if tools.is_sliding { return }
@@ -32,16 +34,13 @@ pub fn press(pointer: Int, cell: Cell) {
   // If the last release was never heard, that stroke's work becomes part of this one.
   before = @stroke?.before else workshop.built
   @stroke = Stroke { pointer, tool: tools.tool, last: cell, before }
-  if is_dragged(tools.tool) { apply_if_allowed(tools.tool, cell) }
+  drag_over(tools.tool, cell)
 }
 
 pub fn point(pointer: Int, cell: Cell) {
   if @stroke is some(stroke) {
     if stroke.pointer != pointer or stroke.last == cell { return }
-    if is_dragged(stroke.tool) {
-      for passed in stroke.last.path_to(cell) { apply_if_allowed(stroke.tool, passed) }
-    }
-
+    for passed in stroke.last.path_to(cell) { drag_over(stroke.tool, passed) }
     @stroke = Stroke { ..stroke, last: cell }
   }
 
@@ -68,7 +67,7 @@ pub fn lose(pointer: Int) {
 
 // Looking at a timetable builds nothing, and so leaves the band alone.
 fn start_band(used: Tool) {
-  if used != :timetable { session.start_once() }
+  if used is :build(_) { session.start_once() }
 }
 
 // Returns the stroke's tool, or none if this pointer had no stroke to finish.
@@ -76,13 +75,13 @@ fn finish(pointer: Int) -> Tool? {
   saving.catch_up()
   if @stroke?.pointer != pointer { return none }
   ended = try @stroke.take()
-  refusal = workshop.built.refusal(ended.tool, ended.last)
-  apply_if_allowed(ended.tool, ended.last)
+  refusal = tools.refusal(ended.tool, ended.last)
+  if ended.tool is :build(building) { apply_if_allowed(building, ended.last) }
 
   // It's natural to drag from a halt into the junction, so only a stroke that did nothing is
   // refused.
   if workshop.built == ended.before and refusal is some(why) {
-    toasts.show(why.reason, kind: :warning)
+    toasts.show(why, kind: :warning)
   }
 
   edits.finish(ended.before)

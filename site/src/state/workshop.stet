@@ -1,6 +1,6 @@
 // The layout that's on the board, and the cottages that have just gone from it.
 import ../rules/grid { Cell }
-import ../rules/layout { Layout, Lifted, Tool }
+import ../rules/layout { Layout, Lifted, BuildingTool }
 import ../rules/network { Network }
 import ./saving
 
@@ -16,7 +16,7 @@ pub fn change_to(take next: Layout) {
   @built = next
 }
 
-pub fn apply_if_allowed(tool: Tool, cell: Cell) {
+pub fn apply_if_allowed(tool: BuildingTool, cell: Cell) {
   var next = copy @built
   next.apply(tool, cell, lifted: @lifted) catch _ { return }
   change_to(next)
