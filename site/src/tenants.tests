@@ -218,7 +218,7 @@ test "however cottages come and go, each new one goes to whoever is due it" {
       }
       :other_tab => {
         var layout = Layout.from_plan(saved_plan(tab))
-        layout.apply(:lift, Cell(column, 6))
+        layout.apply(:lift, Cell(column, 6), [])
         steps.save_from_another_tab(tab, layout.plan())
       }
     }

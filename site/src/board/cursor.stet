@@ -26,7 +26,7 @@ pub view Cursor() {
 }
 
 view Preview(tool: BuildingTool, cell: Cell) {
-  match (workshop.built.spare(tool), valley.instrument_at(cell)) {
+  match (workshop.piece_for(tool, cell), valley.instrument_at(cell)) {
     (some(:halt(number)), _) => <g class="preview livery-{number}"><HaltDrawing exit={:east}/></g>
     (some(:cottage(_)), some(instrument)) => <g class="preview {instrument.name}">
       <CottageDrawing/>

@@ -348,7 +348,7 @@ fn scribble(edit layout: Layout, edit rng: random.Rng, tool: BuildingTool, lengt
   var cell = grid.cells[rng.below(grid.cells.size)]
   if tool == :track { cell = valley.approach(Side.all[rng.below(4)]) }
   for _ in 0..length {
-    if layout.refusal(tool, cell) is none { layout.apply(tool, cell) }
+    if layout.refusal(tool, cell) is none { layout.apply(tool, cell, []) }
     cell = cell.beside(Side.all[rng.below(4)])
   }
 }

@@ -80,13 +80,13 @@ test "the goals agree with someone who watches every beat, whenever a piece is l
     each((layout.BuildingTool.track, grid.Cell(6, 6)), (layout.BuildingTool.lift, grid.Cell(2, 4)))
   changed_on = each(0..40)
   var built = Layout.from_plan(shared_line)
-  if tool == :track { built.apply(:lift, square) }
+  if tool == :track { built.apply(:lift, square, []) }
 
   var evening = Evening(Network(built)), was_held = false
   var soloists: List<Musician> = [musician.bassist]
   for beat in 0..59 {
     if beat == changed_on {
-      built.apply(tool, square)
+      built.apply(tool, square, [])
       evening.rebuild(Network(built))
     }
 

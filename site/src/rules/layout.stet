@@ -1,6 +1,7 @@
 // What the player has built, and where each piece may go.
 import ./grid { Cell, Side }
 import ./musician { CottageNumber, max_cottages }
+import ./tenancy { Lifted, cottage_for, wrongs_nobody }
 import ./timetable { Timetable, usual }
 import ./valley
 
@@ -29,9 +30,6 @@ const halt_names: List<Text> = [
 
 pub fn halt_name(halt: HaltNumber) -> Text { halt_names[halt] }
 
-// A cottage that has been lifted, and the square that it stood on.
-pub data Lifted { number: CottageNumber, cell: Cell }
-
 // The timetables are in the order of their halts' numbers.
 pub type Layout {
   pub readonly pieces: Map<Cell, Piece>,
@@ -46,7 +44,7 @@ pub fn Layout.halt_at(self, cell: Cell) -> HaltNumber? {
 
 pub fn Layout.has_track(self, cell: Cell) -> Bool { @pieces.get(cell) is some(:track) }
 
-fn Layout.has(self, piece: Piece) -> Bool { @pieces.any((_, other) => other == piece) }
+pub fn Layout.has(self, piece: Piece) -> Bool { @pieces.any((_, other) => other == piece) }
 
 // Why the tool can't be used on this square, or none if it can.
 pub fn Layout.refusal(self, tool: BuildingTool, cell: Cell) -> Refusal? {
@@ -61,74 +59,32 @@ pub fn Layout.refusal(self, tool: BuildingTool, cell: Cell) -> Refusal? {
   if ground != :meadow { return :rough_ground }
   if Side.all.any(side => valley.approach(side) == cell) { return :approach }
   if tool == :cottage and valley.instrument_at(cell) is none { return :no_landscape }
-  if @spare(tool) is not none { return none }
+
+  // What has been lifted decides who gets a cottage, but never whether there's one to get.
+  if @piece_for(tool, cell, []) is not none { return none }
   if tool == :halt { :out_of_halts } else { :out_of_cottages }
 }
 
-// The lowest-numbered piece that the box has for this tool.
-pub fn Layout.spare(self, tool: BuildingTool) -> Piece? {
+// The piece that the tool would take from the box for this square, if any.
+pub fn Layout.piece_for(self, tool: BuildingTool, cell: Cell, lifted: [Lifted]) -> Piece? {
   match tool {
-    :track => return :track
-    :halt => {
-      for number in 0..max_halts {
-        if not @has(:halt(number)) { return :halt(number) }
-      }
-    }
-    :cottage => {
-      for number in 0..max_cottages {
-        if not @has(:cottage(number)) { return :cottage(number) }
-      }
-    }
-    :lift => {}
+    :track => :track
+    :halt => :halt(try @spare_halt())
+    :cottage => :cottage(try cottage_for(self, cell, lifted))
+    :lift => none
+  }
+}
+
+fn Layout.spare_halt(self) -> HaltNumber? {
+  for number in 0..max_halts {
+    if not @has(:halt(number)) { return number }
   }
 
   none
 }
 
-// The cottage for a square. `lifted` has those that have gone since the last bar line, in order.
-fn Layout.cottage_for(self, cell: Cell, lifted: [Lifted]) -> Piece? {
-  alike = lifted.filter(
-    it => not @has(:cottage(it.number))
-      and valley.instrument_at(it.cell) == valley.instrument_at(cell)
-  )
-  if alike.last_where(it => it.cell == cell) is some(own) { return :cottage(own.number) }
-  if alike.last() is some(latest) { return :cottage(latest.number) }
-
-  for number in 0..max_cottages {
-    is_kept = lifted.any(it => it.number == number)
-    if not is_kept and not @has(:cottage(number)) { return :cottage(number) }
-  }
-
-  @spare(:cottage)
-}
-
-// The cottages that stand here but not in `after`, in reading order.
-pub fn Layout.lifted_in(self, after: Layout) -> List<Lifted> {
-  var gone = List<Lifted>()
-  for cell in grid.cells {
-    some(:cottage(number)) = @pieces.get(cell) else continue
-    if after.pieces.get(cell) != @pieces.get(cell) { gone.push(Lifted { number, cell }) }
-  }
-
-  gone
-}
-
-// A new cottage takes nobody's name from a cottage that's standing. Nor does it give one that was
-// just lifted to the player of another instrument, unless the box has no other.
-spec fn wrongs_nobody(before: Layout, lifted: [Lifted], cell: Cell, given: CottageNumber) -> Bool {
-  is_unclaimed = every it in lifted { it.number != given }
-  is_moving_house = any it in lifted {
-    it.number == given and valley.instrument_at(it.cell) == valley.instrument_at(cell)
-  }
-
-  is_box_bare = every number in 0..max_cottages {
-    before.has(:cottage(number)) or lifted.any(it => it.number == number)
-  }
-
-  not before.has(:cottage(given)) and (is_unclaimed or is_moving_house or is_box_bare)
-}
-
-pub fn Layout.apply(edit self, tool: BuildingTool, cell: Cell, lifted: [Lifted] = []) {
+// `lifted` has the cottages that have gone since the last bar line, in order.
+pub fn Layout.apply(edit self, tool: BuildingTool, cell: Cell, lifted: [Lifted]) {
   claim if fails { identical(self, old self) }
 
   // Only lifting loses anything, and then only what's on the chosen square.
@@ -157,8 +113,7 @@ pub fn Layout.apply(edit self, tool: BuildingTool, cell: Cell, lifted: [Lifted] 
     return
   }
 
-  chosen = if tool == :cottage { @cottage_for(cell, lifted) } else { @spare(tool) }
-  if chosen is some(piece) { @pieces[cell] = piece }
+  if @piece_for(tool, cell, lifted) is some(piece) { @pieces[cell] = piece }
 }
 
 // Changes the timetable of the halt on this square, if there is one.
