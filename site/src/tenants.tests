@@ -5,8 +5,8 @@ import test_tabs { BrowserTab, css, open_tab }
 import ./board/geometry { on_square }
 import ./rules/evening
 import ./rules/grid { Cell }
-import ./rules/layout { Layout }
 import ./rules/musician { Musician }
+import ./rules/plan_text { layout_of, plan_of }
 import ./sound { Listener }
 import ./state/speaker { Speaker }
 import ./steps {
@@ -217,9 +217,9 @@ test "however cottages come and go, each new one goes to whoever is due it" {
         tab.click("Start again")
       }
       :other_tab => {
-        var layout = Layout.from_plan(saved_plan(tab))
+        var layout = layout_of(saved_plan(tab))
         layout.apply(:lift, Cell(column, 6), [])
-        steps.save_from_another_tab(tab, layout.plan())
+        steps.save_from_another_tab(tab, plan_of(layout))
       }
     }
 

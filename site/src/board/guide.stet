@@ -1,12 +1,12 @@
 // An arrow across the gap in the first village's line, until the player changes the board.
 import ../rules/grid { Cell }
-import ../rules/layout { Layout }
+import ../rules/plan_text { layout_of }
 import ../rules/samples
 import ../state/tools
 import ../state/workshop
 import ./geometry { on_square }
 
-pub live is_untouched = workshop.built == Layout.from_plan(samples.first_village)
+pub live is_untouched = workshop.built == layout_of(samples.first_village)
 
 pub view Guide() {
   if not @is_untouched or tools.tool != :build(:track) { return }

@@ -11,11 +11,11 @@ import ../state/tools { Tool }
 import ../state/workshop
 
 table title(tool: Tool) -> Str {
-  :build(:track) => "Track"
-  :build(:halt) => "Halt"
+  :build(:track)   => "Track"
+  :build(:halt)    => "Halt"
   :build(:cottage) => "Cottage"
-  :build(:lift) => "Lift"
-  :timetable => "Timetable"
+  :build(:lift)    => "Lift"
+  :timetable       => "Timetable"
 }
 
 fn icon(tool: Tool) -> icons.Drawing {

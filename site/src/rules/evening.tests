@@ -1,7 +1,8 @@
 import random
 import ./bill
 import ./grid { Side }
-import ./layout { HaltNumber, Layout, BuildingTool }
+import ./layout { BuildingTool, HaltNumber, Layout }
+import ./plan_text { layout_of }
 import ./plans { long_way_round, network_of, one_village, shared_line, short_cut, with_timetable }
 import ./railway { Train }
 import ./samples { whole_valley }
@@ -572,7 +573,7 @@ test "on one long, crowded line everyone gets their turn, however late it gets" 
   expect evening.service.railway.trains.size == 8 and evening.service.villagers.size == 7
   expect Set.of(evening.chart().flat_map(bar => bar.players)).size == 8
 
-  var layout = Layout.from_plan(plan)
+  var layout = layout_of(plan)
   for cell in grid.cells { layout.set_timetable(cell, slowest) }
   bars = Evening(Network(layout)).chart()
   expect Set.of(bars.filter_map(bar => bar.soloist)).size == 8

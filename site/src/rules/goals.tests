@@ -1,9 +1,10 @@
 import ./evening { Evening }
-import ./layout { Layout }
+import ./grid
+import ./layout
 import ./network { Network }
+import ./plan_text { layout_of }
 import ./plans { network_of, one_village, shared_line }
 import ./samples
-import ./grid
 
 fn progress_of(plan: [Text]) -> List<Int> {
   bars = Evening(network_of(plan)).chart()
@@ -79,7 +80,7 @@ test "the goals agree with someone who watches every beat, whenever a piece is l
   (tool, square) =
     each((layout.BuildingTool.track, grid.Cell(6, 6)), (layout.BuildingTool.lift, grid.Cell(2, 4)))
   changed_on = each(0..40)
-  var built = Layout.from_plan(shared_line)
+  var built = layout_of(shared_line)
   if tool == :track { built.apply(:lift, square, []) }
 
   var evening = Evening(Network(built)), was_held = false

@@ -4,7 +4,7 @@ import json { Json }
 // Past this many steps, the oldest is forgotten.
 pub const max_steps = 1000
 
-// These hold plans (see layout.stet), and each begins with the one that's a single step away.
+// These hold plans (see plan_text.stet), and each begins with the one that's a single step away.
 pub type History { pub readonly earlier: List<List<Text>>, pub readonly later: List<List<Text>> }
 
 pub History is Json { is_saved = true }

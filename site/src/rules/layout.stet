@@ -1,6 +1,6 @@
 // What the player has built, and where each piece may go.
 import ./grid { Cell, Side }
-import ./musician { CottageNumber, max_cottages }
+import ./musician { CottageNumber }
 import ./tenancy { Lifted, cottage_for, wrongs_nobody }
 import ./timetable { Timetable, usual }
 import ./valley
@@ -127,58 +127,14 @@ pub fn Layout.set_timetable(edit self, cell: Cell, timetable: Timetable) {
   if @halt_at(cell) is some(number) { @timetables[number] = timetable }
 }
 
-// A plan is a layout as text, with a string for each row. Track is '=', the halts are lettered from
-// 'A', and the cottages from 'a'. A timetable that isn't the usual one follows its halt's row, as
-// in " A:60,16,0", so whatever happens to its text, the squares can still be read.
-pub fn Layout.plan(self) -> List<Text> {
-  var plan: List<Text> = List.filled(grid.rows, "")
-  for cell in grid.cells {
-    plan[cell.row].push(match @pieces.get(cell) {
-      none => '.'
-      some(:track) => '='
-      some(:halt(number)) => 'A' + u8(number)
-      some(:cottage(number)) => 'a' + u8(number)
-    })
+// Puts back a piece that already has its number, unless it couldn't have been built there.
+pub fn Layout.restore(edit self, cell: Cell, piece: Piece) {
+  tool: BuildingTool = match piece {
+    :track => :track
+    :halt(_) => :halt
+    :cottage(_) => :cottage
   }
 
-  for cell in grid.cells {
-    number = @halt_at(cell) else continue
-    if @timetables[number] == usual { continue }
-    plan[cell.row].add("{timetable_label(number)}{@timetables[number].code()}")
-  }
-
-  plan
-}
-
-fn timetable_label(halt: HaltNumber) -> Text { " {Char('A' + u8(halt))}:" }
-
-// A saved plan may have been changed by hand, so this leaves out whatever couldn't have been built.
-pub fn Layout.from_plan(plan: [Text]) -> Layout {
-  var layout = Layout()
-  for cell in grid.cells {
-    row = plan.get(cell.row) else continue
-    letter = row.bytes.get(cell.column) else continue
-    (tool, piece) = read_letter(letter) else continue
-    is_repeat = piece != :track and layout.has(piece)
-    if layout.refusal(tool, cell) is none and not is_repeat { layout.pieces[cell] = piece }
-    if layout.halt_at(cell) is some(number) {
-      layout.timetables[number] = read_timetable(row, number) else usual
-    }
-  }
-
-  layout
-}
-
-fn read_timetable(row: Str, halt: HaltNumber) -> Timetable? {
-  rest = try row.cut_text(timetable_label(halt)).1
-  Timetable.from_code(rest.cut(' ').0)
-}
-
-fn read_letter(letter: u8) -> (BuildingTool, Piece)? {
-  match letter {
-    '=' => (:track, :track)
-    'A'..='Z' => (:halt, :halt(try HaltNumber.of(letter - 'A')))
-    'a'..='z' => (:cottage, :cottage(try CottageNumber.of(letter - 'a')))
-    else => none
-  }
+  is_repeat = piece != :track and @has(piece)
+  if @refusal(tool, cell) is none and not is_repeat { @pieces[cell] = piece }
 }

@@ -1,3 +1,4 @@
+import ./plan_text { layout_of }
 import ./plans { long_way_round, network_of, one_village, shared_line, short_cut }
 
 fn route_of(plan: [Text]) -> Route? { (try network_of(plan).halt(0)).route }
@@ -39,7 +40,7 @@ test "a route is broken by lifting its track or moving its halt, but not by a ne
 
 test "lifting any one square of a route breaks it" {
   route = route_of(one_village) else panic("the village has a line")
-  var layout = Layout.from_plan(one_village)
+  var layout = layout_of(one_village)
   layout.apply(:lift, route[each(0..5)], [])
   expect not Network(layout).is_intact(0, route)
 }

@@ -1,16 +1,17 @@
 // Layouts that several files of tests share.
-import ./layout { Layout }
+import ./layout
 import ./network { Network }
+import ./plan_text { layout_of, plan_of }
 import ./timetable { Timetable }
 
-pub fn network_of(plan: [Text]) -> Network { Network(Layout.from_plan(plan)) }
+pub fn network_of(plan: [Text]) -> Network { Network(layout_of(plan)) }
 
 // Gives the halt that has this name a timetable.
 pub fn with_timetable(plan: [Text], name: Str, timetable: Timetable) -> List<Text> {
-  var built = Layout.from_plan(plan)
+  var built = layout_of(plan)
   halt = Network(built).halts.first_where(it => layout.halt_name(it.number) == name)
   built.set_timetable(halt?.cell else panic("there's no such halt"), timetable)
-  built.plan()
+  plan_of(built)
 }
 
 // Nell, a fiddler, lives five sections from the west platform.

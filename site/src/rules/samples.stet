@@ -1,4 +1,4 @@
-// Ready-made layouts, written as plans.
+// Ready-made layouts, written as plans (see plan_text.stet).
 
 // One village, whose line stops three squares short of the junction.
 pub const first_village: List<Text> = [

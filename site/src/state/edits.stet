@@ -1,5 +1,6 @@
 // Undo and Redo. Each finished change is one step, and is saved for the other tabs to follow.
 import ../rules/layout { Layout }
+import ../rules/plan_text { layout_of, plan_of }
 import ./saving
 import ./strokes
 import ./workshop
@@ -16,7 +17,7 @@ pub fn begin() -> Layout {
 // Makes one step of all that has changed since `before`. Returns false if nothing has.
 pub fn finish(before: Layout) -> ignorable Bool {
   if workshop.built == before { return false }
-  @history.record(before.plan())
+  @history.record(plan_of(before))
   saving.save(workshop.built, @history)
   true
 }
@@ -24,7 +25,7 @@ pub fn finish(before: Layout) -> ignorable Bool {
 // Returns false if the board was already like that.
 pub fn replace_with(plan: [Text]) -> Bool {
   before = begin()
-  workshop.change_to(Layout.from_plan(plan))
+  workshop.change_to(layout_of(plan))
   finish(before)
 }
 
@@ -32,17 +33,17 @@ pub fn replace_with(plan: [Text]) -> Bool {
 pub fn undo() {
   saving.catch_up()
   if strokes.is_in_stroke { return strokes.take_back() }
-  if @history.undo(workshop.built.plan()) is some(plan) { restore(plan) }
+  if @history.undo(plan_of(workshop.built)) is some(plan) { restore(plan) }
 }
 
 pub fn redo() {
   saving.catch_up()
   if strokes.is_in_stroke { return }
-  if @history.redo(workshop.built.plan()) is some(plan) { restore(plan) }
+  if @history.redo(plan_of(workshop.built)) is some(plan) { restore(plan) }
 }
 
 fn restore(plan: [Text]) {
-  workshop.change_to(Layout.from_plan(plan))
+  workshop.change_to(layout_of(plan))
   saving.save(workshop.built, @history)
 }
 

@@ -3,6 +3,7 @@ import json { Json, RawJson }
 import storage
 import ../rules/history { History, max_steps }
 import ../rules/layout { Layout }
+import ../rules/plan_text { layout_of, plan_of }
 import ../rules/samples
 import ./edits
 
@@ -20,7 +21,7 @@ live saved = storage.slot(
   on.outside_change: edits.follow_other_tab(),
 )
 
-pub fn saved_layout() -> Layout { Layout.from_plan(@saved.value.plan) }
+pub fn saved_layout() -> Layout { layout_of(@saved.value.plan) }
 
 pub fn saved_history() -> History {
   text = @saved.value.history?.text() else return History()
@@ -30,11 +31,11 @@ pub fn saved_history() -> History {
 // If storage is short, the history gives way to the railway. This tab still remembers all of it.
 pub fn save(built: Layout, history: History) {
   for steps in [max_steps, steps_when_short] {
-    @saved.set(Saved { plan: built.plan(), history: json.encode_raw(history.within(steps)) })
+    @saved.set(Saved { plan: plan_of(built), history: json.encode_raw(history.within(steps)) })
     if not @saved.has_failed { return }
   }
 
-  @saved.set(Saved { plan: built.plan() })
+  @saved.set(Saved { plan: plan_of(built) })
 }
 
 // Before each change, this takes in any save by another tab that hasn't been heard of yet.

@@ -80,9 +80,7 @@ fn finish(pointer: Int) -> Tool? {
 
   // It's natural to drag from a halt into the junction, so only a stroke that did nothing is
   // refused.
-  if workshop.built == ended.before and refusal is some(why) {
-    toasts.show(why, kind: :warning)
-  }
+  if workshop.built == ended.before and refusal is some(why) { toasts.show(why, kind: :warning) }
 
   edits.finish(ended.before)
   if ended.tool == :timetable { card.open(ended.last) }
