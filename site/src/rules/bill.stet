@@ -1,6 +1,7 @@
 // What the bill says about each musician.
 import ./band { Solo, beats_per_bar }
-import ./evening { Bar, Evening, clock_time }
+import ./chart { Bar }
+import ./evening { Evening, clock_time }
 import ./musician { Musician, bassist }
 import ./network { Cottage }
 import ./railway { beats_per_section }

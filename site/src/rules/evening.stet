@@ -1,5 +1,6 @@
 // One evening, a beat at a time. A beat of the music is a minute on the station clock.
 import ./band { Band, Guest, Player, beats_per_bar, beats_per_phrase }
+import ./chart { Bar, has_played }
 import ./musician { Musician, bassist }
 import ./network { Network }
 import ./railway { beats_per_section, trains_carry_on }
@@ -7,9 +8,6 @@ import ./service {
   Service, closing_time, has_just_arrived, has_just_left, last_train, none_left_while_asked,
   none_missed_a_solo, none_set_out_early,
 }
-
-// What happened in one bar. `held_trains` is the most that stood at signals at once.
-pub data Bar { players: List<Musician>, soloist: Musician?, held_trains: Int = 0 }
 
 pub type Evening {
   pub readonly now: Int,
@@ -32,10 +30,6 @@ pub type Evening {
   claim not @band.is_asked(bassist)
   // Anyone whose row shows a visit this evening has been.
   claim every it in @service.villagers { it.has_been or not has_played(@bars, it.musician) }
-
-fn has_played(bars: [Bar], musician: Musician) -> Bool {
-  bars.any(bar => bar.players.has(musician))
-}
 
 pub spec fn is_present(service: Service, musician: Musician) -> Bool {
   musician == bassist or any villager in service.villagers {
@@ -115,7 +109,7 @@ pub fn Evening.rebuild(edit self, network: Network) {
     }
   }
 
-  @service.rebuild(network, @now, musician => has_played(@bars, musician))
+  @service.rebuild(network, @now, @bars)
 }
 
 spec fn rebuilt(evening: Evening, network: Network) -> Evening {

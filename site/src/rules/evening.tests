@@ -106,6 +106,18 @@ test "someone who left without playing hasn't been, and still gets a visit after
   expect visits(evening.chart(), "Nell") == ["11:04-11:44"]
 }
 
+// Her line is cut at 11:03, after she has stepped off the train and before she can join in.
+test "someone who walks home without playing has still been, and doesn't set out again" {
+  var evening = evening_at([], 231)
+  evening.follow(network_of(one_village))
+  play_until(edit evening, "11:03")
+  expect evening.service.villagers[0].place == :at_session
+  evening.follow(network_of(broken_line))
+  play_until(edit evening, "11:04")
+  evening.follow(network_of(one_village))
+  expect not evening.is_last_bar and visits(evening.chart(), "Nell") == []
+}
+
 // Nell arrives on the bar line at 11:04, and the train from her new halt comes in at 11:06.
 test "a musician whose cottage is moved while she travels isn't taken home before she's played" {
   var evening = evening_at([], 231)

@@ -1,7 +1,8 @@
 // Things to aim for. Each is judged by the bars that have really been played in one evening.
 import ./band { bars_per_phrase, beats_per_bar }
 import ./bill { spells }
-import ./evening { Bar, Evening, clock_time }
+import ./chart { Bar }
+import ./evening { Evening, clock_time }
 import ./layout { halt_name }
 import ./musician { Musician, bassist }
 import ./network { Network }

@@ -4,6 +4,7 @@
 // A musician stays at the session while their train goes home, rests and comes back. So a longer
 // line means a later arrival and a longer visit.
 import ./band { Band }
+import ./chart { Bar, has_played }
 import ./layout { HaltNumber }
 import ./musician { Musician, bassist }
 import ./network { Network, is_laid }
@@ -20,6 +21,13 @@ pub const closing_time = 240
 
 pub type Place = home | riding_out(HaltNumber) | at_session | riding_home(HaltNumber)
 
+// `has_been` keeps someone at home after the last train. It's set as she steps off at the platform,
+// and is forgotten, with the rest of her Villager, on the bar line after her cottage goes.
+//
+// The chart's `has_played` begins only once she joins the band, but outlasts her cottage. So
+// neither can stand in for the other. Someone who arrives at closing time and walks home unheard
+// has been, but hasn't played. Someone whose cottage comes back is a new Villager, and has been
+// only if she has played, which `rebuild` looks up as she moves in.
 pub data Villager { musician: Musician, place: Place = :home, since: Int, has_been: Bool = false }
 
 fn Villager.go(edit self, place: Place, now: Int) {
@@ -142,7 +150,7 @@ pub fn Service.new(network: Network) -> Service {
   claim every villager in result.villagers { villager.place == :home }
 
   var service = Service { network, railway: Railway(), villagers: [] }
-  service.rebuild(network, 0, _ => false)
+  service.rebuild(network, 0, [])
   service
 }
 
@@ -166,16 +174,12 @@ spec fn no_visit_is_forgotten(before: [Villager], after: [Villager]) -> Bool {
 }
 
 // Carries on over a changed layout. A train whose line is broken is lifted back to its halt, as on
-// any model railway, and its passengers go home. Someone who moves in may have played already, if
-// her cottage has been away.
-pub fn Service.rebuild(
-  edit self,
-  network: Network,
-  now: Int,
-  has_played: pure fn(Musician) -> Bool,
-) {
+// any model railway, and its passengers go home.
+pub fn Service.rebuild(edit self, network: Network, now: Int, bars_so_far: [Bar]) {
   claim every it in @villagers {
-    it.has_been or not has_played(it.musician) or had_not_been(old @villagers, it.musician)
+    it.has_been
+      or not has_played(bars_so_far, it.musician)
+      or had_not_been(old @villagers, it.musician)
   }
 
   claim nobody_left(old @villagers, @villagers)
@@ -201,7 +205,7 @@ pub fn Service.rebuild(
   for cottage in network.cottages {
     is_new = @villager(cottage.tenant) is none
     if is_new {
-      has_been = has_played(cottage.tenant)
+      has_been = has_played(bars_so_far, cottage.tenant)
       @villagers.push(Villager { musician: cottage.tenant, since: now, has_been })
     }
   }

@@ -7,7 +7,7 @@ test "after ten o'clock, someone who has already been stays at home" {
 
 test "whoever has been at home longest gets a seat" {
   var service = Service(network_of(["", "", "", "", "", "..d"]))
-  service.rebuild(network_of(["", "", "", ".b", ".ca", "..dA===="]), 5, _ => false)
+  service.rebuild(network_of(["", "", "", ".b", ".ca", "..dA===="]), 5, [])
   service.run_trains(6)
   left_behind = service.villagers.filter(villager => villager.place == :home)
   expect left_behind.map(villager => villager.musician.name()) == ["Ida"]
@@ -16,11 +16,7 @@ test "whoever has been at home longest gets a seat" {
 test "a train that's out finishes its trip, and takes a new short cut on the next" {
   var service = Service(network_of(["", "", "", "", "..a", "...A=.==", "....=.=", "....==="]))
   service.run_trains(0)
-  service.rebuild(
-    network_of(["", "", "", "", "..a", "...A====", "....=.=", "....==="]),
-    1,
-    _ => false,
-  )
+  service.rebuild(network_of(["", "", "", "", "..a", "...A====", "....=.=", "....==="]), 1, [])
   var seen = List<(railway.Leg, Int)>()
   for now in 2..60 by 2 {
     service.run_trains(now)

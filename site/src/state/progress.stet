@@ -2,7 +2,7 @@
 import json { Json }
 import storage
 import widgets/toasts
-import ../rules/evening { Bar }
+import ../rules/chart { Bar }
 import ../rules/goals { Goal }
 
 data Bests { by_goal: Map<Text, Int> = Map() }
