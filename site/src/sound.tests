@@ -78,17 +78,15 @@ test "the first piece of track starts the band, and the fiddler is heard only wh
   expect (Speaker.beats.find_last_where(beat => beat.contains("N")) else 0) / 4 == 15
 }
 
-const cut_line: List<Text> = ["", "", "", "", "..a", "...A==.="]
-const no_cottage: List<Text> = ["", "", "", "", "", "...A===="]
 const drummer_elsewhere: List<Text> = ["", "", "......a", "", "", "...A===="]
 
 // In the fastest tune, Nell plays from beat 12 and boards her train on beat 64.
 test "however a musician leaves, they're on the stage for as long as they can be heard"
     with test_tabs, Speaker = Listener {} {
   set_time_limit(120s)
-  plan = each(plans.one_village, cut_line, no_cottage, drummer_elsewhere, [])
+  plan = each(plans.one_village, plans.broken_line, plans.no_cottage, drummer_elsewhere, [])
   changed_on = each(21, 64)
-  is_stranded = plan == cut_line and changed_on < 64
+  is_stranded = plan == plans.broken_line and changed_on < 64
   stays_for_train = plan == plans.one_village or changed_on == 64
   leaves_on = if is_stranded { 240 } else if stays_for_train { 64 } else { 24 }
 

@@ -1,4 +1,4 @@
-import ./plans { network_of, shared_line, with_timetable }
+import ./plans { four_at_one_halt, network_of, shared_line, with_timetable }
 import ./timetable { Timetable }
 
 test "the bill follows a musician from home to the session and back" {
@@ -17,7 +17,7 @@ test "the bill follows a musician from home to the session and back" {
 test "the bill says what a musician lacks" {
   var evening = Evening(network_of(shared_line))
   for _ in 0..12 { evening.advance() }
-  evening.rebuild(network_of(["", "", ".c", "", ".ba", "...A"]))
+  evening.follow(network_of(["", "", ".c", "", ".ba", "...A"]))
   expect entries(evening).map(entry => entry.activity) == [:soloing, :stranded, :no_line, :no_halt]
 }
 
@@ -38,7 +38,7 @@ test "a request can be taken back until its solo begins, even from someone who's
   for _ in 0..12 { evening.advance() }
   evening.toggle_request(entries(evening)[1].musician)
   expect entries(evening)[1].words() == "Asked" and entries(evening)[1].press == some(:take_back)
-  evening.rebuild(network_of(["", "", "", "", "..a", "...A"]))
+  evening.follow(network_of(["", "", "", "", "..a", "...A"]))
   expect entries(evening)[1].words() == "Stranded" and entries(evening)[1].press == some(:take_back)
   for _ in 0..4 { evening.advance() }
   expect entries(evening)[1].words() == "Soloing" and entries(evening)[1].press is none
@@ -48,16 +48,14 @@ fn words(evening: Evening) -> List<Text> { entries(evening)[1..].map(entry => en
 
 test "the bill gives a First train that's to come, for those at home who have a line" {
   late = Timetable { first_train: 60 }
-  four_at_one_halt = with_timetable(["", "", "", ".b", ".ca", "..dA===="], "Bowfield", late)
-  var evening = Evening(network_of(four_at_one_halt))
+  plan = with_timetable(four_at_one_halt, "Bowfield", late)
+  var evening = Evening(network_of(plan))
   for _ in 0..59 { evening.advance() }
   expect words(evening) == List.filled(4, "Train at 8:00")
   evening.advance()
   expect words(evening) == ["On the way", "On the way", "On the way", "At home"]
 
-  evening.follow(network_of(with_timetable(four_at_one_halt, "Bowfield", Timetable {
-    first_train: 180,
-  })))
+  evening.follow(network_of(with_timetable(plan, "Bowfield", Timetable { first_train: 180 })))
 
   expect words(evening) == ["On the way", "On the way", "On the way", "Train at 10:00"]
   expect words(

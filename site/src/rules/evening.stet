@@ -78,7 +78,8 @@ pub fn Evening.new(network: Network) -> Evening {
   evening
 }
 
-pub fn Evening.rebuild(edit self, network: Network) {
+// Carries the evening on over a changed railway. Everyone else calls `follow`.
+fn Evening.rebuild(edit self, network: Network) {
   claim @now == old @now and identical(@band, old @band)
   claim identical(@service.network, network)
 

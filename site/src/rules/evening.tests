@@ -3,7 +3,10 @@ import ./bill
 import ./grid { Side }
 import ./layout { BuildingTool, HaltNumber, Layout }
 import ./plan_text { layout_of }
-import ./plans { long_way_round, network_of, one_village, shared_line, short_cut, with_timetable }
+import ./plans {
+  broken_line, four_at_one_halt, long_way_round, network_of, no_cottage, one_village, shared_line,
+  short_cut, with_timetable,
+}
 import ./railway { Train }
 import ./samples { whole_valley }
 import ./timetable { Timetable }
@@ -57,52 +60,50 @@ test "a train that shares a line comes once the other has cleared it" {
 }
 
 test "a fourth villager waits for the next train, and takes over from the other three" {
-  bars = evening_at(["", "", "", ".b", ".ca", "..dA===="], 0).chart()
+  bars = evening_at(four_at_one_halt, 0).chart()
   expect bars[3].players.map(it => it.name()) == ["Walter", "Nell", "Otis", "Ida"]
   expect visits(bars, "Nell")[0] == "7:12-8:04" and visits(bars, "Joss")[0].starts_with("7:52-")
 }
 
-const broken_line: List<Text> = ["", "", "", "", "..a", "...A==.="]
-
 test "lifting the track under a train sends its passengers home" {
   var evening = evening_at(one_village, 5)
-  evening.rebuild(network_of(broken_line))
+  evening.follow(network_of(broken_line))
   expect evening.service.railway.trains.is_empty() and visits(evening.chart(), "Nell") == []
 }
 
 test "a short cut from another side of a halt doesn't take off its train" {
   var evening = evening_at(long_way_round, 15)
-  evening.rebuild(network_of(short_cut))
+  evening.follow(network_of(short_cut))
   expect evening.service.villagers[0].place == :riding_out(0)
   expect visits(evening.chart(), "Nell")[0].starts_with("7:20-")
 }
 
 test "a stranded musician plays until closing time, unless the line is mended" {
   var evening = evening_at(one_village, 20)
-  evening.rebuild(network_of(broken_line))
+  evening.follow(network_of(broken_line))
   expect visits(evening.chart(), "Nell") == ["7:12-11:00"]
-  evening.rebuild(network_of(one_village))
+  evening.follow(network_of(one_village))
   expect visits(evening.chart(), "Nell")[0] == "7:12-7:36"
 }
 
 test "a musician whose cottage is lifted finishes the bar" {
   var evening = evening_at(one_village, 21)
-  evening.rebuild(network_of([]))
+  evening.follow(network_of([]))
   expect visits(evening.chart(), "Nell") == ["7:12-7:24"]
 }
 
 test "a village that's joined after the last train still gets one visit" {
   var evening = evening_at([], 231)
-  evening.rebuild(network_of(one_village))
+  evening.follow(network_of(one_village))
   expect visits(evening.chart(), "Nell") == ["11:04-11:44"]
 }
 
 // Her cottage goes at 7:11, after she has stepped off the train and before she can join in.
 test "someone who left without playing hasn't been, and still gets a visit after ten" {
   var evening = evening_at(one_village, 11)
-  evening.rebuild(network_of([]))
+  evening.follow(network_of([]))
   play_until(edit evening, "10:51")
-  evening.rebuild(network_of(one_village))
+  evening.follow(network_of(one_village))
   expect visits(evening.chart(), "Nell") == ["11:04-11:44"]
 }
 
@@ -121,9 +122,9 @@ test "someone who walks home without playing has still been, and doesn't set out
 // Nell arrives on the bar line at 11:04, and the train from her new halt comes in at 11:06.
 test "a musician whose cottage is moved while she travels isn't taken home before she's played" {
   var evening = evening_at([], 231)
-  evening.rebuild(network_of(["", "", "", "", ".a", "..A=====...======B", "................b"]))
+  evening.follow(network_of(["", "", "", "", ".a", "..A=====...======B", "................b"]))
   for _ in 0..4 { evening.advance() }
-  evening.rebuild(network_of([
+  evening.follow(network_of([
     "", "", "", "", "...............a", "..A=====...======B", "................b",
   ]))
   expect visits(evening.chart(), "Nell").map(visit => visit[..5]) == ["11:08"]
@@ -142,7 +143,7 @@ test "a train stands at its halt until its First train" {
 test "a First train that's put back lets a train finish its trip, but not set out to fetch" {
   var evening = evening_at(one_village, 6)
   trains = copy evening.service.railway.trains
-  evening.rebuild(network_of(nells_line(Timetable { first_train: 120 })))
+  evening.follow(network_of(nells_line(Timetable { first_train: 120 })))
   expect evening.service.railway.trains == trains
   expect visits(evening.chart(), "Nell") == ["7:12-9:12", "9:52-10:44"]
 }
@@ -172,7 +173,7 @@ test "a layover lengthens each visit, and not the time between them" {
 
 test "a layover that's cut short sends the train out at its next chance" {
   var evening = evening_at(nells_line(Timetable { layover: 64 }), 60)
-  evening.rebuild(network_of(one_village))
+  evening.follow(network_of(one_village))
   for _ in 0..2 { evening.advance() }
   expect evening.service.villagers[0].place == :at_session
   expect evening.service.railway.trains[0].leg_began == 62
@@ -182,9 +183,9 @@ test "a layover that's cut short sends the train out at its next chance" {
 test "a new train has already rested, even if its layover is lengthened before it goes" {
   long_rest = Timetable { layover: 64 }
   var evening = evening_at(nells_line(long_rest), 30)
-  evening.rebuild(network_of(broken_line))
-  if each(false, true) { evening.rebuild(network_of(one_village)) }
-  evening.rebuild(network_of(nells_line(long_rest)))
+  evening.follow(network_of(broken_line))
+  if each(false, true) { evening.follow(network_of(one_village)) }
+  evening.follow(network_of(nells_line(long_rest)))
   for _ in 0..2 { evening.advance() }
   expect evening.service.railway.trains[0].leg_began == 32
   expect visits(evening.chart(), "Nell")[..2] == ["7:12-7:44", "8:24-9:56"]
@@ -209,7 +210,7 @@ test "a train that waits for solos gets Kofi his, and keeps Nell's train at its 
 
 test "a train that's told to stop waiting leaves when the solo ends" {
   var evening = evening_at(with_timetable(whole_valley, "Uptempo", waiting), 88)
-  evening.rebuild(network_of(whole_valley))
+  evening.follow(network_of(whole_valley))
   expect visits(evening.chart(), "Otis")[0] == "7:28-8:36"
   expect evening.chart() == evening_at(whole_valley, 0).chart()
 }
@@ -217,7 +218,7 @@ test "a train that's told to stop waiting leaves when the solo ends" {
 // Nell's solo is over at 7:32, and her train is back at 7:50.
 test "a solo counts even if it came before the train was told to wait" {
   var evening = evening_at(whole_valley, 40)
-  evening.rebuild(network_of(with_timetable(whole_valley, "Bowfield", waiting)))
+  evening.follow(network_of(with_timetable(whole_valley, "Bowfield", waiting)))
   expect visits(evening.chart(), "Nell")[0] == "7:12-7:52"
 }
 
@@ -228,7 +229,7 @@ test "the latest, slowest timetable still gets Nell a visit and a train home" {
 
 // The first train brings three, and the second brings Joss and takes those three home.
 test "someone whom the train has just brought doesn't hold it" {
-  plan = with_timetable(["", "", "", ".b", ".ca", "..dA===="], "Bowfield", waiting)
+  plan = with_timetable(four_at_one_halt, "Bowfield", waiting)
   bars = evening_at(plan, 0).chart()
   expect solos(bars, "Ida")[0] == "7:48" and visits(bars, "Ida")[0] == "7:12-8:04"
   expect solos(bars, "Joss")[0] == "8:20"
@@ -288,7 +289,7 @@ test "a request doesn't move anyone up the queue, even in a tie" {
 
 test "a request is forgotten with a cottage that's lifted, unless it's back within the bar" {
   var evening = asked_at(one_village, "9:12", ["Nell"])
-  evening.follow(network_of(["", "", "", "", "", "...A===="]))
+  evening.follow(network_of(no_cottage))
   (back_at, later_visits): (Text, List<Text>) =
     each(("9:15", ["8:44-9:40"]), ("9:20", ["8:44-9:16", "10:04-10:44"]))
   play_until(edit evening, back_at)
@@ -314,8 +315,6 @@ test "a request doesn't keep someone who walks home at closing time" {
   evening.follow(network_of(broken_line))
   expect visits(evening.chart(), "Nell") == ["10:12-11:04"]
 }
-
-const four_at_one_halt: List<Text> = ["", "", "", ".b", ".ca", "..dA===="]
 
 // Nell has had her solo from 8:52. Walter's turn comes between Ida's and her next.
 test "a train waits for all its passengers who've been asked" {
@@ -416,7 +415,7 @@ test "however the layout is changed under the trains, everyone plays and gets ho
     expect evening.now < 2000
     if evening.now < 150 and rng.chance(0.3) {
       scribble(edit layout, edit rng, BuildingTool.all[rng.below(BuildingTool.all.size)], 8)
-      evening.rebuild(Network(layout))
+      evening.follow(Network(layout))
     }
 
     expect_safe_trains(evening)
@@ -508,7 +507,7 @@ test "however the timetables change, trains go just when they say, and everyone 
         if not network.is_intact(train.halt, train.route) { _ = came_home.swap_remove(train.halt) }
       }
 
-      evening.rebuild(network)
+      evening.follow(network)
     }
 
     expect_safe_trains(evening)

@@ -48,7 +48,7 @@ test "two shifts from one halt can keep all four instruments going" {
 test "a train that's held at a signal between two bar lines meets the goal" {
   var evening = Evening(network_of(one_village))
   for _ in 0..10 { evening.advance() }
-  evening.rebuild(network_of(shared_line))
+  evening.follow(network_of(shared_line))
   for _ in 0..8 { evening.advance() }
   expect evening.service.railway.trains[1].is_held_at_signal()
   for _ in 0..8 { evening.advance() }
@@ -59,7 +59,7 @@ test "a train that's held at a signal between two bar lines meets the goal" {
 test "a solo that begins in the middle of a phrase counts toward the run" {
   var evening = Evening(network_of(["", "", "", "", ".ba", "...A===="]))
   for _ in 0..17 { evening.advance() }
-  evening.rebuild(network_of(["", "", "", "", ".b", "...A===="]))
+  evening.follow(network_of(["", "", "", "", ".b", "...A===="]))
   for _ in 0..15 { evening.advance() }
   expect Goal.traded_solos.progress(evening.bars) == 3
 }
@@ -88,7 +88,7 @@ test "the goals agree with someone who watches every beat, whenever a piece is l
   for beat in 0..59 {
     if beat == changed_on {
       built.apply(tool, square, [])
-      evening.rebuild(Network(built))
+      evening.follow(Network(built))
     }
 
     solo_before = evening.band.solo

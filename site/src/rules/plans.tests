@@ -17,6 +17,15 @@ pub fn with_timetable(plan: [Text], name: Str, timetable: Timetable) -> List<Tex
 // Nell, a fiddler, lives five sections from the west platform.
 pub const one_village: List<Text> = ["", "", "", "", "..a", "...A===="]
 
+// Her line has a gap in it.
+pub const broken_line: List<Text> = ["", "", "", "", "..a", "...A==.="]
+
+// Her cottage has gone.
+pub const no_cottage: List<Text> = ["", "", "", "", "", "...A===="]
+
+// Otis, Ida and Joss use her halt too, which makes one more than its train has seats for.
+pub const four_at_one_halt: List<Text> = ["", "", "", ".b", ".ca", "..dA===="]
+
 // Otis, a horn player, lives six sections away, on a branch of Nell's line.
 pub const shared_line: List<Text> = [
   "",

@@ -1,4 +1,4 @@
-import ./plans { network_of, one_village }
+import ./plans { four_at_one_halt, network_of, one_village }
 
 test "after ten o'clock, someone who has already been stays at home" {
   nell = Villager { ..Service(network_of(one_village)).villagers[0], has_been: true }
@@ -7,7 +7,7 @@ test "after ten o'clock, someone who has already been stays at home" {
 
 test "whoever has been at home longest gets a seat" {
   var service = Service(network_of(["", "", "", "", "", "..d"]))
-  service.rebuild(network_of(["", "", "", ".b", ".ca", "..dA===="]), 5, [])
+  service.rebuild(network_of(four_at_one_halt), 5, [])
   service.run_trains(6)
   left_behind = service.villagers.filter(villager => villager.place == :home)
   expect left_behind.map(villager => villager.musician.name()) == ["Ida"]
