@@ -6,6 +6,8 @@ import ./timetable { Timetable }
 
 pub fn network_of(plan: [Text]) -> Network { Network(layout_of(plan)) }
 
+pub const slowest = Timetable { first_train: 180, layover: 64, waits_for_solos: true }
+
 // Gives the halt that has this name a timetable.
 pub fn with_timetable(plan: [Text], name: Str, timetable: Timetable) -> List<Text> {
   var built = layout_of(plan)
@@ -16,6 +18,10 @@ pub fn with_timetable(plan: [Text], name: Str, timetable: Timetable) -> List<Tex
 
 // Nell, a fiddler, lives five sections from the west platform.
 pub const one_village: List<Text> = ["", "", "", "", "..a", "...A===="]
+
+pub fn nells_line(timetable: Timetable) -> List<Text> {
+  with_timetable(one_village, "Bowfield", timetable)
+}
 
 // Her line has a gap in it.
 pub const broken_line: List<Text> = ["", "", "", "", "..a", "...A==.="]
