@@ -11,6 +11,19 @@ import ./railway { Train }
 import ./timetable { Timetable }
 import ./valley
 
+// The test changes `layout`, and the evening hears of that by `follow`, as it does on the page.
+data Trial { rng: random.Rng, layout: Layout, evening: Evening }
+
+fn Trial.new(seed: Int) -> Trial {
+  var rng = random.new(seed), layout = Layout()
+  for _ in 0..4 { scribble(edit layout, edit rng, :track, 60) }
+  for _ in 0..30 {
+    scribble(edit layout, edit rng, if rng.chance(0.4) { :halt } else { :cottage }, 3)
+  }
+
+  Trial { rng, layout, evening: Evening(Network(layout)) }
+}
+
 // Drags a tool about at random. Track starts from a platform, so that most halts get a line.
 fn scribble(edit layout: Layout, edit rng: random.Rng, tool: BuildingTool, length: Int) {
   var cell = grid.cells[rng.below(grid.cells.size)]
@@ -21,29 +34,41 @@ fn scribble(edit layout: Layout, edit rng: random.Rng, tool: BuildingTool, lengt
   }
 }
 
-fn random_layout(edit rng: random.Rng) -> Layout {
-  var layout = Layout()
-  for _ in 0..4 { scribble(edit layout, edit rng, :track, 60) }
-  for _ in 0..30 {
-    scribble(edit layout, edit rng, if rng.chance(0.4) { :halt } else { :cottage }, 3)
-  }
-
-  layout
+fn Trial.build_or_lift(edit self) {
+  tool = BuildingTool.all[@rng.below(BuildingTool.all.size)]
+  scribble(edit @layout, edit @rng, tool, 8)
 }
 
-// Checks the brief's rules from the log alone, without the band's own record of who has waited.
-fn expect_fair_solos(bars: [Bar]) {
-  var waited = Map<Musician, Int>()
-  for index, bar in bars {
-    soloist = bar.soloist else panic("the bassist is always there")
-    waited = Map.of(bar.players, player => (player, waited.get(player) else 0))
-    if index % 4 == 0 or bar.soloist != bars[index - 1].soloist {
-      expect waited.get(soloist) == waited.values().max()
-    }
+fn Trial.change_a_timetable(edit self) {
+  halts = Network(@layout).halts
+  if halts.is_empty() { return }
+  @layout.set_timetable(halts[@rng.below(halts.size)].cell, Timetable {
+    first_train: if @rng.chance(0.5) { 0 } else { 4 * @rng.below(46) },
+    layover: 16 + 4 * @rng.below(13),
+    waits_for_solos: @rng.chance(0.6),
+  })
+}
 
-    for player in bar.players { waited.get_or_insert(player, 0) += 1 }
-    waited[soloist] = 0
+fn Trial.begin_with_timetables(edit self, changes: Int) {
+  for _ in 0..changes { @change_a_timetable() }
+  @evening = Evening(Network(@layout))
+}
+
+fn Trial.follow(edit self) { @evening.follow(Network(@layout)) }
+
+// Plays the evening to its end, with the checks that every evening has to pass. `on_each_beat` also
+// gets the evening as it was a beat earlier.
+fn Trial.play(edit self, most_beats: Int, on_each_beat: fn(edit Trial, Evening)) {
+  while not @evening.is_last_bar {
+    before = copy @evening
+    @evening.advance()
+    expect @evening.now < most_beats
+    on_each_beat(edit self, before)
+    expect_safe_trains(@evening)
   }
+
+  expect_fair_solos(@evening.bars)
+  expect_everyone_has_played(@evening)
 }
 
 // Each train is drawn on joined rails and clear of the others, and has a seat for everyone aboard.
@@ -62,23 +87,19 @@ fn expect_safe_trains(evening: Evening) {
   }
 }
 
-test "however the layout is changed under the trains, everyone plays and gets home" {
-  var rng = random.new(each(0..60))
-  var layout = random_layout(edit rng)
-  var evening = Evening(Network(layout))
-  while not evening.is_last_bar {
-    evening.advance()
-    expect evening.now < 2000
-    if evening.now < 150 and rng.chance(0.3) {
-      scribble(edit layout, edit rng, BuildingTool.all[rng.below(BuildingTool.all.size)], 8)
-      evening.follow(Network(layout))
+// Checks the brief's rules from the log alone, without the band's own record of who has waited.
+fn expect_fair_solos(bars: [Bar]) {
+  var waited = Map<Musician, Int>()
+  for index, bar in bars {
+    soloist = bar.soloist else panic("the bassist is always there")
+    waited = Map.of(bar.players, player => (player, waited.get(player) else 0))
+    if index % 4 == 0 or bar.soloist != bars[index - 1].soloist {
+      expect waited.get(soloist) == waited.values().max()
     }
 
-    expect_safe_trains(evening)
+    for player in bar.players { waited.get_or_insert(player, 0) += 1 }
+    waited[soloist] = 0
   }
-
-  expect_fair_solos(evening.bars)
-  expect_everyone_has_played(evening)
 }
 
 fn expect_everyone_has_played(evening: Evening) {
@@ -89,8 +110,19 @@ fn expect_everyone_has_played(evening: Evening) {
   }
 }
 
-// The next two work out from the ticket's words, and from the log, whether a train should go on the
-// beat after this one.
+test "however the layout is changed under the trains, everyone plays and gets home" {
+  var trial = Trial(each(0..60))
+  trial.play(2000, (it, _) => {
+    if it.evening.now < 150 and it.rng.chance(0.3) {
+      it.build_or_lift()
+      it.follow()
+    }
+  })
+}
+
+// The next two work out whether a train should go on the beat after this one. They follow
+// README.md's rules for timetables and requests, and keep their own numbers, apart from the code
+// that they check.
 fn should_set_out(evening: Evening, halt: HaltNumber, came_home: Int?) -> Bool {
   (now, timetable) = (evening.now + 1, evening.service.network.layout.timetables[halt])
   users = evening.service.villagers.filter(it => evening.service.halt_of(it.musician) == halt)
@@ -118,106 +150,81 @@ fn should_leave_platform(evening: Evening, train: Train, asked: [Musician]) -> B
   })
 }
 
-fn change_a_timetable(edit layout: Layout, edit rng: random.Rng) {
-  halts = Network(layout).halts
-  if halts.is_empty() { return }
-  layout.set_timetable(halts[rng.below(halts.size)].cell, Timetable {
-    first_train: if rng.chance(0.5) { 0 } else { 4 * rng.below(46) },
-    layover: 16 + 4 * rng.below(13),
-    waits_for_solos: rng.chance(0.6),
-  })
-}
-
 test "however the timetables change, trains go just when they say, and everyone plays and gets home" {
-  var rng = random.new(each(0..40))
+  var trial = Trial(each(0..40)), came_home = Map<HaltNumber, Int>()
   (restlessness, is_building) = each((0.0, false), (0.2, false), (0.2, true))
-  var layout = random_layout(edit rng), came_home = Map<HaltNumber, Int>()
-  for _ in 0..12 { change_a_timetable(edit layout, edit rng) }
-  var evening = Evening(Network(layout))
-  while not evening.is_last_bar {
-    before = copy evening
-    evening.advance()
-    expect evening.now < 3000
+  trial.begin_with_timetables(12)
+  trial.play(3000, (it, before) => {
     for train in before.service.railway.trains {
-      leg = evening.service.railway.train(train.halt)?.leg
+      leg = it.evening.service.railway.train(train.halt)?.leg
       match train.leg {
         :at_halt => expect (leg == some(:outbound))
           == should_set_out(before, train.halt, came_home.get(train.halt))
         :at_junction => expect (leg == some(:homebound)) == should_leave_platform(before, train, [])
-        :homebound => came_home[train.halt] = evening.now
+        :homebound => came_home[train.halt] = it.evening.now
         :outbound => {}
       }
     }
 
-    if rng.chance(restlessness) {
-      (trains, villagers) = (copy evening.service.railway.trains, copy evening.service.villagers)
-      change_a_timetable(edit layout, edit rng)
-      evening.follow(Network(layout))
-      expect evening.service.railway.trains == trains and evening.service.villagers == villagers
+    if it.rng.chance(restlessness) {
+      service = copy it.evening.service
+      it.change_a_timetable()
+      it.follow()
+      expect it.evening.service.railway.trains == service.railway.trains
+      expect it.evening.service.villagers == service.villagers
     }
 
-    if is_building and evening.now < 200 and rng.chance(0.1) {
-      scribble(edit layout, edit rng, BuildingTool.all[rng.below(BuildingTool.all.size)], 8)
-      network = Network(layout)
-      for train in evening.service.railway.trains {
+    if is_building and it.evening.now < 200 and it.rng.chance(0.1) {
+      it.build_or_lift()
+      network = Network(it.layout)
+      for train in it.evening.service.railway.trains {
         if not network.is_intact(train.halt, train.route) { _ = came_home.swap_remove(train.halt) }
       }
 
-      evening.follow(network)
+      it.follow()
     }
-
-    expect_safe_trains(evening)
-  }
-
-  expect_fair_solos(evening.bars)
-  expect_everyone_has_played(evening)
+  })
 }
 
-// `asked` follows the ticket's words. The chart is worked out again only after a press or a change.
+// `asked` is the test's own list of requests, kept by README.md's rules. The chart is worked out
+// again only after a press or a change.
 test "whoever is asked, and whenever, trains wait just for them, and the chart comes true" {
-  var rng = random.new(each(0..60))
+  var trial = Trial(each(0..60)), asked = List<Musician>()
   is_building = each(false, true)
-  var layout = random_layout(edit rng), asked = List<Musician>()
-  for _ in 0..rng.below(4) { change_a_timetable(edit layout, edit rng) }
-  var evening = Evening(Network(layout))
-  var chart = evening.chart()
-  while not evening.is_last_bar {
-    before = copy evening
-    evening.advance()
-    expect evening.now < 3000
-    for train in before.service.railway.trains.filter(it => it.leg == :at_junction) {
-      has_left = evening.service.railway.train(train.halt)?.leg == some(:homebound)
+  changes = trial.rng.below(4)
+  trial.begin_with_timetables(changes)
+  var chart = trial.evening.chart()
+  trial.play(3000, (it, before) => {
+    for train in before.service.railway.trains.filter(train => train.leg == :at_junction) {
+      has_left = it.evening.service.railway.train(train.halt)?.leg == some(:homebound)
       expect has_left == should_leave_platform(before, train, asked)
     }
 
-    bar = copy evening.bars[evening.bars.size - 1]
-    charted = chart[evening.bars.size - 1]
+    bar = copy it.evening.bars[it.evening.bars.size - 1]
+    charted = chart[it.evening.bars.size - 1]
     expect bar.players == charted.players and bar.soloist == charted.soloist
     asked.retain(musician => bar.players.has(musician) and bar.soloist != musician)
-    if evening.now < 260 and rng.chance(0.15) {
-      entry = rng.choice(bill.entries(evening)) else panic("Walter is always on the bill")
+    if it.evening.now < 260 and it.rng.chance(0.15) {
+      entry = it.rng.choice(bill.entries(it.evening)) else panic("Walter is always on the bill")
       if asked.has(entry.musician) {
         asked.retain(musician => musician != entry.musician)
       } else if entry.activity == :playing and entry.musician != bassist {
         asked.push(entry.musician)
       }
 
-      evening.toggle_request(entry.musician)
-      chart = evening.chart()
+      it.evening.toggle_request(entry.musician)
+      chart = it.evening.chart()
     }
 
-    if is_building and evening.now < 260 and rng.chance(0.05) {
-      scribble(edit layout, edit rng, BuildingTool.all[rng.below(BuildingTool.all.size)], 8)
-      change_a_timetable(edit layout, edit rng)
-      evening.follow(Network(layout))
-      chart = evening.chart()
+    if is_building and it.evening.now < 260 and it.rng.chance(0.05) {
+      it.build_or_lift()
+      it.change_a_timetable()
+      it.follow()
+      chart = it.evening.chart()
     }
 
-    for it in bar.players { expect evening.band.is_asked(it) == asked.has(it) }
-    expect_safe_trains(evening)
-  }
+    for player in bar.players { expect it.evening.band.is_asked(player) == asked.has(player) }
+  })
 
-  expect evening.bars == chart
-  expect_fair_solos(evening.bars)
-  expect_everyone_has_played(evening)
+  expect trial.evening.bars == chart
 }
