@@ -1,27 +1,21 @@
 // Start again, Clear the board, Lay the sample railway and Hear a full railway all go back to 7:00.
 import test_tabs { BrowserTab, css, open_tab, wait }
+import ./helpers/listener { Listener }
+import ./helpers/shown { activities, billing, clock, halts, tenants }
+import ./helpers/steps {
+  choose, lay_nells_line, load_plan, make_my_railway, nells_line_at, play_until, use_tool,
+}
 import ./music/cues { Cue }
 import ./rules/plans
 import ./rules/samples
-import ./sound { Listener }
 import ./state/speaker { Speaker }
-import ./steps { activities, billing, choose, clock, drag, use_tool }
 
 with test_tabs, Speaker = Listener {}
 
-fn pause_while_nell_plays() -> BrowserTab {
-  tab = open_tab("/")
-  tab.set_frame_rate(1)
-  drag(tab, [(4, 5), (7, 5)])
-  wait(12200ms)
-  tab.click("Pause")
-  expect clock(tab) == "7:24" and activities(tab) == ["Playing", "Soloing"]
-  tab
-}
-
 test "a cottage on a cleared board has its tenant at home" {
   set_time_limit(120s)
-  tab = pause_while_nell_plays()
+  tab = nells_line_at("7:24")
+  expect activities(tab) == ["Playing", "Soloing"]
   choose(tab, "Clear the board")
   use_tool(tab, "Cottage", 17, 9)
   expect activities(tab) == ["Soloing", "No halt"] and billing(tab, 1) == "The fiddler isn't coming"
@@ -36,7 +30,8 @@ test "a cottage on a cleared board has its tenant at home" {
 }
 
 test "lifting a cottage and undoing that leaves its tenant playing" {
-  tab = pause_while_nell_plays()
+  tab = nells_line_at("7:24")
+  expect activities(tab) == ["Playing", "Soloing"]
   use_tool(tab, "Lift", 2, 4)
   tab.click("Undo")
   already_heard = Speaker.cues.size
@@ -56,7 +51,7 @@ fn expect_the_samples_opening(tab: BrowserTab) {
 test "the sample starts the evening again while the band plays on, and Undo doesn't" {
   tab = open_tab("/")
   tab.set_frame_rate(1)
-  steps.make_my_railway(tab)
+  make_my_railway(tab)
   wait(30200ms)
   expect clock(tab) == "8:00"
   choose(tab, "Lay the sample railway")
@@ -64,9 +59,9 @@ test "the sample starts the evening again while the band plays on, and Undo does
   wait(10200ms)
   expect clock(tab) == "7:20"
   tab.click("Undo")
-  expect clock(tab) == "7:20" and steps.tenants(tab) == ["Nell", "Otis"]
+  expect clock(tab) == "7:20" and tenants(tab) == ["Nell", "Otis"]
   tab.click("Redo")
-  expect clock(tab) == "7:20" and steps.tenants(tab).size == 7
+  expect clock(tab) == "7:20" and tenants(tab).size == 7
 }
 
 test "Hear a full railway gives the sample's evening from its start" {
@@ -85,7 +80,7 @@ test "each menu item mentions Undo in passing, but only if it changed the board"
   choose(tab, item)
   expect tab.count(css(".toast")) == 0
   tab.click("Undo")
-  expect steps.tenants(tab) == ["Nell"] and tab.is_disabled("Undo")
+  expect tenants(tab) == ["Nell"] and tab.is_disabled("Undo")
 }
 
 // The clock, the stage and the bill.
@@ -124,7 +119,7 @@ test "whatever was going on, an evening that starts afresh looks and sounds as i
   // The second tune shows that the tune is neither moved on nor put back.
   tab = open_tab("/")
   tab.set_frame_rate(1)
-  steps.load_plan(tab, plan)
+  load_plan(tab, plan)
   tab.click("Next evening")
   tab.click("Play")
   wait(played_for)
@@ -142,13 +137,17 @@ test "whatever was going on, an evening that starts afresh looks and sounds as i
 }
 
 test "Start again keeps the railway, the tune and the pause, and isn't a step of Undo" {
-  tab = pause_while_nell_plays()
+  tab = lay_nells_line()
+  tab.click("Pause")
+  play_until(tab, "7:24")
+  expect activities(tab) == ["Playing", "Soloing"]
+  expect billing(tab, 1).starts_with("The fiddler plays 7:16")
   tab.click("Start again")
   expect clock(tab) == "7:00" and tab.has_text(css("#tune-title"), "Branch Line Blues")
   expect tab.is_visible("Play") and not tab.is_visible("Undo brings your railway back.")
   expect billing(tab, 1) == "The fiddler plays 7:12 to 8:04, 8:44 to 9:24, 10:04 to 10:44"
   tab.click("Undo")
-  expect steps.halts(tab) == ["Bowfield", "no line"] and tab.is_disabled("Undo")
+  expect halts(tab) == ["Bowfield", "no line"] and tab.is_disabled("Undo")
 }
 
 test "a muted band stays muted when it starts afresh, and one that hasn't started stays still" {
@@ -167,7 +166,7 @@ test "clearing the board in another tab leaves this tab's evening going" {
   tab.click("Hear a full railway")
   wait(10200ms)
   choose(open_tab("/"), "Clear the board")
-  expect steps.tenants(tab) == [] and clock(tab) == "7:20"
+  expect tenants(tab) == [] and clock(tab) == "7:20"
 }
 
 test "Next evening goes round the four tunes without starting the band, and a reload goes back" {

@@ -1,5 +1,6 @@
-import test_tabs { css, open_blank_tab, open_tab }
-import ./steps
+import test_tabs { css, open_tab }
+import ./helpers/shown { halts }
+import ./helpers/steps { drag, open_touch_screen }
 
 with test_tabs
 
@@ -27,27 +28,21 @@ test "the page fits a phone, where a finger can slide the board without building
   tab.resize(390, 800)
   expect not tab.overflows_horizontally(css("html"))
   tab.click("Slide")
-  steps.drag(tab, [(4, 5), (7, 5)])
+  drag(tab, [(4, 5), (7, 5)])
   expect tab.is_disabled("Undo")
   tab.click("Track")
-  steps.drag(tab, [(4, 5), (7, 5)])
-  expect steps.halts(tab) == ["Bowfield"]
+  drag(tab, [(4, 5), (7, 5)])
+  expect halts(tab) == ["Bowfield"]
 }
 
 test "a phone that's turned on its side still has Slide" {
-  tab = open_blank_tab()
-  tab.add_touch_screen()
-  tab.visit("/")
-  tab.resize(844, 390)
+  tab = open_touch_screen(844, 390)
   expect tab.bounding_box(css("#board")).height > 390.0 and tab.is_visible("Slide")
 }
 
 test "on any touch screen, a finger can slide to the board's far corner without building" {
   (width, height) = each((390, 500), (667, 375), (844, 390), (1180, 500))
-  tab = open_blank_tab()
-  tab.add_touch_screen()
-  tab.visit("/")
-  tab.resize(width, height)
+  tab = open_touch_screen(width, height)
   tab.tap("Slide")
   for (across, up) in [(0.0, 300.0), (320.0, 0.0), (0.0, 300.0)] {
     seen = tab.bounding_box(css("#board"))

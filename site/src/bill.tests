@@ -1,5 +1,6 @@
 import test_tabs { css, open_tab, wait }
-import ./steps { drag, use_tool }
+import ./helpers/shown { clock, solos }
+import ./helpers/steps { drag, sample_at, use_tool }
 
 with test_tabs
 
@@ -20,8 +21,7 @@ test "the bill forecasts a visit as soon as there's a line, and the evening bear
   expect tab.texts(css(".lineup")) == ["Bass alone. Walter has the solo, and Nell is next."]
 
   wait(8200ms)
-  expect tab.texts(css(".time")) == ["7:16"]
-    and tab.attribute(css(".fiddle .now"), "d") == "M4 0v10"
+  expect clock(tab) == "7:16" and tab.attribute(css(".fiddle .now"), "d") == "M4 0v10"
   expect tab.texts(css(".lineup")) == ["Duet. Nell has the solo, and Walter is next."]
   use_tool(tab, "Lift", 6, 5)
   expect tab.attribute(chart, "aria-label") == "The fiddler plays 7:16 to 11:00"
@@ -37,17 +37,16 @@ test "each evening is followed by another, with a new tune" {
   wait(121s)
   expect tab.texts(css(".lineup")) == ["Bass alone. Walter plays everyone goodnight."]
   wait(1200ms)
-  expect tab.has_text(css("#tune-title"), "Minor Delays") and tab.texts(css(".time")) == ["7:00"]
+  expect tab.has_text(css("#tune-title"), "Minor Delays") and clock(tab) == "7:00"
   wait(5s)
   tab.click("Next evening")
-  expect tab.has_text(css("#tune-title"), "The Slow Train Home")
-    and tab.texts(css(".time")) == ["7:00"]
+  expect tab.has_text(css("#tune-title"), "The Slow Train Home") and clock(tab) == "7:00"
 }
 
 test "when the soloist's cottage is lifted, the page calls the one who'll finish his phrase" {
   set_time_limit(120s)
-  tab = steps.sample_at("7:34")
+  tab = sample_at("7:34")
   use_tool(tab, "Lift", 17, 5)
   expect tab.texts(css(".lineup")) == ["Septet. Joss has the solo, and Walter is next."]
-  expect steps.solos(tab, 0)[1] == "7:36" and steps.solos(tab, 3)[0] == "7:48"
+  expect solos(tab, 0)[1] == "7:36" and solos(tab, 3)[0] == "7:48"
 }

@@ -1,5 +1,8 @@
-import test_tabs { css, open_blank_tab, open_tab }
-import ./steps { drag, halts, point, tenants, use_tool }
+import test_tabs { css, open_tab }
+import ./helpers/shown { halts, tenants }
+import ./helpers/steps {
+  choose, drag, finger_down_on, finger_move_to, open_touch_screen, point, use_tool,
+}
 
 with test_tabs
 
@@ -36,7 +39,7 @@ test "a refused piece is explained, and changes nothing" {
 
 test "a ninth halt is refused, and isn't a step of Undo" {
   tab = open_tab("/")
-  steps.choose(tab, "Lay the sample railway")
+  choose(tab, "Lay the sample railway")
   tab.click("Halt")
   for square in [(11, 1), (11, 3), (12, 3)] { drag(tab, [square]) }
   expect tab.is_visible("All eight halts are in use. Lift one to move it.")
@@ -56,15 +59,12 @@ test "dragging a building puts down just one, where it's let go" {
 }
 
 test "a second finger doesn't join in a stroke, and an interrupted stroke is taken back" {
-  tab = open_blank_tab()
-  tab.add_touch_screen()
-  tab.visit("/")
-  side = tab.bounding_box(css("#board")).width / 19.0
-  tab.finger_down(css("#board"), 5.5 * side, 5.5 * side)
-  tab.finger_down(css("#board"), 6.5 * side, 5.5 * side, finger: 2)
-  tab.finger_move(css("#board"), 7.5 * side, 5.5 * side, finger: 2)
+  tab = open_touch_screen(1280, 800)
+  finger_down_on(tab, 5, 5)
+  finger_down_on(tab, 6, 5, finger: 2)
+  finger_move_to(tab, 7, 5, finger: 2)
   expect halts(tab) == ["Bowfield", "no line"]
-  tab.finger_move(css("#board"), 7.5 * side, 5.5 * side)
+  finger_move_to(tab, 7, 5)
   expect halts(tab) == ["Bowfield"]
   tab.cancel_touch()
   expect halts(tab) == ["Bowfield", "no line"] and tab.is_visible("Listen in")

@@ -1,7 +1,10 @@
 // The Timetable tool, and the card that it opens.
-import test_tabs { BrowserTab, css, open_blank_tab, open_tab }
+import test_tabs { BrowserTab, css, open_tab }
+import ./helpers/shown { activities, halts, settings }
+import ./helpers/steps {
+  choose, drag, load_plan, open_touch_screen, save_from_another_tab, tap_square, use_tool,
+}
 import ./rules/samples
-import ./steps { activities, choose, drag, halts, settings, use_tool }
 
 with test_tabs
 
@@ -37,7 +40,7 @@ test "the keyboard alone can set a timetable, which doesn't start the band" {
 
 test "each halt's card has its own users and settings, and offers just the ticket's choices" {
   tab = open_tab("/")
-  steps.load_plan(tab, samples.whole_valley)
+  load_plan(tab, samples.whole_valley)
   use_tool(tab, "Timetable", 4, 9)
   expect title(tab) == ["Uptempo's timetable"] and tab.is_visible("Used by Otis, Kofi.")
   choices = tab.texts(css("#timetable option"))
@@ -61,7 +64,7 @@ test "the card closes when its halt goes, and doesn't come back with it" {
   match each("Lift", "Clear the board", "another tab", "moved") {
     "Lift" => use_tool(tab, "Lift", 3, 5)
     "another tab" => choose(open_tab("/"), "Clear the board")
-    "moved" => steps.save_from_another_tab(tab, ["", "", "...A"])
+    "moved" => save_from_another_tab(tab, ["", "", "...A"])
     item => choose(tab, item)
   }
 
@@ -107,7 +110,7 @@ test "on a desktop screen, the longest bill is in view with the card, and isn't 
   (width, height) = each((1920, 1000), (1366, 650), (1280, 720), (1024, 600), (900, 700))
   tab = open_tab("/")
   tab.resize(width, height)
-  steps.load_plan(tab, twelve_cottages)
+  load_plan(tab, twelve_cottages)
   use_tool(tab, "Timetable", 3, 5)
   expect activities(tab).size == 13
   for part in ["#timetable", "#bill-title", ".bill"] { expect is_in_view(tab, part, width, height) }
@@ -116,10 +119,7 @@ test "on a desktop screen, the longest bill is in view with the card, and isn't 
 }
 
 test "on a narrow phone, a finger can reach all five tools and the whole card" {
-  tab = open_blank_tab()
-  tab.add_touch_screen()
-  tab.visit("/")
-  tab.resize(360, 640)
+  tab = open_touch_screen(360, 640)
   for i, tool in ["Track", "Halt", "Cottage", "Lift", "Timetable"] {
     button = ".tools button:nth-child({i + 1})"
     expect is_in_view(tab, button, 360, 640) and not tab.overflows_horizontally(css(button))
@@ -127,9 +127,7 @@ test "on a narrow phone, a finger can reach all five tools and the whole card" {
     expect tab.attribute(css(button), "aria-pressed") == "true"
   }
 
-  side = tab.bounding_box(css("#board")).width / 19.0
-  tab.finger_down(css("#board"), 3.5 * side, 5.5 * side)
-  tab.finger_up()
+  tap_square(tab, 3, 5)
   expect is_in_view(tab, "#timetable", 360, 640) and tab.is_focused(css("#timetable"))
   expect not tab.overflows_horizontally(css("html"))
   expect not tab.overflows_horizontally(css("#timetable"))

@@ -1,10 +1,9 @@
 import test_tabs { BrowserTab, css, open_tab, wait }
-import ./steps { drag, use_tool }
+import ./helpers/shown { activities, billing, clock, halts }
+import ./helpers/steps { choose, drag, lay_nells_line, load_plan, use_tool }
 
 test "a goal is met once it's been heard, is announced once, and is remembered" with test_tabs {
-  tab = open_tab("/")
-  tab.set_frame_rate(1)
-  drag(tab, [(4, 5), (7, 5)])
+  tab = lay_nells_line()
   wait(7800ms)
   expect tab.is_visible("0 of 7") and tab.has_text(css(".hint"), "Nell the fiddler")
   wait(3s)
@@ -18,15 +17,13 @@ test "a goal is met once it's been heard, is announced once, and is remembered" 
 }
 
 test "saved goals that can't be read cost neither the railway nor its Undo" with test_tabs {
-  tab = open_tab("/")
-  tab.set_frame_rate(1)
-  drag(tab, [(4, 5), (7, 5)])
+  tab = lay_nells_line()
   tab.click("Start again")
   wait(10200ms)
-  expect steps.clock(tab) == "7:20" and tab.texts(css(".score"))[0] == "done"
+  expect clock(tab) == "7:20" and tab.texts(css(".score"))[0] == "done"
   tab.store(:local, "goals", "leaves")
   tab.reload()
-  expect tab.is_visible("0 of 7") and steps.halts(tab) == ["Bowfield"] and tab.is_enabled("Undo")
+  expect tab.is_visible("0 of 7") and halts(tab) == ["Bowfield"] and tab.is_enabled("Undo")
   expect hint(tab) == "Nell the fiddler is due to play at 7:12. Press Play, and wait."
 }
 
@@ -39,7 +36,7 @@ test "on a first visit, the hint is to give Nell a line" with test_tabs {
 
 test "on a cleared board, the hint names nobody, and says what to build" with test_tabs {
   tab = open_tab("/")
-  steps.choose(tab, "Clear the board")
+  choose(tab, "Clear the board")
   expect hint(tab)
     == "Build a cottage beside woods, water or hills. It needs a halt within two squares, with a line to the junction."
 }
@@ -88,9 +85,9 @@ test "on any board, the hint speaks only of who is there, and asks only for what
   (beside_woods, beside_water) = each(("", ""), ("..a", ""), ("", "...a"), ("..d", "...b"))
   railway = each("", "....====", "...A", "...A====", "...A====........... A:120,16,0")
   tab = open_tab("/")
-  steps.load_plan(tab, ["", far_away, "", "", beside_woods, railway, beside_water])
-  (said, names, doing) = (hint(tab), tab.texts(css(".bill b")), steps.activities(tab))
-  billings = List.filled_by(names.size, row => steps.billing(tab, row))
+  load_plan(tab, ["", far_away, "", "", beside_woods, railway, beside_water])
+  (said, names, doing) = (hint(tab), tab.texts(css(".bill b")), activities(tab))
+  billings = List.filled_by(names.size, row => billing(tab, row))
 
   // Whoever is spoken of is named with her own instrument, and nobody else is named at all.
   row = names.find_where(name => said.starts_with("{name} the "))

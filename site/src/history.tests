@@ -1,11 +1,12 @@
 // Undo and Redo, across reloads and tabs.
 import random
 import test_tabs { BrowserTab, css, open_tab }
+import ./helpers/listener { Listener }
+import ./helpers/shown { halts, tenants }
+import ./helpers/steps { choose, drag, load_plan, make_my_railway, point }
 import ./rules/grid { Side }
 import ./rules/plans
-import ./sound { Listener }
 import ./state/speaker { Speaker }
-import ./steps { choose, drag, halts, make_my_railway, tenants }
 
 with test_tabs, Speaker = Listener {}
 
@@ -83,7 +84,7 @@ test "Undo takes back what a closed tab did" {
 
 test "a railway that was saved with no history opens as it is, and Undo comes back to it" {
   tab = open_tab("/")
-  steps.load_plan(tab, plans.shared_line)
+  load_plan(tab, plans.shared_line)
   expect tenants(tab) == ["Nell", "Otis"] and tab.is_disabled("Undo")
   opened = rails(tab)
   drag(tab, [(0, 3)])
@@ -162,12 +163,12 @@ test "nothing erases another tab's change, even before this tab has heard of it"
   for item in ["Clear the board", "Lay the sample railway"] { choose(tab, item) }
   tab.click("Undo")
   if attempt == "stroke" {
-    steps.point(tab, 0, 3)
+    point(tab, 0, 3)
     tab.pointer_down()
   }
 
   other = open_tab("/", browser: "elsewhere")
-  steps.load_plan(other, plans.shared_line)
+  load_plan(other, plans.shared_line)
   choose(other, "Lay the sample railway")
   other.click("Undo")
   tab.store(:local, "railway", other.stored(:local, "railway"), is_heard: false)

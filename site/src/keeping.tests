@@ -1,10 +1,10 @@
 // Timetables are part of the railway: in storage, in other tabs and in Undo.
 import json
 import test_tabs { BrowserTab, css, open_tab }
+import ./helpers/shown { billing, halts, marks, settings, tenants }
+import ./helpers/steps { choose, load_plan, open_bowfields_card, point, use_tool }
 import ./rules/plans
 import ./rules/samples
-import ./steps { billing, choose, halts, marks, settings, tenants, use_tool }
-import ./timetables { make_nells_line }
 
 with test_tabs
 
@@ -15,7 +15,7 @@ fn bowfields(tab: BrowserTab) -> List<Text> {
 
 test "a timetable outlasts a reload, goes with its halt, and comes back by Undo" {
   set_time_limit(120s)
-  tab = make_nells_line()
+  tab = open_bowfields_card()
   tab.type("First train", "8:00")
   tab.reload()
   expect bowfields(tab)[0] == "8:00" and bowfields(open_tab("/"))[0] == "8:00"
@@ -60,7 +60,7 @@ test "what the page saved before timetables opens with the usual ones, and so do
 }
 
 test "a saved timetable that's damaged or out of range costs neither the railway nor its Undo" {
-  tab = make_nells_line()
+  tab = open_bowfields_card()
   for time in ["8:00", "9:00"] { tab.type("First train", time) }
   saved = tab.stored(:local, "railway") else panic("nothing was saved")
   tab.store(:local, "railway", saved.replace("120,16,0", each("leaves", "184,16,0", "120,68,0")))
@@ -71,7 +71,7 @@ test "a saved timetable that's damaged or out of range costs neither the railway
 }
 
 test "two open cards follow each other, and each change is one step in both tabs" {
-  tab = make_nells_line()
+  tab = open_bowfields_card()
   other = open_tab("/")
   expect bowfields(other) == ["7:00", "16 min", "off"]
   tab.type("First train", "8:00")
@@ -86,11 +86,11 @@ test "two open cards follow each other, and each change is one step in both tabs
 }
 
 test "a setting doesn't erase another tab's change that this tab hasn't yet heard of" {
-  tab = make_nells_line()
+  tab = open_bowfields_card()
   other = open_tab("/", browser: "elsewhere")
   is_moved = each(false, true)
   row = if is_moved { "....A===" } else { "...A====........... A:60,16,1" }
-  steps.load_plan(other, ["", "", "", "", "..a", row])
+  load_plan(other, ["", "", "", "", "..a", row])
   tab.store(:local, "railway", other.stored(:local, "railway"), is_heard: false)
   tab.type("Layover", "48 min")
   if is_moved {
@@ -101,11 +101,11 @@ test "a setting doesn't erase another tab's change that this tab hasn't yet hear
 }
 
 test "a halt that's lifted by a stroke that's taken back keeps its timetable" {
-  tab = make_nells_line()
+  tab = open_bowfields_card()
   tab.type("First train", "8:00")
   late_bill = billing(tab, 1)
   tab.click("Lift")
-  steps.point(tab, 3, 5)
+  point(tab, 3, 5)
   tab.pointer_down()
   expect halts(tab) == []
   tab.press("ctrl+z")

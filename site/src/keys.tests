@@ -1,7 +1,8 @@
 import test_tabs { css, open_tab, role }
 import ./board/geometry { on_square }
+import ./helpers/shown { halts }
+import ./helpers/steps { point }
 import ./rules/grid { Cell, Side }
-import ./steps { halts }
 
 with test_tabs
 
@@ -40,7 +41,7 @@ test "wherever the arrows take the cursor it can be seen, in any window" {
   tab.focus(css("#board"))
 
   // A mouse that's been left on the board mustn't take the cursor as the board scrolls under it.
-  steps.point(tab, 1, 1)
+  point(tab, 1, 1)
   var square = Cell(1, 1)
   for (key, side, presses) in [
     ("right", Side.east, 17),

@@ -1,8 +1,9 @@
 // The board stays still under the mouse, and a click builds where the preview was.
-import test_tabs { BrowserTab, css, open_blank_tab, open_tab, wait }
+import test_tabs { BrowserTab, css, open_tab, wait }
 import ./board/geometry { on_square }
+import ./helpers/shown { halts }
+import ./helpers/steps { load_plan, open_touch_screen, point, point_exactly, use_tool }
 import ./rules/grid { Cell }
-import ./steps { point, use_tool }
 
 with test_tabs
 
@@ -12,8 +13,7 @@ test "at 1024 by 768, a click at the foot of a square builds the fiddler's cotta
   tab = open_tab("/")
   tab.resize(1024, 768)
   tab.click("Cottage")
-  side = tab.bounding_box(css("#board")).width / 19.0
-  tab.point_at(css("#board"), 2.5 * side, 6.9 * side)
+  point_exactly(tab, 2.5, 6.9)
   expect tab.is_visible("A fiddler would live here.")
   tab.pointer_down()
   tab.pointer_up()
@@ -43,9 +43,7 @@ test "in the ticket's three windows, neither the tools nor the mouse move the bo
 test "at any width, neither the tools nor the mouse move the board, and the advice fits" {
   set_time_limit(120s)
   (has_touch_screen, height) = each((false, 600), (false, 900), (true, 900))
-  tab = open_blank_tab()
-  if has_touch_screen { tab.add_touch_screen() }
-  tab.visit("/")
+  tab = if has_touch_screen { open_touch_screen(480, height) } else { open_tab("/") }
   for width in [480, 560, 700, 701, 740, 800, 900, 1020, 1021, 1040, 1080, 1120, 1200, 1400] {
     // Slide is hidden in a wide window, but only once another tool has been chosen.
     tab.resize(480, height)
@@ -71,12 +69,11 @@ test "whatever moves the board under a resting mouse, a click builds where the p
   tab.resize(690, 600)
 
   // On a narrow screen, the stage grows once it has no need of room for Pearl.
-  steps.load_plan(tab, ["", "", ".l"])
+  load_plan(tab, ["", "", ".l"])
   use_tool(tab, "Lift", 1, 2)
   tab.click("Pause")
   tab.click("Halt")
-  side = tab.bounding_box(css("#board")).width / 19.0
-  tab.point_at(css("#board"), 15.7 * side, 4.1 * side)
+  point_exactly(tab, 15.7, 4.1)
   before = tab.bounding_box(css("#board"))
   match each("the wheel", "the window", "the stage") {
     "the wheel" => tab.scroll_by(css("#board"), 0.0, 40.0)
@@ -101,6 +98,6 @@ test "a click builds under the mouse, though the keyboard has moved the preview"
   expect tab.attribute(css("#cursor"), "transform") == on_square(Cell(11, 3))
   tab.pointer_down()
   tab.pointer_up()
-  expect steps.halts(tab) == ["Bowfield", "no line", "Uptempo", "no line"]
+  expect halts(tab) == ["Bowfield", "no line", "Uptempo", "no line"]
   expect tab.attribute(css(".halt.livery-1"), "transform") == on_square(Cell(11, 1))
 }

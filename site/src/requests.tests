@@ -1,16 +1,15 @@
 // Asking someone for a solo, by her name on the bill.
-import test_tabs { BrowserTab, css, open_blank_tab, open_tab, wait }
-import ./rules/plans
-import ./sound { Listener }
-import ./state/speaker { Speaker }
-import ./steps {
-  activities, billing, chart, clock, marks, nells_line_at, play_until, sample_at, settings, solos,
-  use_tool,
+import test_tabs { BrowserTab, css, open_tab, wait }
+import ./helpers/listener { Listener }
+import ./helpers/shown { activities, billing, chart, clock, marks, settings, solos, usual_bill }
+import ./helpers/steps {
+  load_plan, nells_line_at, open_touch_screen, play_until, sample_at, use_tool,
 }
+import ./rules/plans
+import ./state/speaker { Speaker }
 
 with test_tabs, Speaker = Listener {}
 
-const usual_bill = "The fiddler plays 7:12 to 8:04, 8:44 to 9:24, 10:04 to 10:44"
 const asked_bill = "The fiddler plays 7:12 to 8:04, 8:44 to 9:40"
 
 const ask_nell = "Ask Nell for a solo"
@@ -161,12 +160,9 @@ test "a press that lasts over a bar line still asks, and the band plays on" {
 
 test "on a narrow phone, a finger can ask and take back, and nothing scrolls sideways" {
   set_time_limit(120s)
-  tab = open_blank_tab()
-  tab.add_touch_screen()
-  tab.visit("/")
-  tab.resize(360, 640)
+  tab = open_touch_screen(360, 640)
   tab.set_frame_rate(1)
-  steps.load_plan(tab, plans.one_village)
+  load_plan(tab, plans.one_village)
   play_until(tab, "9:12")
   for (button, activity, bill) in [
     (ask_nell, "Asked", asked_bill),

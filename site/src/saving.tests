@@ -1,5 +1,6 @@
 import test_tabs { css, open_tab }
-import ./steps { drag, halts, point, tenants, use_tool }
+import ./helpers/shown { halts, tenants }
+import ./helpers/steps { choose, drag, point, use_tool }
 
 with test_tabs
 
@@ -15,10 +16,10 @@ test "Undo takes back a whole stroke, and a refused piece isn't a step" {
 
 test "the sample railway and an empty board can each be undone" {
   tab = open_tab("/")
-  steps.choose(tab, "Lay the sample railway")
+  choose(tab, "Lay the sample railway")
   expect tenants(tab) == ["Nell", "Otis", "Ida", "Joss", "Mabel", "Kofi", "Rosa"]
   expect tab.count(css(".train")) == 6
-  steps.choose(tab, "Clear the board")
+  choose(tab, "Clear the board")
   expect tenants(tab) == [] and tab.count(css(".train")) == 0
   tab.click("Undo")
   tab.click("Undo")
@@ -56,7 +57,7 @@ test "a good railway whose history can't be read opens with nothing to undo" {
   tab.store(:local, "railway", "\{\"plan\":[\"\",\"\",\"\",\".b.A\"],\"history\":{history}}")
   tab.reload()
   expect tenants(tab) == ["Otis"] and tab.is_disabled("Undo") and tab.is_disabled("Redo")
-  steps.choose(tab, "Clear the board")
+  choose(tab, "Clear the board")
   tab.reload()
   tab.click("Undo")
   expect tenants(tab) == ["Otis"] and tab.is_disabled("Undo")
@@ -65,8 +66,8 @@ test "a good railway whose history can't be read opens with nothing to undo" {
 test "when nothing can be saved, the page says so, and Undo still works" {
   tab = open_tab("/")
   tab.set_storage_full(true)
-  steps.choose(tab, "Lay the sample railway")
-  steps.choose(tab, "Clear the board")
+  choose(tab, "Lay the sample railway")
+  choose(tab, "Clear the board")
   expect tab.is_visible("Your changes couldn't be saved on this device.")
   tab.click("Undo")
   expect tenants(tab).size == 7

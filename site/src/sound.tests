@@ -1,39 +1,9 @@
 import test_tabs { css, open_tab, wait }
-import ./music/cues { Cue }
+import ./helpers/listener { Listener }
+import ./helpers/steps { drag, lay_nells_line, load_plan, save_from_another_tab }
 import ./music/synth
 import ./rules/plans
 import ./state/speaker { Speaker }
-import ./steps { drag }
-
-// Writes down the initials of those who start a note in each beat.
-pub data Listener {
-  beats: List<Text> = [],
-  cues: List<Cue> = [],
-  seconds: F64 = 0.0,
-  last_note_ends: Map<Text, F64> = Map(),
-  is_hushed: Bool = true,
-  hushes: Int = 0,
-}
-
-pub Listener is Speaker {
-  fn play_beat(edit self, cues: [Cue], beat_seconds: F64) {
-    var initials = ""
-    for player in Set.of(cues.map(cue => cue.player)) { initials.add(player.name().first_bytes(1)) }
-    @beats.push(initials)
-    @cues.extend(cues)
-    for cue in cues {
-      @last_note_ends[cue.player.name()] = @seconds + cue.delay + cue.seconds
-    }
-
-    @seconds += beat_seconds
-    @is_hushed = false
-  }
-
-  fn hush(edit self) {
-    @is_hushed = true
-    @hushes += 1
-  }
-}
 
 test "nothing sounds until Play, and then the bassist walks at two beats a second"
     with test_tabs, Speaker = Listener {} {
@@ -70,9 +40,7 @@ test "Pause and Mute cut the sound, and no beat is played twice"
 // The train sets out on beat 2 and arrives on the bar line at 12, so Nell comes in on the next.
 test "the first piece of track starts the band, and the fiddler is heard only while she's there"
     with test_tabs, Speaker = Listener {} {
-  tab = open_tab("/")
-  tab.set_frame_rate(1)
-  drag(tab, [(4, 5), (7, 5)])
+  tab = lay_nells_line()
   wait(40s)
   expect Speaker.beats.find_where(beat => beat.contains("N")) == 16
   expect (Speaker.beats.find_last_where(beat => beat.contains("N")) else 0) / 4 == 15
@@ -92,12 +60,12 @@ test "however a musician leaves, they're on the stage for as long as they can be
 
   tab = open_tab("/")
   tab.set_frame_rate(1)
-  steps.load_plan(tab, plans.one_village)
+  load_plan(tab, plans.one_village)
   for _ in 0..3 { tab.click("Next evening") }
   tab.click("Play")
   beat = 1m / 140
   wait(beat * changed_on + 20ms)
-  steps.save_from_another_tab(tab, plan)
+  save_from_another_tab(tab, plan)
   wait(beat * (leaves_on - changed_on))
 
   // The sound runs a tenth of a second behind the picture.

@@ -1,11 +1,11 @@
-import test_tabs { BrowserTab, css, wait }
+import test_tabs { BrowserTab, css, open_tab, wait }
+import ./helpers/steps { drag, load_plan, use_tool }
 import ./rules/plans
-import ./steps { drag }
 
 with test_tabs
 
 test "a fiddler walks on, takes the spotlight in her turn, and goes with her train" {
-  tab = test_tabs.open_tab("/")
+  tab = open_tab("/")
   tab.set_frame_rate(2)
   drag(tab, [(4, 5), (7, 5)])
   wait(5800ms)
@@ -26,11 +26,11 @@ test "a fiddler walks on, takes the spotlight in her turn, and goes with her tra
 
 // Nell is playing at 7:18, and the bar ends at 7:20.
 test "a musician whose cottage is lifted finishes the bar, and then walks off" {
-  tab = test_tabs.open_tab("/")
+  tab = open_tab("/")
   tab.set_frame_rate(4)
   drag(tab, [(4, 5), (7, 5)])
   wait(9s)
-  steps.use_tool(tab, "Lift", 2, 4)
+  use_tool(tab, "Lift", 2, 4)
   wait(1600ms)
   expect tab.texts(css(".performer")) == ["Walter", "Nell"]
   wait(700ms)
@@ -47,9 +47,9 @@ fn pulled_in(tab: BrowserTab, halt: Int) -> F64 {
 
 // It's a square and a half from the platform at 7:07.
 test "a train with a line to itself pulls in from the side of the stage" {
-  tab = test_tabs.open_tab("/")
+  tab = open_tab("/")
   tab.set_frame_rate(4)
-  steps.load_plan(tab, plans.one_village)
+  load_plan(tab, plans.one_village)
   tab.click("Play")
   wait(3600ms)
   expect 0.0 < pulled_in(tab, 0) < 200.0
@@ -63,9 +63,9 @@ const points_at_the_platform: List<Text> = [
 
 test "on the stage, trains neither jump nor share a platform's track" {
   set_time_limit(120s)
-  tab = test_tabs.open_tab("/")
+  tab = open_tab("/")
   tab.set_frame_rate(8)
-  steps.load_plan(tab, each(points_at_the_platform, shortest_line, plans.one_village))
+  load_plan(tab, each(points_at_the_platform, shortest_line, plans.one_village))
 
   // With no sound, the test can stay in the simulated browser, which is much faster.
   tab.click("Mute")

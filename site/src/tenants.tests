@@ -3,15 +3,16 @@ import json { Json }
 import random
 import test_tabs { BrowserTab, css, open_tab }
 import ./board/geometry { on_square }
+import ./helpers/listener { Listener }
+import ./helpers/shown { activities, billing, chart, clock, solos, tenants }
+import ./helpers/steps {
+  choose, drag, load_plan, nells_line_at, play_until, sample_at, save_from_another_tab, use_tool,
+}
 import ./rules/evening
 import ./rules/grid { Cell }
 import ./rules/musician { Musician }
 import ./rules/plan_text { layout_of, plan_of }
-import ./sound { Listener }
 import ./state/speaker { Speaker }
-import ./steps {
-  activities, billing, chart, nells_line_at, play_until, sample_at, solos, tenants, use_tool,
-}
 
 with test_tabs, Speaker = Listener {}
 
@@ -75,7 +76,7 @@ test "a drag lifts cottages in the order that it passes them, and Redo in readin
   )
   tab = sample_at("8:28")
   tab.click("Lift")
-  steps.drag(tab, [(4, 10), (2, 10), (2, 9)])
+  drag(tab, [(4, 10), (2, 10), (2, 9)])
   if is_redone {
     tab.click("Undo")
     tab.click("Redo")
@@ -98,7 +99,7 @@ test "a newcomer doesn't take the name of someone who may yet be put back" {
 
 test "with no other cottage in the box, a newcomer takes the name that was just lifted" {
   tab = open_tab("/")
-  steps.load_plan(tab, ["", "", ".efghijkl", "", "", "", ".ab.cd"])
+  load_plan(tab, ["", "", ".efghijkl", "", "", "", ".ab.cd"])
   tab.click("Play")
   tab.click("Pause")
   use_tool(tab, "Lift", 1, 6)
@@ -108,9 +109,9 @@ test "with no other cottage in the box, a newcomer takes the name that was just 
 
 test "once the board is cleared, nobody is waiting for a cottage" {
   tab = open_tab("/")
-  steps.choose(tab, "Lay the sample railway")
+  choose(tab, "Lay the sample railway")
   use_tool(tab, "Lift", 4, 10)
-  steps.choose(tab, "Clear the board")
+  choose(tab, "Clear the board")
   use_tool(tab, "Cottage", 4, 10)
   expect tenant_at(tab, 4, 10) == "Nell"
 }
@@ -124,7 +125,7 @@ test "once the next evening begins, nobody is waiting for a cottage" {
   use_tool(tab, "Cottage", 4, 10)
   expect tenant_at(tab, 4, 10) == if is_next_evening { "Nell" } else { "Kofi" }
   if is_next_evening {
-    expect tab.is_visible("Play") and steps.clock(tab) == "7:00"
+    expect tab.is_visible("Play") and clock(tab) == "7:00"
     expect billing(tab, 1) == "The horn player plays 8:24 to 9:36"
   }
 }
@@ -189,7 +190,7 @@ test "however cottages come and go, each new one goes to whoever is due it" {
   others = each("", ".efghijkl")
   tab = open_tab("/")
   tab.set_frame_rate(1)
-  steps.load_plan(tab, ["", "", others, "", "", "", ".db.ac"])
+  load_plan(tab, ["", "", others, "", "", "", ".db.ac"])
   tab.click("Play")
   tab.click("Pause")
 
@@ -200,11 +201,11 @@ test "however cottages come and go, each new one goes to whoever is due it" {
     match move {
       :build | :lift => {
         tab.press(if move == :build { "3" } else { "4" })
-        steps.drag(tab, [(column, 6)])
+        drag(tab, [(column, 6)])
       }
       :sweep => {
         tab.press("4")
-        steps.drag(tab, [(column, 6), (far_end, 6)])
+        drag(tab, [(column, 6), (far_end, 6)])
       }
       :undo => tab.press("ctrl+z")
       :redo => tab.press("ctrl+shift+z")
@@ -219,7 +220,7 @@ test "however cottages come and go, each new one goes to whoever is due it" {
       :other_tab => {
         var layout = layout_of(saved_plan(tab))
         layout.apply(:lift, Cell(column, 6), [])
-        steps.save_from_another_tab(tab, plan_of(layout))
+        save_from_another_tab(tab, plan_of(layout))
       }
     }
 

@@ -1,25 +1,13 @@
 // What a timetable does to the evening that's shown and heard.
-import test_tabs { BrowserTab, css, open_tab, wait }
-import ./sound { Listener }
+import test_tabs { css, open_tab, wait }
+import ./helpers/listener { Listener }
+import ./helpers/shown { activities, billing, chart, clock, marks, tenants, usual_bill }
+import ./helpers/steps { choose, load_plan, open_bowfields_card, play_until, use_tool }
 import ./state/speaker { Speaker }
-import ./steps { activities, billing, choose, clock, drag, marks, play_until, use_tool }
 
 with test_tabs, Speaker = Listener {}
 
-const usual_bill = "The fiddler plays 7:12 to 8:04, 8:44 to 9:24, 10:04 to 10:44"
 const late_bill = "The fiddler plays 8:12 to 8:52, 9:32 to 10:12"
-
-// Leaves the band paused at 7:00, with Bowfield's card open.
-pub fn make_nells_line() -> BrowserTab {
-  tab = open_tab("/")
-  tab.set_frame_rate(1)
-  drag(tab, [(4, 5), (7, 5)])
-  tab.click("Pause")
-  tab.click("Start again")
-  use_tool(tab, "Timetable", 3, 5)
-  expect clock(tab) == "7:00" and billing(tab, 1) == usual_bill
-  tab
-}
 
 fn first_heard(initial: Str, since_beat: Int) -> Int? {
   Speaker.beats[since_beat..].find_where(beat => beat.contains(initial))
@@ -27,7 +15,7 @@ fn first_heard(initial: Str, since_beat: Int) -> Int? {
 
 test "a First train of 8:00 can be undone and redone, and leaves the bass alone until 8:12" {
   set_time_limit(120s)
-  tab = make_nells_line()
+  tab = open_bowfields_card()
   tab.type("First train", "8:00")
   expect billing(tab, 1) == late_bill and activities(tab)[1] == "Train at 8:00" and marks(tab) == 1
   tab.click("Undo")
@@ -47,7 +35,7 @@ test "a First train of 8:00 can be undone and redone, and leaves the bass alone 
 }
 
 test "the bill follows each of the three settings" {
-  tab = make_nells_line()
+  tab = open_bowfields_card()
   tab.type("Layover", "48 min")
   expect billing(tab, 1) == "The fiddler plays 7:12 to 8:36, 9:16 to 10:28"
   tab.type("First train", "10:00")
@@ -59,7 +47,7 @@ test "the bill follows each of the three settings" {
 }
 
 test "any one unusual setting marks its halt, until it's set back" {
-  tab = make_nells_line()
+  tab = open_bowfields_card()
   for (field, unusual, usual) in [
     ("First train", "7:04", "7:00"), ("Layover", "20 min", "16 min"),
   ] {
@@ -84,7 +72,7 @@ const crowded: List<Text> = [
 
 test "every mark is clear of every name, however the buildings are packed" {
   tab = open_tab("/")
-  steps.load_plan(tab, crowded)
+  load_plan(tab, crowded)
   var (found, names) = (List<test_tabs.BoundingBox>(), List<test_tabs.BoundingBox>())
   for i in 0..8 {
     halt = ".halt-name:nth-child({i + 1} of .halt-name)"
@@ -92,7 +80,7 @@ test "every mark is clear of every name, however the buildings are packed" {
     names.push(tab.bounding_box(css("{halt} > text")))
   }
 
-  for i in 0..steps.tenants(tab).size {
+  for i in 0..tenants(tab).size {
     names.push(tab.bounding_box(css(".tenant-name:nth-child({i + 1} of .tenant-name) > text")))
   }
 
@@ -107,14 +95,12 @@ test "every mark is clear of every name, however the buildings are packed" {
   }
 }
 
-fn whole_bill(tab: BrowserTab) -> List<Text> { List.filled_by(8, row => billing(tab, row)) }
-
 test "Wait for solos gets Kofi his, until it's switched off" {
   set_time_limit(120s)
   tab = open_tab("/")
   tab.set_frame_rate(1)
   choose(tab, "Lay the sample railway")
-  (samples_bill, kofis_solos) = (whole_bill(tab), css(".bill li:nth-child(7) .solo"))
+  (samples_chart, kofis_solos) = (chart(tab), css(".bill li:nth-child(7) .solo"))
   expect tab.count(kofis_solos) == 0
   use_tool(tab, "Timetable", 4, 9)
   tab.click("Wait for solos")
@@ -126,12 +112,12 @@ test "Wait for solos gets Kofi his, until it's switched off" {
   expect billing(tab, 1) == "The fiddler plays 7:12 to 7:52, 9:08 to 9:48"
   play_until(tab, "8:28")
   tab.click("Wait for solos")
-  expect whole_bill(tab) == samples_bill and clock(tab) == "8:28"
+  expect chart(tab) == samples_chart and clock(tab) == "8:28"
 }
 
 test "a change while she's on the way moves nothing, and Start again goes by it" {
   set_time_limit(120s)
-  tab = make_nells_line()
+  tab = open_bowfields_card()
   play_until(tab, "7:06")
   engine = tab.attribute(css(".engine"), "transform")
   tab.type("First train", "9:00")
@@ -149,7 +135,7 @@ test "a change while she's on the way moves nothing, and Start again goes by it"
 
 test "a Layover that's cut at 8:00 lets the train go at 8:02" {
   set_time_limit(120s)
-  tab = make_nells_line()
+  tab = open_bowfields_card()
   tab.type("Layover", "64 min")
   play_until(tab, "8:00")
   tab.type("Layover", "16 min")
@@ -157,7 +143,7 @@ test "a Layover that's cut at 8:00 lets the train go at 8:02" {
 }
 
 test "the train of a line that's mended has already had its Layover" {
-  tab = make_nells_line()
+  tab = open_bowfields_card()
   tab.type("Layover", "64 min")
   play_until(tab, "7:30")
   use_tool(tab, "Lift", 5, 5)
@@ -166,7 +152,7 @@ test "the train of a line that's mended has already had its Layover" {
 }
 
 test "another tab's change counts as set before the evening, but only at 7:00" {
-  tab = make_nells_line()
+  tab = open_bowfields_card()
   is_under_way = each(false, true)
   if is_under_way { play_until(tab, "7:01") }
   other = open_tab("/")
@@ -178,7 +164,7 @@ test "another tab's change counts as set before the evening, but only at 7:00" {
 }
 
 test "a change in the first beat neither cuts the sound nor plays the beat again" {
-  tab = make_nells_line()
+  tab = open_bowfields_card()
   tab.click("Play")
   wait(200ms)
   (hushes, beats) = (Speaker.hushes, Speaker.beats.size)

@@ -1,23 +1,15 @@
 // The tools stay in view on a touch screen, wherever the page is scrolled to.
-import test_tabs { BrowserTab, css, open_blank_tab }
+import test_tabs { BrowserTab, css }
+import ./helpers/steps {
+  finger_down_on, finger_move_to, open_touch_screen, square_width, tap_square,
+}
 
 with test_tabs
 
 const controls: List<Text> = ["Track", "Halt", "Cottage", "Lift", "Timetable", "Slide", "Undo"]
 
-fn open_phone(width: Int, height: Int) -> BrowserTab {
-  tab = open_blank_tab()
-  tab.add_touch_screen()
-  tab.visit("/")
-  tab.resize(width, height)
-  tab.set_frame_rate(1)
-  tab
-}
-
-fn side(tab: BrowserTab) -> F64 { tab.bounding_box(css("#board")).width / 19.0 }
-
 fn top_of_row(tab: BrowserTab, row: Int) -> F64 {
-  tab.bounding_box(css("#board")).y + F64(row) * side(tab)
+  tab.bounding_box(css("#board")).y + F64(row) * square_width(tab)
 }
 
 fn scroll_row_to_foot(tab: BrowserTab, row: Int, height: Int) {
@@ -33,15 +25,11 @@ fn expect_controls_in_view(tab: BrowserTab, width: Int, height: Int) {
   }
 }
 
-fn tap_square(tab: BrowserTab, column: Int, row: Int) {
-  tab.finger_down(css("#board"), (F64(column) + 0.5) * side(tab), (F64(row) + 0.5) * side(tab))
-  tab.finger_up()
-}
-
 test "a phone on its side shows the tools with the bottom row, and with the top one" {
   set_time_limit(120s)
   (width, height) = each((844, 390), (667, 375))
-  tab = open_phone(width, height)
+  tab = open_touch_screen(width, height)
+  tab.set_frame_rate(1)
   scroll_row_to_foot(tab, 10, height)
   expect_controls_in_view(tab, width, height)
 
@@ -51,8 +39,8 @@ test "a phone on its side shows the tools with the bottom row, and with the top 
   for control in controls { tab.tap(control) }
   expect tab.bounding_box(css("#board")) == board and tab.is_disabled("Undo")
 
-  tab.finger_down(css("#board"), 9.5 * side(tab), 7.5 * side(tab))
-  tab.finger_move(css("#board"), 9.5 * side(tab), 10.5 * side(tab))
+  finger_down_on(tab, 9, 7)
+  finger_move_to(tab, 9, 10)
   tab.finger_up()
   expect tab.bounding_box(css("#board")).y > board.y + 50.0 and tab.is_disabled("Undo")
 
@@ -66,17 +54,19 @@ test "a phone on its side shows the tools with the bottom row, and with the top 
 test "on any touch screen, the tools are in view wherever there's a row to build on" {
   set_time_limit(120s)
   (width, height) = each((320, 480), (568, 320), (667, 375), (844, 390), (932, 430), (1180, 500))
-  tab = open_phone(width, height)
+  tab = open_touch_screen(width, height)
+  tab.set_frame_rate(1)
   tab.tap("Cottage")
   expect tab.bounding_box(css(".advice p")).height <= tab.bounding_box(css(".advice")).height + 1.0
   tab.scroll_by(css("html"), 0.0, -1000.0)
 
+  row_height = square_width(tab)
   var rows_seen = Set<Int>()
   for _ in 0..40 {
     (board, toolbar) = (tab.bounding_box(css("#board")), tab.bounding_box(css(".toolbar")))
     (top, foot) = (max(toolbar.y + toolbar.height, 0.0), F64(height))
     for row in 0..11 {
-      (y, row_height) = (board.y + F64(row) * board.height / 11.0, board.height / 11.0)
+      y = board.y + F64(row) * row_height
       if top <= y and y + row_height <= foot + 1.0 { rows_seen.add(row) }
     }
 
@@ -93,7 +83,8 @@ test "on any touch screen, the tools are in view wherever there's a row to build
 test "on a touch screen with a keyboard, the cursor never goes under the tools" {
   set_time_limit(120s)
   (width, height) = each((568, 320), (844, 390))
-  tab = open_phone(width, height)
+  tab = open_touch_screen(width, height)
+  tab.set_frame_rate(1)
   tab.focus(css("#board"))
   for key in List.filled(4, "down") + List.filled(10, "up") {
     tab.press(key)
@@ -104,7 +95,7 @@ test "on a touch screen with a keyboard, the cursor never goes under the tools" 
 
 test "a tap with Slide builds nothing, but starts the band unless Timetable was chosen before" {
   is_timetable_chosen = each(false, true)
-  tab = open_phone(390, 800)
+  tab = open_touch_screen(390, 800)
   if is_timetable_chosen { tab.tap("Timetable") }
   tab.tap("Slide")
   tap_square(tab, 3, 5)

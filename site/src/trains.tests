@@ -1,6 +1,6 @@
 import test_tabs { BrowserTab, css, open_tab, wait }
+import ./helpers/steps { drag, load_plan, square_width }
 import ./rules/plans
-import ./steps { drag, load_plan }
 
 with test_tabs
 
@@ -33,7 +33,7 @@ test "a joined halt gets a train, which carries its fiddler a square a second" {
 fn columns_covered(tab: BrowserTab) -> (F64, F64) {
   board = tab.bounding_box(css("#board"))
   (coach, engine) = (tab.bounding_box(css(".coach")), tab.bounding_box(css(".engine rect.frame")))
-  side = board.width / 19.0
+  side = square_width(tab)
   (((coach.x - board.x) / side).floor(), ((engine.x + engine.width - board.x) / side).floor())
 }
 
@@ -57,12 +57,7 @@ test "all of a train is drawn on the squares that it occupies, going out and com
 test "a train waits at a red signal, which clears once the shared line is free" {
   tab = open_tab("/")
   tab.set_frame_rate(2)
-  tab.store(
-    :local,
-    "railway",
-    `{"plan":["","","","","..a","...A====","......=","......=","......=B",".......b"]}`,
-  )
-  tab.reload()
+  load_plan(tab, plans.shared_line)
   tab.click("Play")
   wait(7600ms)
   expect tab.count(css(".signal")) == 2 and tab.count(css(".signal.clear")) == 0
