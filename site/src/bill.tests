@@ -1,3 +1,4 @@
+// Tonight's bill, and the line above it that says whose solo it is.
 import test_tabs { css, open_tab, wait }
 import ./helpers/shown { clock, solos }
 import ./helpers/steps { drag, sample_at, use_tool }
@@ -27,20 +28,6 @@ test "the bill forecasts a visit as soon as there's a line, and the evening bear
   expect tab.attribute(chart, "aria-label") == "The fiddler plays 7:16 to 11:00"
   tab.click("Next evening")
   expect tab.attribute(chart, "aria-label") == "The fiddler isn't coming"
-}
-
-test "each evening is followed by another, with a new tune" {
-  set_time_limit(120s)
-  tab = open_tab("/")
-  tab.set_frame_rate(1)
-  tab.click("Play")
-  wait(121s)
-  expect tab.texts(css(".lineup")) == ["Bass alone. Walter plays everyone goodnight."]
-  wait(1200ms)
-  expect tab.has_text(css("#tune-title"), "Minor Delays") and clock(tab) == "7:00"
-  wait(5s)
-  tab.click("Next evening")
-  expect tab.has_text(css("#tune-title"), "The Slow Train Home") and clock(tab) == "7:00"
 }
 
 test "when the soloist's cottage is lifted, the page calls the one who'll finish his phrase" {

@@ -1,8 +1,7 @@
+// Laying, building and lifting with a mouse.
 import test_tabs { css, open_tab }
 import ./helpers/shown { halts, tenants }
-import ./helpers/steps {
-  choose, drag, finger_down_on, finger_move_to, open_touch_screen, point, use_tool,
-}
+import ./helpers/steps { choose, drag, point, use_tool }
 
 with test_tabs
 
@@ -56,18 +55,6 @@ test "dragging a building puts down just one, where it's let go" {
   drag(tab, [(11, 1), (12, 1), (12, 2)])
   expect tab.count(css(".halt")) == 2
   expect tab.attribute(css(".halt.livery-1"), "transform") == "translate(750 150)"
-}
-
-test "a second finger doesn't join in a stroke, and an interrupted stroke is taken back" {
-  tab = open_touch_screen(1280, 800)
-  finger_down_on(tab, 5, 5)
-  finger_down_on(tab, 6, 5, finger: 2)
-  finger_move_to(tab, 7, 5, finger: 2)
-  expect halts(tab) == ["Bowfield", "no line"]
-  finger_move_to(tab, 7, 5)
-  expect halts(tab) == ["Bowfield"]
-  tab.cancel_touch()
-  expect halts(tab) == ["Bowfield", "no line"] and tab.is_visible("Listen in")
 }
 
 test "a right click neither builds nor starts the band, and a left click does both" {

@@ -38,7 +38,7 @@ test "the keyboard alone can set a timetable, which doesn't start the band" {
   expect settings(tab) == ["7:04", "32 min", "off"]
 }
 
-test "each halt's card has its own users and settings, and offers just the ticket's choices" {
+test "each halt's card has its own users and settings, and offers times four minutes apart" {
   tab = open_tab("/")
   load_plan(tab, samples.whole_valley)
   use_tool(tab, "Timetable", 4, 9)

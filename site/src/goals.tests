@@ -1,8 +1,11 @@
+// The goals, and their hints.
 import test_tabs { BrowserTab, css, open_tab, wait }
 import ./helpers/shown { activities, billing, clock, halts }
 import ./helpers/steps { choose, drag, lay_nells_line, load_plan, use_tool }
 
-test "a goal is met once it's been heard, is announced once, and is remembered" with test_tabs {
+with test_tabs
+
+test "a goal is met once it's been heard, is announced once, and is remembered" {
   tab = lay_nells_line()
   wait(7800ms)
   expect tab.is_visible("0 of 7") and tab.has_text(css(".hint"), "Nell the fiddler")
@@ -16,7 +19,7 @@ test "a goal is met once it's been heard, is announced once, and is remembered" 
   expect tab.is_visible("1 of 7") and tab.has_text(css(".hint"), "by water and by hills")
 }
 
-test "saved goals that can't be read cost neither the railway nor its Undo" with test_tabs {
+test "saved goals that can't be read cost neither the railway nor its Undo" {
   tab = lay_nells_line()
   tab.click("Start again")
   wait(10200ms)
@@ -29,19 +32,19 @@ test "saved goals that can't be read cost neither the railway nor its Undo" with
 
 fn hint(tab: BrowserTab) -> Text { tab.texts(css(".hint")).join("") }
 
-test "on a first visit, the hint is to give Nell a line" with test_tabs {
+test "on a first visit, the hint is to give Nell a line" {
   expect hint(open_tab("/"))
     == "Nell the fiddler wants to come. Drag track from her halt to a platform of the junction."
 }
 
-test "on a cleared board, the hint names nobody, and says what to build" with test_tabs {
+test "on a cleared board, the hint names nobody, and says what to build" {
   tab = open_tab("/")
   choose(tab, "Clear the board")
   expect hint(tab)
     == "Build a cottage beside woods, water or hills. It needs a halt within two squares, with a line to the junction."
 }
 
-test "once a horn player has moved in instead, the hint is about him" with test_tabs {
+test "once a horn player has moved in instead, the hint is about him" {
   tab = open_tab("/")
   use_tool(tab, "Lift", 2, 4)
   use_tool(tab, "Cottage", 3, 6)
@@ -49,8 +52,7 @@ test "once a horn player has moved in instead, the hint is about him" with test_
     == "Otis the horn player wants to come. Drag track from his halt to a platform of the junction."
 }
 
-test "the hint asks for a cottage and a line, and then for just what's still lacking"
-    with test_tabs {
+test "the hint asks for a cottage and a line, and then for just what's still lacking" {
   build = "Build a cottage beside woods, water or hills, within two squares of Bowfield."
   tab = open_tab("/")
   tab.click("Play")
@@ -65,7 +67,7 @@ test "the hint asks for a cottage and a line, and then for just what's still lac
     == "Otis the horn player wants to come, and needs a halt within two squares, with a line to the junction."
 }
 
-test "while Nell waits for a late train, the hint says when she's due" with test_tabs {
+test "while Nell waits for a late train, the hint says when she's due" {
   tab = open_tab("/")
   use_tool(tab, "Timetable", 3, 5)
   tab.type("First train", "9:00")
@@ -78,8 +80,7 @@ test "while Nell waits for a late train, the hint says when she's due" with test
 }
 
 // The hint is judged by what the bill says of the same board.
-test "on any board, the hint speaks only of who is there, and asks only for what's lacking"
-    with test_tabs {
+test "on any board, the hint speaks only of who is there, and asks only for what's lacking" {
   set_time_limit(120s)
   far_away = each("", "...............c")
   (beside_woods, beside_water) = each(("", ""), ("..a", ""), ("", "...a"), ("..d", "...b"))

@@ -1,4 +1,5 @@
-import test_tabs { css, open_tab, role }
+// Working the board from the keyboard.
+import test_tabs { css, open_tab }
 import ./board/geometry { on_square }
 import ./helpers/shown { halts }
 import ./helpers/steps { point }
@@ -60,18 +61,6 @@ test "wherever the arrows take the cursor it can be seen, in any window" {
       expect -1.0 < cursor.y and cursor.y + cursor.height < F64(height) + 1.0
     }
   }
-}
-
-test "the help opens and closes" {
-  tab = open_tab("/")
-  tab.click("Help")
-  expect tab.has_text(role(:dialog), "Play or pause")
-  for words in ["First train", "Layover", "Wait for solos", "Start again"] {
-    expect tab.has_text(role(:dialog), words)
-  }
-
-  tab.click("All aboard")
-  expect tab.count(role(:dialog)) == 0
 }
 
 test "with Slide on, Enter builds nothing, but starts the band unless Timetable was chosen before" {

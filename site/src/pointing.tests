@@ -33,7 +33,7 @@ fn expect_still_board(tab: BrowserTab) {
   }
 }
 
-test "in the ticket's three windows, neither the tools nor the mouse move the board" {
+test "in windows about 1024 pixels wide, neither the tools nor the mouse move the board" {
   (width, height) = each((1024, 768), (1060, 768), (1024, 600))
   tab = open_tab("/")
   tab.resize(width, height)

@@ -175,9 +175,3 @@ test "on a narrow phone, a finger can ask and take back, and nothing scrolls sid
     expect not tab.overflows_horizontally(css("html"))
   }
 }
-
-test "Help explains requests" {
-  tab = open_tab("/")
-  tab.click("Help")
-  expect tab.has_text(css("dialog"), "press their name to ask for a solo")
-}

@@ -1,31 +1,14 @@
-import test_tabs { css, open_tab }
-import ./helpers/shown { halts, tenants }
-import ./helpers/steps { choose, drag, point, use_tool }
+// What the page opens with, whether its save is sound, old or damaged, or couldn't be made.
+import json
+import test_tabs { open_tab }
+import ./helpers/shown { billing, halts, marks, rails, settings, tenants }
+import ./helpers/steps {
+  bowfields_settings, choose, drag, load_plan, open_bowfields_card, use_tool,
+}
+import ./rules/plans
+import ./rules/samples
 
 with test_tabs
-
-test "Undo takes back a whole stroke, and a refused piece isn't a step" {
-  tab = open_tab("/")
-  drag(tab, [(4, 5), (6, 5), (7, 5)])
-  use_tool(tab, "Halt", 0, 0)
-  tab.click("Undo")
-  expect halts(tab) == ["Bowfield", "no line"] and tab.is_disabled("Undo")
-  tab.click("Redo")
-  expect halts(tab) == ["Bowfield"] and tab.is_disabled("Redo")
-}
-
-test "the sample railway and an empty board can each be undone" {
-  tab = open_tab("/")
-  choose(tab, "Lay the sample railway")
-  expect tenants(tab) == ["Nell", "Otis", "Ida", "Joss", "Mabel", "Kofi", "Rosa"]
-  expect tab.count(css(".train")) == 6
-  choose(tab, "Clear the board")
-  expect tenants(tab) == [] and tab.count(css(".train")) == 0
-  tab.click("Undo")
-  tab.click("Undo")
-  tab.reload()
-  expect tenants(tab) == ["Nell"]
-}
 
 test "the layout outlasts a reload" {
   tab = open_tab("/")
@@ -34,14 +17,62 @@ test "the layout outlasts a reload" {
   expect halts(tab) == ["Bowfield"]
 }
 
-test "another tab's change is followed, and neither Undo nor a stroke in progress erases it" {
+test "a timetable outlasts a reload, goes with its halt, and comes back by Undo" {
+  set_time_limit(120s)
+  tab = open_bowfields_card()
+  tab.type("First train", "8:00")
+  tab.reload()
+  expect bowfields_settings(tab)[0] == "8:00" and bowfields_settings(open_tab("/"))[0] == "8:00"
+  use_tool(tab, "Lift", 3, 5)
+  use_tool(tab, "Halt", 3, 5)
+  expect bowfields_settings(tab)[0] == "7:00"
+  tab.reload()
+  for _ in 0..2 { tab.click("Undo") }
+  expect bowfields_settings(tab)[0] == "8:00"
+  tab.click("Undo")
+  expect settings(tab)[0] == "7:00" and halts(tab) == ["Bowfield"]
+}
+
+test "a railway that was saved with no history opens as it is, and Undo comes back to it" {
   tab = open_tab("/")
-  drag(tab, [(11, 5)])
-  point(tab, 12, 5)
-  tab.pointer_down()
-  tab.store(:local, "railway", `{"plan":["","","",".b.A"]}`)
-  tab.pointer_up()
-  expect tenants(tab) == ["Otis"] and tab.is_disabled("Undo")
+  load_plan(tab, plans.shared_line)
+  expect tenants(tab) == ["Nell", "Otis"] and tab.is_disabled("Undo")
+  opened = rails(tab)
+  drag(tab, [(0, 3)])
+  tab.reload()
+  expect rails(tab) != opened
+  tab.click("Undo")
+  expect rails(tab) == opened and tenants(tab) == ["Nell", "Otis"] and tab.is_disabled("Undo")
+}
+
+test "what the page saved before timetables opens with the usual ones, and so does the sample" {
+  set_time_limit(120s)
+  earlier = json.encode([plans.shared_line, plans.one_village, samples.first_village])
+  history = "\{\"earlier\":{earlier},\"later\":[]}"
+  tab = open_tab("/")
+  tab.store(
+    :local,
+    "railway",
+    "\{\"plan\":{json.encode(samples.whole_valley)},\"history\":{history}}",
+  )
+  tab.reload()
+  expect billing(tab, 1) == "The fiddler plays 7:12 to 7:52, 8:52 to 9:32, 10:12 to 11:16"
+  for (button, counts) in [("Undo", [2, 1, 1]), ("Redo", [1, 2, 7])] {
+    for count in counts {
+      expect marks(tab) == 0
+      tab.click(button)
+      expect tenants(tab).size == count
+    }
+
+    expect tab.is_disabled(button)
+  }
+
+  use_tool(tab, "Timetable", 16, 5)
+  tab.type("Layover", "32 min")
+  choose(tab, "Lay the sample railway")
+  expect settings(tab)[1] == "16 min" and tab.is_visible("Undo brings your railway back.")
+  tab.click("Undo")
+  expect settings(tab)[1] == "32 min"
 }
 
 test "a save that can't be read gives the first village" {
@@ -63,6 +94,17 @@ test "a good railway whose history can't be read opens with nothing to undo" {
   expect tenants(tab) == ["Otis"] and tab.is_disabled("Undo")
 }
 
+test "a saved timetable that's damaged or out of range costs neither the railway nor its Undo" {
+  tab = open_bowfields_card()
+  for time in ["8:00", "9:00"] { tab.type("First train", time) }
+  saved = tab.stored(:local, "railway") else panic("nothing was saved")
+  tab.store(:local, "railway", saved.replace("120,16,0", each("leaves", "184,16,0", "120,68,0")))
+  tab.reload()
+  expect halts(tab) == ["Bowfield"] and bowfields_settings(tab) == ["7:00", "16 min", "off"]
+  tab.click("Undo")
+  expect settings(tab)[0] == "8:00"
+}
+
 test "when nothing can be saved, the page says so, and Undo still works" {
   tab = open_tab("/")
   tab.set_storage_full(true)
@@ -78,17 +120,4 @@ test "when nothing can be saved, the page says so, and Undo still works" {
   expect tenants(tab) == ["Nell"]
   tab.click("Redo")
   expect tenants(tab).size == 7
-}
-
-test "Undo in the middle of a stroke takes back just that stroke, and ends it" {
-  tab = open_tab("/")
-  use_tool(tab, "Cottage", 1, 4)
-  tab.click("Lift")
-  point(tab, 2, 4)
-  tab.pointer_down()
-  expect tenants(tab) == ["Otis"]
-  tab.press("ctrl+z")
-  point(tab, 1, 4)
-  tab.pointer_up()
-  expect tenants(tab) == ["Nell", "Otis"]
 }

@@ -1,3 +1,4 @@
+// What the speaker is told to play, and when.
 import test_tabs { css, open_tab, wait }
 import ./helpers/listener { Listener }
 import ./helpers/steps { drag, lay_nells_line, load_plan, save_from_another_tab }

@@ -1,3 +1,4 @@
+// The players and the trains on the stage.
 import test_tabs { BrowserTab, css, open_tab, wait }
 import ./helpers/steps { drag, load_plan, use_tool }
 import ./rules/plans

@@ -1,7 +1,7 @@
 // Who lives in a cottage, when others have been lifted.
 import json { Json }
 import random
-import test_tabs { BrowserTab, css, open_tab }
+import test_tabs { BrowserTab, css, open_tab, wait }
 import ./board/geometry { on_square }
 import ./helpers/listener { Listener }
 import ./helpers/shown { activities, billing, chart, clock, solos, tenants }
@@ -87,6 +87,18 @@ test "a drag lifts cottages in the order that it passes them, and Redo in readin
   expect billing(tab, row) == "The horn player plays {times}"
 }
 
+test "lifting a cottage and undoing that leaves its tenant playing" {
+  tab = nells_line_at("7:24")
+  expect activities(tab) == ["Playing", "Soloing"]
+  use_tool(tab, "Lift", 2, 4)
+  tab.click("Undo")
+  already_heard = Speaker.cues.size
+  tab.click("Play")
+  wait(4s)
+  expect clock(tab) == "7:32" and activities(tab) == ["Soloing", "Playing"]
+  expect Speaker.cues[already_heard..].any(cue => cue.player.name() == "Nell")
+}
+
 test "a newcomer doesn't take the name of someone who may yet be put back" {
   tab = nells_line_at("7:14")
   use_tool(tab, "Lift", 2, 4)
@@ -164,7 +176,8 @@ fn is_by_woods(column: Int) -> Bool { column <= 2 }
 
 fn street_names(tab: BrowserTab) -> List<Text> { street.map(column => tenant_at(tab, column, 6)) }
 
-// The ticket's rule. `lifted` has each name and column that has gone since the last bar line.
+// README.md's rule for moving house, kept apart from the code that it checks. `lifted` has each
+// name and column that has gone since the last bar line.
 fn due_tenant(lifted: [(Text, Int)], housed: [Text], column: Int) -> Text {
   homeless = lifted.filter(it => not housed.has(it.0))
   alike = homeless.filter(it => is_by_woods(it.1) == is_by_woods(column))

@@ -1,10 +1,78 @@
-// The tools stay in view on a touch screen, wherever the page is scrolled to.
-import test_tabs { BrowserTab, css }
+// Fingers on the board, the Slide tool, and a toolbar that stays in view on a touch screen.
+import test_tabs { BrowserTab, css, open_tab }
+import ./helpers/shown { halts }
 import ./helpers/steps {
-  finger_down_on, finger_move_to, open_touch_screen, square_width, tap_square,
+  drag, finger_down_on, finger_move_to, open_touch_screen, square_width, tap_square,
 }
 
 with test_tabs
+
+test "a second finger doesn't join in a stroke, and an interrupted stroke is taken back" {
+  tab = open_touch_screen(1280, 800)
+  finger_down_on(tab, 5, 5)
+  finger_down_on(tab, 6, 5, finger: 2)
+  finger_move_to(tab, 7, 5, finger: 2)
+  expect halts(tab) == ["Bowfield", "no line"]
+  finger_move_to(tab, 7, 5)
+  expect halts(tab) == ["Bowfield"]
+  tab.cancel_touch()
+  expect halts(tab) == ["Bowfield", "no line"] and tab.is_visible("Listen in")
+}
+
+test "the page fits a phone, where a finger can slide the board without building on it" {
+  tab = open_tab("/")
+  tab.resize(390, 800)
+  expect not tab.overflows_horizontally(css("html"))
+  tab.click("Slide")
+  drag(tab, [(4, 5), (7, 5)])
+  expect tab.is_disabled("Undo")
+  tab.click("Track")
+  drag(tab, [(4, 5), (7, 5)])
+  expect halts(tab) == ["Bowfield"]
+}
+
+test "a phone that's turned on its side still has Slide" {
+  tab = open_touch_screen(844, 390)
+  expect tab.bounding_box(css("#board")).height > 390.0 and tab.is_visible("Slide")
+}
+
+test "on any touch screen, a finger can slide to the board's far corner without building" {
+  (width, height) = each((390, 500), (667, 375), (844, 390), (1180, 500))
+  tab = open_touch_screen(width, height)
+  tab.tap("Slide")
+  for (across, up) in [(0.0, 300.0), (320.0, 0.0), (0.0, 300.0)] {
+    seen = tab.bounding_box(css("#board"))
+    (x, y) = (350.0 - seen.x, (F64(height) - seen.y).clamp(20.0, seen.height) - 10.0)
+    tab.finger_down(css("#board"), x, y)
+    top_of_screen = -tab.bounding_box(css("#board")).y
+    tab.finger_move(css("#board"), x - across, max(y - up, top_of_screen + 10.0))
+    tab.finger_up()
+  }
+
+  board = tab.bounding_box(css("#board"))
+  expect board.x + board.width <= F64(width) and board.y + board.height <= F64(height)
+  expect tab.is_disabled("Undo")
+}
+
+test "Slide can be turned off again after the window is widened" {
+  tab = open_tab("/")
+  tab.resize(390, 800)
+  tab.click("Slide")
+  tab.resize(1280, 800)
+  tab.click("Slide")
+  expect tab.attribute(css("button", text: "Track"), "aria-pressed") == "true"
+  expect not tab.is_visible("Slide")
+}
+
+test "a tap with Slide builds nothing, but starts the band unless Timetable was chosen before" {
+  is_timetable_chosen = each(false, true)
+  tab = open_touch_screen(390, 800)
+  if is_timetable_chosen { tab.tap("Timetable") }
+  tab.tap("Slide")
+  tap_square(tab, 3, 5)
+  expect tab.is_visible(if is_timetable_chosen { "Play" } else { "Pause" })
+  expect tab.is_disabled("Undo") and tab.count(css("#timetable")) == 0
+}
 
 const controls: List<Text> = ["Track", "Halt", "Cottage", "Lift", "Timetable", "Slide", "Undo"]
 
@@ -91,14 +159,4 @@ test "on a touch screen with a keyboard, the cursor never goes under the tools" 
     (cursor, toolbar) = (tab.bounding_box(css(".cursor")), tab.bounding_box(css(".toolbar")))
     expect toolbar.y + toolbar.height <= cursor.y and cursor.y + cursor.height < F64(height) + 1.0
   }
-}
-
-test "a tap with Slide builds nothing, but starts the band unless Timetable was chosen before" {
-  is_timetable_chosen = each(false, true)
-  tab = open_touch_screen(390, 800)
-  if is_timetable_chosen { tab.tap("Timetable") }
-  tab.tap("Slide")
-  tap_square(tab, 3, 5)
-  expect tab.is_visible(if is_timetable_chosen { "Play" } else { "Pause" })
-  expect tab.is_disabled("Undo") and tab.count(css("#timetable")) == 0
 }

@@ -1,3 +1,4 @@
+// The trains and the signals on the board.
 import test_tabs { BrowserTab, css, open_tab, wait }
 import ./helpers/steps { drag, load_plan, square_width }
 import ./rules/plans

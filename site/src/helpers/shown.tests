@@ -37,3 +37,8 @@ pub fn settings(tab: BrowserTab) -> List<Text> {
   tab.texts(css("#timetable option:checked"))
     + [if tab.is_checked("Wait for solos") { "on" } else { "off" }]
 }
+
+// The rails as they're drawn, whatever order they were laid in.
+pub fn rails(tab: BrowserTab) -> List<Text> {
+  (tab.attribute(css(".ballast"), "d") else "").split('M').map(part => Text(part)).sorted()
+}

@@ -1,7 +1,7 @@
 // Steps that the page's tests share. A square is given by its column and row.
 import json
 import test_tabs { BrowserTab, css, open_blank_tab, open_tab, wait }
-import ./shown { billing, clock, usual_bill }
+import ./shown { billing, clock, settings, usual_bill }
 
 pub fn open_touch_screen(width: Int, height: Int) -> BrowserTab {
   tab = open_blank_tab()
@@ -124,4 +124,10 @@ pub fn open_bowfields_card() -> BrowserTab {
   use_tool(tab, "Timetable", 3, 5)
   expect clock(tab) == "7:00" and billing(tab, 1) == usual_bill
   tab
+}
+
+// Opens Bowfield's card, and reads it.
+pub fn bowfields_settings(tab: BrowserTab) -> List<Text> {
+  use_tool(tab, "Timetable", 3, 5)
+  settings(tab)
 }

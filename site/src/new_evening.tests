@@ -1,4 +1,4 @@
-// Start again, Clear the board, Lay the sample railway and Hear a full railway all go back to 7:00.
+// Beginning an evening: by Start again, by Next evening, by replacing the board, or when one ends.
 import test_tabs { BrowserTab, css, open_tab, wait }
 import ./helpers/listener { Listener }
 import ./helpers/shown { activities, billing, clock, halts, tenants }
@@ -27,18 +27,6 @@ test "a cottage on a cleared board has its tenant at home" {
   wait(121s)
   expect tab.texts(css(".lineup")) == ["Bass alone. Walter plays everyone goodnight."]
   expect Set.of(Speaker.cues[already_heard..].map(cue => cue.player.name())) == Set.of(["Walter"])
-}
-
-test "lifting a cottage and undoing that leaves its tenant playing" {
-  tab = nells_line_at("7:24")
-  expect activities(tab) == ["Playing", "Soloing"]
-  use_tool(tab, "Lift", 2, 4)
-  tab.click("Undo")
-  already_heard = Speaker.cues.size
-  tab.click("Play")
-  wait(4s)
-  expect clock(tab) == "7:32" and activities(tab) == ["Soloing", "Playing"]
-  expect Speaker.cues[already_heard..].any(cue => cue.player.name() == "Nell")
 }
 
 fn expect_the_samples_opening(tab: BrowserTab) {
@@ -185,4 +173,18 @@ test "Next evening goes round the four tunes without starting the band, and a re
 
   tab.reload()
   expect tab.has_text(css("#tune-title"), "Branch Line Blues")
+}
+
+test "each evening is followed by another, with a new tune" {
+  set_time_limit(120s)
+  tab = open_tab("/")
+  tab.set_frame_rate(1)
+  tab.click("Play")
+  wait(121s)
+  expect tab.texts(css(".lineup")) == ["Bass alone. Walter plays everyone goodnight."]
+  wait(1200ms)
+  expect tab.has_text(css("#tune-title"), "Minor Delays") and clock(tab) == "7:00"
+  wait(5s)
+  tab.click("Next evening")
+  expect tab.has_text(css("#tune-title"), "The Slow Train Home") and clock(tab) == "7:00"
 }
