@@ -2,13 +2,8 @@
 // Listens to the samples that the built page's Web Audio puts out. Times are in seconds from Play,
 // and the first tune has two beats a second.
 import assert from "node:assert/strict";
-import { readFile } from "node:fs/promises";
-import { after, test } from "node:test";
-import { openBrowser } from "./chromium.mjs";
-
-const recorder = await readFile(new URL("recorder.js", import.meta.url), "utf8");
-const browser = await openBrowser(process.env.SITE);
-after(() => browser.close());
+import { test } from "node:test";
+import { openPage } from "./page.mjs";
 
 const audible = 0.01, silent = 0.0005;
 
@@ -16,10 +11,9 @@ const audible = 0.01, silent = 0.0005;
 const drummersVillage = ["", "", "", "", ".....a", "...A===="];
 
 async function record(seconds, { plan = [], events = [] } = {}) {
-  const setup = `localStorage.railway = ${JSON.stringify(JSON.stringify({ plan }))}; ${recorder}`;
-  const tab = await browser.openTab(setup);
+  const page = await openPage({ plan, scripts: ["clock.js", "recorder.js"] });
   const { rate, notes, samples } =
-    await tab.evaluate(`record(${seconds}, ${JSON.stringify(events)})`).finally(tab.close);
+    await page.run((...args) => window.record(...args), seconds, events).finally(page.close);
   assertNothingPilesUp(notes);
   const sound = new Float32Array(Uint8Array.from(Buffer.from(samples, "base64")).buffer);
   const between = (wave, from, to) => wave.subarray(from * rate, to * rate);

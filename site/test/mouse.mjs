@@ -3,11 +3,8 @@
 // does when a menu or another window comes up in the middle of a drag. A page test has no steps for
 // those.
 import assert from "node:assert/strict";
-import { after, test } from "node:test";
-import { openBrowser } from "./chromium.mjs";
-
-const browser = await openBrowser(process.env.SITE);
-after(() => browser.close());
+import { test } from "node:test";
+import { openPage } from "./page.mjs";
 
 const oneVillage = ["", "", "", "", "..a", "...A===="];
 const tools = ["Track", "Halt", "Cottage", "Lift"];
@@ -16,20 +13,21 @@ const tools = ["Track", "Halt", "Cottage", "Lift"];
 const otherButtons = [["right", 2], ["middle", 4]];
 
 async function openBoard(context, tool) {
-  const saved = JSON.stringify(JSON.stringify({ plan: oneVillage }));
-  const tab = await browser.openTab(`localStorage.railway = ${saved}`);
-  context.after(tab.close);
-  const board = await tab.evaluate(`(async () => {
-    while (!document.querySelector("#board")) await new Promise(requestAnimationFrame);
-    [...document.querySelectorAll("button")].find(it => it.textContent === "${tool}").click();
-    return document.querySelector("#board").getBoundingClientRect().toJSON();
-  })()`);
+  const page = await openPage({ plan: oneVillage });
+  context.after(page.close);
+  await page.run(label => player.click(label), tool);
+  const board = await page.run(() => player.board().getBoundingClientRect().toJSON());
 
   const side = board.width / 19;
-  const mouse = (type, button, buttons) => (column, row) => tab.tell("Input.dispatchMouseEvent", {
+  const mouse = (type, button, buttons) => (column, row) => page.tell("Input.dispatchMouseEvent", {
     type, button, buttons, x: board.x + (column + 0.5) * side, y: board.y + (row + 0.5) * side,
   });
-  const onceDrawn = value => tab.evaluate(`new Promise(requestAnimationFrame).then(() => ${value})`);
+
+  // Chromium holds back a mouse's moves until the next frame.
+  async function onceDrawn(inPage) {
+    await page.run(() => new Promise(requestAnimationFrame));
+    return page.run(inPage);
+  }
 
   return {
     mouse,
@@ -37,14 +35,14 @@ async function openBoard(context, tool) {
     drag: mouse("mouseMoved", "left", 1),
     release: mouse("mouseReleased", "left", 0),
     hover: mouse("mouseMoved", "none", 0),
-    names: () => onceDrawn(`[...document.querySelectorAll("#board text")].map(it => it.textContent)`),
-    state: () => onceDrawn(`({
+    names: () => onceDrawn(() => player.texts("#board text")),
+    state: () => onceDrawn(() => ({
       drawn: document.querySelector("#board svg").innerHTML,
       saved: localStorage.railway,
-      canUndo: !document.querySelector("[aria-label=Undo]").disabled,
+      canUndo: !player.button("Undo").disabled,
       hasCard: !!document.querySelector("#timetable"),
       hasStarted: !document.querySelector(".invitation"),
-    })`),
+    })),
   };
 }
 

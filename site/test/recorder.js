@@ -1,39 +1,7 @@
-// Runs in the page before it loads. The page gets an offline audio context for a sound card, and
-// timers that follow that context's clock, so a recording is the same however slow the machine.
+// Runs in the page before it loads, after clock.js. The page gets an offline audio context for a sound
+// card, and its stopped clock follows that context's, so a recording is the same however slow the machine.
 (() => {
   const rate = 32000, tick = 16;
-  const realTimeout = setTimeout.bind(window);
-  const settle = () => scheduler.postTask(() => {});
-
-  let pageTime = 0, lastTimer = 0;
-  const timers = new Map();
-  performance.now = () => pageTime;
-  window.clearTimeout = id => timers.delete(id);
-  window.setTimeout = (run, delay = 0) => {
-    timers.set(++lastTimer, { run, due: pageTime + delay });
-    return lastTimer;
-  };
-
-  async function runTimers() {
-    for (const [id, { run, due }] of [...timers]) {
-      if (due > pageTime || !timers.delete(id)) continue;
-      run();
-      await settle();
-    }
-  }
-
-  async function click(label) {
-    for (let tries = 0; tries < 1000; tries++) {
-      const button = [...document.querySelectorAll("button")]
-        .find(it => (it.ariaLabel ?? it.textContent) === label);
-      if (button) {
-        button.click();
-        return settle();
-      }
-      await new Promise(resolve => realTimeout(resolve, 20));
-    }
-    throw new Error(`there's no ${label} button`);
-  }
 
   // What each note was told, and when that was by the audio clock and by the page's.
   const notes = new Map();
@@ -41,7 +9,7 @@
     const obey = AudioBufferSourceNode.prototype[order];
     AudioBufferSourceNode.prototype[order] = function (time) {
       const told = this.context.currentTime;
-      notes.set(this, { ...notes.get(this), told, pageTime, [order]: time });
+      notes.set(this, { ...notes.get(this), told, pageTime: clock.now, [order]: time });
       obey.call(this, time);
     };
   }
@@ -65,25 +33,25 @@
     window.AudioContext = function () { return context; };
 
     async function happen(event) {
-      if (event.click) await click(event.click);
-      if (event.busy) busyUntil = pageTime + event.busy * 1000;
+      if (event.click) await player.click(event.click);
+      if (event.busy) busyUntil = clock.now + event.busy * 1000;
       if (event.suspended) [state, wasWoken] = ["suspended", false];
       for (let left = (event.stalled ?? event.suspended ?? 0) * 1000; left > 0; left -= tick) {
-        pageTime += tick;
-        await runTimers();
+        clock.now += tick;
+        await clock.runDueTimers();
       }
       if (state === "suspended" && !wasWoken) throw new Error("the page never resumed its sound");
       state = "running";
     }
 
-    await click("Play");
+    await player.click("Play");
     const pauses = [];
     for (let ms = tick; ms < seconds * 1000; ms += tick) pauses.push(context.suspend(ms / 1000));
     const rendering = context.startRendering();
     for (const pause of pauses) {
       await pause;
-      pageTime += tick;
-      if (pageTime >= busyUntil) await runTimers();
+      clock.now += tick;
+      if (clock.now >= busyUntil) await clock.runDueTimers();
       while (events[0]?.at <= context.currentTime) await happen(events.shift());
       renderOn();
     }
