@@ -1,5 +1,7 @@
 // The first screen, and the page as a whole.
-import test_tabs { css, open_tab }
+import test_tabs { css, open_tab, wait }
+import ./helpers/shown { billing, clock, halts, usual_bill }
+import ./helpers/steps { lay_nells_line }
 
 with test_tabs
 
@@ -20,6 +22,21 @@ test "the first screen says where to drag, and offers a finished railway" {
   // Someone who comes back isn't tempted to replace what they've built.
   tab.reload()
   expect tab.is_visible("Listen in") and not tab.is_visible("Hear a full railway")
+}
+
+test "the first duet goes just as README.md tells it" {
+  tab = lay_nells_line()
+  expect halts(tab) == ["Bowfield"] and tab.count(css(".train")) == 1
+  expect clock(tab) == "7:00" and tab.is_visible("Pause")
+  expect tab.texts(css(".journey"))[1] == "10 min"
+  expect billing(tab, 1) == "The fiddler plays 7:16 to 8:04, 8:44 to 9:24, 10:04 to 10:44"
+
+  wait(8020ms)
+  expect clock(tab) == "7:16" and tab.is_visible("Done: Get a duet going!")
+  expect tab.texts(css(".lineup")) == ["Duet. Nell has the solo, and Walter is next."]
+
+  tab.click("Start again")
+  expect clock(tab) == "7:00" and billing(tab, 1) == usual_bill
 }
 
 test "nothing that's done at random to a running railway breaks the page" {
